@@ -1,5 +1,6 @@
 // A refrigerator that's small enough to work out by hand.
 import ./assembly { Assembly, Item, Work }
+import ./design { Design, Fault, Fleet, Site }
 
 pub const fridge = 1
 pub const control_box = 2
@@ -57,4 +58,34 @@ pub fn small_assembly() -> Assembly {
 // Gives each name after a dash for each level.
 pub fn sketch(assembly: Assembly) -> Text {
   assembly.items.map(item => "-".repeat(item.level) + item.name).join(" ")
+}
+
+// A minute without cooling costs 10 cents. A minute's labor costs 10 cents at the clinic, 20 at the
+// workshop and a dollar at the factory.
+pub fn small_design() -> Design {
+  Design {
+    assembly: small_assembly(),
+    faults: [
+      Fault { id: 11, name: "Fuse blows", breaks: [fuse], rate: 20 },
+      Fault { id: 12, name: "Lightning", breaks: [fuse, board], rate: 5 },
+      Fault { id: 13, name: "Seized", breaks: [compressor], rate: 2 },
+      Fault { id: 14, name: "Display dims", breaks: [board], rate: 10, stops_cooling: false },
+    ],
+    clinic: Site { tools: ["Screwdriver"], travel_days: 0.5, hourly_rate: 6, count: 10 },
+    workshop: Site {
+      tools: ["Screwdriver", "Iron", "Torch"],
+      travel_cost: 50,
+      travel_days: 4,
+      hourly_rate: 12,
+      count: 2,
+      restock_months: 6,
+    },
+    factory: Site {
+      tools: ["Screwdriver", "Iron", "Torch", "Trolley"],
+      travel_cost: 400,
+      travel_days: 30,
+      hourly_rate: 60,
+    },
+    fleet: Fleet { units: 200, downtime_cost: 144 },
+  }
 }

@@ -1,0 +1,71 @@
+// All that the engineer describes: the refrigerator, how it fails and who repairs it.
+import json { Json }
+import ./assembly { Assembly, Work }
+import ./units { Count, Days, Id, Months, Name, Price, Rate }
+
+// These go from the nearest to the farthest.
+pub table Tier | label: Str          | short_label: Str {
+  clinic       | "Clinic"            | "Clinic"
+  workshop     | "District workshop" | "Workshop"
+  factory      | "Factory"           | "Factory"
+}
+
+pub data Site {
+  tools: List<Text> = [],
+  // Getting the refrigerator and the person who mends it together, for one repair.
+  travel_cost: Price = 0,
+  travel_days: Days = 0,
+  hourly_rate: Price = 0,
+  // How many such sites share the fleet, and how long each waits for new spares.
+  count: Count = 1,
+  restock_months: Months = 12,
+}
+
+pub Site is Json
+
+pub fn Site.can_do(self, work: Work) -> Bool { work.tools.all(tool => @tools.has(tool)) }
+
+// One fault can break several items at once, as lightning does.
+pub data Fault { key id: Id, name: Name, breaks: List<Id>, rate: Rate, stops_cooling: Bool = true }
+pub Fault is Json
+
+pub type Confidence = Int where 50 <= it <= 99, "Enter a whole percentage, from 50 to 99."
+
+pub data Fleet {
+  units: Count,
+  // What a day without cooling costs, in lost vaccine and missed sessions.
+  downtime_cost: Price,
+  // How sure a site wants to be, in percent, that a spare lasts until it's restocked.
+  confidence: Confidence = 95,
+}
+
+pub Fleet is Json
+
+pub data Design {
+  assembly: Assembly,
+  faults: List<Fault>,
+  clinic: Site,
+  workshop: Site,
+  factory: Site,
+  fleet: Fleet,
+}
+  where are_faults_of(faults, assembly),
+    "each fault needs its own id, and has to break listed items"
+
+pub Design is Json
+
+fn are_faults_of(faults: [Fault], assembly: Assembly) -> Bool {
+  item_ids = Set.of(assembly.items.map(item => item.id))
+  Set.of(faults.map(fault => fault.id)).size == faults.size
+    and faults.all(
+      fault => not fault.breaks.is_empty() and fault.breaks.all(id => item_ids.has(id))
+    )
+}
+
+pub fn Design.site(self, tier: Tier) -> edit Site {
+  match tier {
+    :clinic => @clinic
+    :workshop => @workshop
+    :factory => @factory
+  }
+}

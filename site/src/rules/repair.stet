@@ -1,0 +1,105 @@
+// The cheapest permitted repair of one fault at one site, and its bill.
+import ./assembly { Assembly, Item, Work }
+import ./design { Design, Fault, Site, Tier }
+import ./search { Action, Node }
+import ./units { Price, Usd }
+
+const minutes_per_hour = 60
+const minutes_per_day = 1440
+
+pub data Job { assembly: read Assembly, fault: read Fault, site: read Site, downtime_cost: Price }
+
+pub fn Job.new(design: Design, fault: Fault, tier: Tier) -> Job {
+  Job {
+    assembly: design.assembly,
+    fault,
+    site: design.site(tier),
+    downtime_cost: design.fleet.downtime_cost,
+  }
+}
+
+// Each amount is in cents. Every line is rounded by itself, so that a bill adds up as it's shown.
+pub data Bill { parts: Int = 0, labor: Int = 0, travel: Int = 0, downtime: Int = 0 }
+
+pub fn Bill.total(self) -> Int { @parts + @labor + @travel + @downtime }
+
+// Opening or replacing the item in one row of the assembly.
+pub data Step { row: Size, action: Action, minutes: Int, bill: Bill }
+
+// `journey` is the part of the bill that's run up before any work starts.
+pub data Repair { steps: List<Step>, journey: Bill, days_without_cooling: F64 }
+
+pub fn Repair.cost(self) -> Int { @journey.total() + @steps.sum(step => step.bill.total()) }
+
+pub fn Repair.bill(self) -> Bill {
+  Bill {
+    parts: @steps.sum(step => step.bill.parts),
+    labor: @steps.sum(step => step.bill.labor),
+    travel: @journey.travel,
+    downtime: @journey.downtime + @steps.sum(step => step.bill.downtime),
+  }
+}
+
+pub fn Repair.replaced_rows(self) -> List<Size> {
+  @steps.filter(step => step.action == :replace).map(step => step.row)
+}
+
+// Returns none if the fault is unrepairable at this site.
+pub fn Job.cheapest_repair(self) -> Repair? {
+  plan = try search.cheapest_plan(@nodes())
+  steps = @steps_of(plan)
+  Repair { journey: @journey(), days_without_cooling: @days_without_cooling(steps), steps }
+}
+
+fn Job.nodes(self) -> List<Node> { List.filled_by(@assembly.items.size, row => @node(row)) }
+
+fn Job.node(self, row: Size) -> Node {
+  item = @assembly.items[row]
+  can_open = item.kind == :module and @site.can_do(item.opening)
+  Node {
+    parent: @assembly.parents[row],
+    is_broken: @fault.breaks.has(item.id),
+    to_open: if can_open { @step(row, :open).bill.total() } else { none },
+    to_replace: if @site.can_do(item.swapping) { @step(row, :replace).bill.total() } else { none },
+  }
+}
+
+fn Job.steps_of(self, plan: [Action]) -> List<Step> {
+  var steps = List<Step>()
+  for row, action in plan {
+    if action != :leave { steps.push(@step(row, action)) }
+  }
+
+  steps
+}
+
+pub fn Job.step(self, row: Size, action: Action) -> Step {
+  item = @assembly.items[row]
+  minutes = if action == :open { item.opening.minutes } else { item.swapping.minutes }
+  bill = Bill {
+    parts: if action == :open { 0 } else { @assembly.spare_prices[row].units },
+    labor: share(@site.hourly_rate, minutes, minutes_per_hour),
+    downtime: share(@daily_loss(), minutes, minutes_per_day),
+  }
+
+  Step { row, action, minutes, bill }
+}
+
+pub fn Job.journey(self) -> Bill {
+  Bill {
+    travel: @site.travel_cost.units,
+    downtime: share(@daily_loss(), @site.travel_days.units, 100),
+  }
+}
+
+fn Job.daily_loss(self) -> Usd {
+  if @fault.stops_cooling { @downtime_cost } else { 0 }
+}
+
+fn Job.days_without_cooling(self, steps: [Step]) -> F64 {
+  if not @fault.stops_cooling { return 0.0 }
+  F64(@site.travel_days.units) / 100.0 + F64(steps.sum(step => step.minutes)) / F64(minutes_per_day)
+}
+
+// Returns so many parts of an amount, to the nearest cent.
+fn share(amount: Usd, parts: Int, whole: Int) -> Int { (amount.units * parts + whole / 2) / whole }

@@ -1,0 +1,45 @@
+import ./fixtures { small_design }
+
+fn repair_of(fault_name: Str, tier: Tier) -> Repair? {
+  design = small_design()
+  fault = design.faults.first_where(each => each.name == fault_name) else panic("it's listed")
+  Job(design, fault, tier).cheapest_repair()
+}
+
+fn outline_of(repair: Repair) -> List<Text> {
+  items = small_design().assembly.items
+  repair.steps.map(step => "{step.action.name} {items[step.row].name}")
+}
+
+test "a fuse is replaced by itself, and the bill has the wait and the work" {
+  repair = repair_of("Fuse blows", :clinic) else panic("the clinic has a screwdriver")
+  expect outline_of(repair) == ["open Fridge", "open Box", "replace Fuse"]
+  expect repair.bill() == Bill { parts: 200, labor: 350, travel: 0, downtime: 7200 + 350 }
+  expect repair.cost() == 8100
+  expect repair.days_without_cooling == 0.5 + 35.0 / 1440.0
+}
+
+test "two parts behind the same covers pay for them once" {
+  repair = repair_of("Lightning", :workshop) else panic("the workshop has an iron")
+  expect outline_of(repair) == ["open Fridge", "open Box", "replace Fuse", "replace Board"]
+  expect repair.bill() == Bill { parts: 8200, labor: 1300, travel: 5000, downtime: 57600 + 650 }
+}
+
+test "the module is replaced where a tool is missing, or where labor is dear" {
+  for tier in [Tier.clinic, :factory] {
+    expect repair_of("Lightning", tier).map(outline_of) == ["open Fridge", "replace Box"]
+  }
+}
+
+test "a sealed module is replaced whole, or not at all" {
+  expect repair_of("Seized", :clinic) is none
+  expect repair_of("Seized", :factory).map(outline_of) == ["open Fridge", "replace Circuit"]
+}
+
+test "a fault that leaves the cooling on has no downtime" {
+  repair = repair_of("Display dims", :workshop) else panic("the workshop has an iron")
+  expect repair.bill() == Bill { parts: 8000, labor: 1200, travel: 5000, downtime: 0 }
+  expect repair.days_without_cooling == 0.0
+}
+
+expect share(1, 1, 60) == 2 and share(0.29, 1, 60) == 0 and share(0.30, 1, 60) == 1
