@@ -1,32 +1,63 @@
 // Finds the cheapest way to renew every broken node of a tree. A plan gives each node one action,
 // so a cover that several broken parts share can only be paid for once.
+import ./search_proof { chooses_best, has_damage, least_inside }
+import ./search_spec { is_tree, spent, works }
 
 pub type Action = leave | open | replace
+pub type Cost = Int where it >= 0
 
 // A cost is none if that action isn't allowed. Node 0 is the root, and its parent is ignored.
-pub data Node { parent: Size, is_broken: Bool, to_open: Int?, to_replace: Int? }
+pub data Node { parent: Size, is_broken: Bool, to_open: Cost?, to_replace: Cost? }
 
 // What's inside a node. `cost` is the least that puts all of it right, or none if nothing can.
-pub data Contents { has_damage: Bool = false, cost: Int? = 0 }
+data Contents { has_damage: Bool = false, cost: Int? = 0 }
 
 // Returns an action for each node, or none if no plan works. Parents come before their children.
 pub fn cheapest_plan(nodes: [Node]) -> List<Action>? {
+  proved require is_tree(nodes)
+  claim if result is some(found) { works(nodes, found) }
+  claim every other: List<Action> {
+    if works(nodes, other) {
+      result is some(found) and spent(nodes, found, nodes.size) <= spent(nodes, other, nodes.size)
+    }
+  }
+
+  prove every other: List<Action> {
+    if works(nodes, other) {
+      search_proof.least(nodes, 0) is some(cost) and cost <= spent(nodes, other, nodes.size)
+    }
+  } by {
+    search_proof.no_plan_is_cheaper(nodes, other)
+  }
+
   contents = survey(nodes)
   if best_choice(nodes[0], contents[0]).1 is none { return none }
 
   var plan = List<Action>()
   for row, node in nodes {
+    invariant plan.size == row and chooses_best(nodes, plan)
+
     is_exposed = row == 0 or plan[node.parent] == :open
     plan.push(if is_exposed { best_choice(node, contents[row]).0 } else { :leave })
   }
 
+  proof search_proof.best_plan_costs_least(nodes, plan)
   plan
 }
 
 // Works from the last row to the first, so a node's contents are known when its turn comes.
 fn survey(nodes: [Node]) -> List<Contents> {
+  proved require is_tree(nodes)
+  claim result.size == nodes.size
+  claim every row in 0..nodes.size { describes(result[row], nodes, row, row + 1) }
+
   var contents = List.filled(nodes.size, Contents {})
   for row in reverse 1..nodes.size {
+    invariant contents.size == nodes.size
+    invariant every outer in 0..nodes.size {
+      describes(contents[outer], nodes, outer, max(row, outer + 1))
+    }
+
     (action, cost) = best_choice(nodes[row], contents[row])
     siblings = contents[nodes[row].parent]
     contents[nodes[row].parent] = Contents {
@@ -36,6 +67,11 @@ fn survey(nodes: [Node]) -> List<Contents> {
   }
 
   contents
+}
+
+spec fn describes(contents: Contents, nodes: [Node], outer: Int, from: Int) -> Bool {
+  contents.has_damage == has_damage(nodes, outer, from)
+    and contents.cost == least_inside(nodes, outer, from)
 }
 
 // A tie goes to opening, since that takes the smaller spares.

@@ -1,8 +1,8 @@
-fn cover(parent: Size, to_open: Int?, to_replace: Int?) -> Node {
+fn cover(parent: Size, to_open: Cost?, to_replace: Cost?) -> Node {
   Node { parent, is_broken: false, to_open, to_replace }
 }
 
-fn broken(parent: Size, to_replace: Int?) -> Node {
+fn broken(parent: Size, to_replace: Cost?) -> Node {
   Node { parent, is_broken: true, to_open: none, to_replace }
 }
 
