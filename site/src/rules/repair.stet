@@ -1,6 +1,11 @@
 // The cheapest permitted repair of one fault at one site, and its bill.
 import ./assembly { Assembly, Item, Work }
 import ./design { Design, Fault, Site, Tier }
+import ./repair_proof { agrees, is_tree_of, stands_for }
+import ./repair_spec {
+  charge_for, total_of, does_no_harm, is_permitted, lists_each_once, price, price_of_journey,
+  price_of_row,
+}
 import ./search { Action, Node }
 import ./units { Price, Usd }
 
@@ -26,10 +31,17 @@ pub fn Bill.total(self) -> Int { @parts + @labor + @travel + @downtime }
 // Opening or replacing the item in one row of the assembly.
 pub data Step { row: Size, action: Action, minutes: Int, bill: Bill }
 
+// `plan` has an action for every row, and `steps` has those that are work.
 // `journey` is the part of the bill that's run up before any work starts.
-pub data Repair { steps: List<Step>, journey: Bill, days_without_cooling: F64 }
+pub data Repair { plan: List<Action>, steps: List<Step>, journey: Bill, days_without_cooling: F64 }
 
-pub fn Repair.cost(self) -> Int { @journey.total() + @steps.sum(step => step.bill.total()) }
+pub fn Repair.cost(self) -> Int {
+  claim result == total_of(@journey) + @steps.sum(charge_for)
+
+  var cost = @journey.total()
+  for step in @steps { cost += step.bill.total() }
+  cost
+}
 
 pub fn Repair.bill(self) -> Bill {
   Bill {
@@ -46,14 +58,38 @@ pub fn Repair.replaced_rows(self) -> List<Size> {
 
 // Returns none if the fault is unrepairable at this site.
 pub fn Job.cheapest_repair(self) -> Repair? {
-  plan = try search.cheapest_plan(@nodes())
+  claim if result is some(repair) {
+    is_permitted(self, repair.plan)
+      and lists_each_once(repair.steps, repair.plan)
+      and total_of(repair.journey) == price_of_journey(self)
+      and repair.steps.sum(charge_for) == price(self, repair.plan, repair.plan.size)
+  }
+
+  // If anything is permitted then there's a repair, and nothing that's permitted costs less.
+  claim every other: List<Action> {
+    if is_permitted(self, other) {
+      result is some(repair)
+        and price(self, repair.plan, repair.plan.size) <= price(self, other, other.size)
+    }
+  }
+
+  claim if result is some(repair) { does_no_harm(@assembly.items, repair.steps) }
+
+  nodes = @nodes()
+  prove every other: List<Action> { agrees(self, nodes, other) } by {
+    repair_proof.plan_agrees(self, nodes, other)
+  }
+
+  plan = try search.cheapest_plan(nodes)
   steps = @steps_of(plan)
-  Repair { journey: @journey(), days_without_cooling: @days_without_cooling(steps), steps }
+  Repair { journey: @journey(), days_without_cooling: @days_without_cooling(steps), plan, steps }
 }
 
 fn Job.nodes(self) -> List<Node> { List.filled_by(@assembly.items.size, row => @node(row)) }
 
 fn Job.node(self, row: Size) -> Node {
+  claim stands_for(result, self, row)
+
   item = @assembly.items[row]
   can_open = item.kind == :module and @site.can_do(item.opening)
   Node {
@@ -65,15 +101,25 @@ fn Job.node(self, row: Size) -> Node {
 }
 
 fn Job.steps_of(self, plan: [Action]) -> List<Step> {
+  claim lists_each_once(result, plan)
+  claim result.sum(charge_for) == price(self, plan, plan.size)
+
   var steps = List<Step>()
   for row, action in plan {
+    invariant lists_each_once(steps, plan[..row])
+    invariant steps.sum(charge_for) == price(self, plan, row)
+
     if action != :leave { steps.push(@step(row, action)) }
   }
 
   steps
 }
 
-pub fn Job.step(self, row: Size, action: Action) -> Step {
+fn Job.step(self, row: Size, action: Action) -> Step {
+  require action != :leave
+  claim result.row == row and result.action == action
+  claim charge_for(result) == price_of_row(self, row, action)
+
   item = @assembly.items[row]
   minutes = if action == :open { item.opening.minutes } else { item.swapping.minutes }
   bill = Bill {
@@ -85,7 +131,7 @@ pub fn Job.step(self, row: Size, action: Action) -> Step {
   Step { row, action, minutes, bill }
 }
 
-pub fn Job.journey(self) -> Bill {
+fn Job.journey(self) -> Bill {
   Bill {
     travel: @site.travel_cost.units,
     downtime: share(@daily_loss(), @site.travel_days.units, 100),

@@ -1,0 +1,93 @@
+// The rules of a repair, in terms of the outline that the engineer sees. They share no code with
+// the search or the bill, so a slip in either can't change them too.
+import ./assembly { Item, Work }
+import ./repair { Bill, Job, Step }
+import ./search { Action }
+
+// No row after `outer`, down to `row`, comes back out to `outer`'s level.
+pub spec fn is_inside(items: [Item], row: Int, outer: Int) -> Bool {
+  0 <= outer < row < items.size
+    and every later in outer + 1..=row { items[later].level > items[outer].level }
+}
+
+pub spec fn is_permitted(job: Job, plan: [Action]) -> Bool {
+  items = job.assembly.items
+  plan.size == items.size and every row in 0..items.size {
+    may_do(job, items[row], plan[row])
+      and (plan[row] == :leave or is_uncovered(items, plan, row))
+      and (not job.fault.breaks.has(items[row].id) or is_new(items, plan, row))
+  }
+}
+
+pub spec fn may_do(job: Job, item: Item, action: Action) -> Bool {
+  match action {
+    :leave => true
+    :open => item.kind == :module and has_tools(job, item.opening)
+    :replace => has_tools(job, item.swapping)
+  }
+}
+
+spec fn has_tools(job: Job, work: Work) -> Bool {
+  every tool in work.tools { job.site.tools.has(tool) }
+}
+
+pub spec fn is_uncovered(items: [Item], plan: [Action], row: Int) -> Bool {
+  every outer in 0..row { not is_inside(items, row, outer) or plan.get(outer) == :open }
+}
+
+pub spec fn is_new(items: [Item], plan: [Action], row: Int) -> Bool {
+  plan.get(row) == :replace
+    or any outer in 0..row { is_inside(items, row, outer) and plan.get(outer) == :replace }
+}
+
+// The steps are the plan's actions in the outline's order, so no cover is on the bill twice.
+pub spec fn lists_each_once(steps: [Step], plan: [Action]) -> Bool {
+  (every step in steps { step.action != :leave and plan.get(step.row) == step.action })
+    and steps.size == plan.count(action => action != :leave)
+    and every later in 0..steps.size {
+      every earlier in 0..later { steps[earlier].row < steps[later].row }
+    }
+}
+
+// Nobody is sent inside a sealed module, or made to work inside one that's replaced anyway.
+pub spec fn does_no_harm(items: [Item], steps: [Step]) -> Bool {
+  every step in steps {
+    every outer in 0..items.size {
+      if is_inside(items, step.row, outer) {
+        items[outer].kind != :sealed_module
+          and every other in steps { other.row != outer or other.action != :replace }
+      }
+    }
+  }
+}
+
+// What the first `count` rows of a plan cost, in cents.
+pub spec fn price(job: Job, plan: [Action], count: Int) -> Int {
+  if not 0 < count <= plan.size { return 0 }
+  price(job, plan, count - 1) + price_of_row(job, count - 1, plan[count - 1])
+}
+
+pub spec fn price_of_row(job: Job, row: Int, action: Action) -> Int {
+  item = job.assembly.items.get(row) else return 0
+  match action {
+    :leave => 0
+    :open => price_of_time(job, item.opening.minutes)
+    :replace =>
+      (job.assembly.spare_prices.get(row)?.units else 0) + price_of_time(job, item.swapping.minutes)
+  }
+}
+
+spec fn price_of_time(job: Job, minutes: Int) -> Int {
+  labor = (job.site.hourly_rate.units * minutes + 30) / 60
+  downtime = (job.downtime_cost.units * minutes + 720) / 1440
+  if job.fault.stops_cooling { labor + downtime } else { labor }
+}
+
+pub spec fn price_of_journey(job: Job) -> Int {
+  downtime = (job.downtime_cost.units * job.site.travel_days.units + 50) / 100
+  job.site.travel_cost.units + (if job.fault.stops_cooling { downtime } else { 0 })
+}
+
+pub spec fn total_of(bill: Bill) -> Int { bill.parts + bill.labor + bill.travel + bill.downtime }
+
+pub spec fn charge_for(step: Step) -> Int { total_of(step.bill) }
