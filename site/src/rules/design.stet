@@ -29,6 +29,8 @@ pub fn Site.can_do(self, work: Work) -> Bool { work.tools.all(tool => @tools.has
 pub data Fault { key id: Id, name: Name, breaks: List<Id>, rate: Rate, stops_cooling: Bool = true }
 pub Fault is Json
 
+pub fn Fault.times_a_year(self, units: Int) -> F64 { F64(@rate.units * units) / 10_000.0 }
+
 pub type Confidence = Int where 50 <= it <= 99, "Enter a whole percentage, from 50 to 99."
 
 pub data Fleet {

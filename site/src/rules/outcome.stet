@@ -1,0 +1,80 @@
+// What becomes of each fault: its remedy at each site, and the site that it's sent to.
+import ./design { Design, Fault, Tier }
+import ./repair { Job, Repair }
+
+// A site's repair is none if the fault is unrepairable there.
+pub data Outcome { fault: Fault, clinic: Repair?, workshop: Repair?, factory: Repair? }
+
+pub fn outcomes_of(design: Design) -> List<Outcome> {
+  claim result.size == design.faults.size
+  claim every at, fault in design.faults { is_outcome_of(result[at], design, fault) }
+
+  design.faults.map(fault => Outcome {
+    fault,
+    clinic: Job(design, fault, :clinic).cheapest_repair(),
+    workshop: Job(design, fault, :workshop).cheapest_repair(),
+    factory: Job(design, fault, :factory).cheapest_repair(),
+  })
+}
+
+spec fn is_outcome_of(outcome: Outcome, design: Design, fault: Fault) -> Bool {
+  outcome.fault == fault and every tier: Tier {
+    identical(outcome.at(tier), Job(design, fault, tier).cheapest_repair())
+  }
+}
+
+pub fn Outcome.at(self, tier: Tier) -> Repair? {
+  match tier {
+    :clinic => @clinic
+    :workshop => @workshop
+    :factory => @factory
+  }
+}
+
+// Returns the cheapest site and its repair. A tie goes to the nearer site.
+pub fn Outcome.best(self) -> (Tier, Repair)? {
+  claim (result is none) == (@clinic is none and @workshop is none and @factory is none)
+  claim if result is some((tier, repair)) {
+    identical(@at(tier), some(repair)) and every other: Tier {
+      if @at(other) is some(rival) {
+        repair.cost() < rival.cost() or (repair.cost() == rival.cost() and Int(tier) <= Int(other))
+      }
+    }
+  }
+
+  var best: (Tier, Repair)? = none
+  for tier in [Tier.clinic, :workshop, :factory] {
+    repair = @at(tier) else continue
+    if best is some((_, nearer)) and nearer.cost() <= repair.cost() { continue }
+    best = (tier, repair)
+  }
+
+  best
+}
+
+// An average year for the whole fleet. Faults that no site can repair are `stranded`. They have no
+// cost or end, so they count only there and in `failures`.
+pub data Year {
+  failures: F64 = 0.0,
+  stranded: F64 = 0.0,
+  repairs_by_tier: List<F64> = [0.0, 0.0, 0.0],
+  dollars: F64 = 0.0,
+  days_without_cooling: F64 = 0.0,
+}
+
+pub fn Year.of(outcomes: [Outcome], units: Int) -> Year {
+  var year = Year {}
+  for outcome in outcomes {
+    times = outcome.fault.times_a_year(units)
+    year.failures += times
+    if outcome.best() is some((tier, repair)) {
+      year.repairs_by_tier[Int(tier)] += times
+      year.dollars += times * F64(repair.cost()) / 100.0
+      year.days_without_cooling += times * repair.days_without_cooling
+    } else {
+      year.stranded += times
+    }
+  }
+
+  year
+}
