@@ -1,0 +1,14 @@
+// All that's worked out from a design.
+import ./design { Design, Tier }
+import ./kit { Kit }
+import ./outcome { Outcome, Year, outcomes_of }
+
+pub data Analysis { outcomes: List<Outcome>, year: Year, kits: List<Kit> }
+
+pub fn Analysis.of(design: Design) -> Analysis {
+  outcomes = outcomes_of(design)
+  kits = Tier.all.map(tier => Kit.of(design, outcomes, tier))
+  Analysis { year: Year.of(outcomes, design.fleet.units), kits, outcomes }
+}
+
+pub fn Analysis.stock_dollars(self) -> F64 { @kits.sum(kit => kit.dollars_at_all_sites()) }

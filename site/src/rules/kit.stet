@@ -1,0 +1,76 @@
+// The spares that each site keeps, for the faults that are sent to it.
+import ./design { Confidence, Design, Tier }
+import ./outcome { Outcome }
+
+// `quantity` is for one site, and `used_a_year` for all the sites of its tier.
+pub data Spare {
+  key item_id: Int,
+  name: Text,
+  cents_each: Int,
+  used_a_year: F64 = 0.0,
+  quantity: Int = 0,
+  faults: List<Text> = [],
+}
+
+pub fn Spare.dollars(self) -> F64 { F64(@cents_each) * F64(@quantity) / 100.0 }
+
+pub data Kit { key tier: Tier, site_count: Int, spares: List<Spare> }
+
+pub fn Kit.dollars(self) -> F64 { @spares.sum(spare => spare.dollars()) }
+
+pub fn Kit.dollars_at_all_sites(self) -> F64 { @dollars() * F64(@site_count) }
+
+pub fn Kit.of(design: Design, outcomes: [Outcome], tier: Tier) -> Kit {
+  site = design.site(tier)
+  var spares = spares_used(design, outcomes, tier)
+  for edit spare in spares {
+    expected = spare.used_a_year * F64(site.restock_months) / 12.0 / F64(site.count)
+
+    // No repair's downtime allows for ordering a part, so even a rare one has to be on the shelf.
+    spare.quantity = max(1, enough_for(expected, design.fleet.confidence))
+  }
+
+  Kit { tier, site_count: site.count, spares }
+}
+
+// The spares come in the outline's order. A fault that never happens needs none.
+fn spares_used(design: Design, outcomes: [Outcome], tier: Tier) -> List<Spare> {
+  (items, prices) = (design.assembly.items, design.assembly.spare_prices)
+  var spares = List.filled_by(items.size, row => Spare {
+    item_id: items[row].id,
+    name: items[row].name,
+    cents_each: prices[row].units,
+  })
+
+  for outcome in outcomes {
+    (best_tier, repair) = outcome.best() else continue
+    if best_tier != tier or outcome.fault.rate == 0 { continue }
+    for row in repair.replaced_rows() {
+      spares[row].used_a_year += outcome.fault.times_a_year(design.fleet.units)
+      spares[row].faults.push(outcome.fault.name)
+    }
+  }
+
+  spares.filter(spare => not spare.faults.is_empty())
+}
+
+// Returns the fewest spares that are enough, `confidence` times in 100, for failures that come at
+// random and average `expected`. That's a quantile of the Poisson distribution.
+fn enough_for(expected: F64, confidence: Confidence) -> Int {
+  // The chance of no failures is too small for a float once about 700 are expected. So this weighs
+  // only the counts near the average, each against the first of them.
+  reach = 8.0 * expected.sqrt() + 20.0
+  fewest = max(0.0, expected - reach).to_int() else panic("a fleet's size is limited")
+  var weights: List<F64> = [1.0]
+  while F64(fewest + weights.size) < expected + reach {
+    weights.push(weights[weights.size - 1] * expected / F64(fewest + weights.size))
+  }
+
+  var uncovered = weights.sum() * F64(confidence) / 100.0
+  for extra, weight in weights {
+    uncovered -= weight
+    if uncovered <= 0.0 { return fewest + extra }
+  }
+
+  panic("the confidence is under 100%")
+}
