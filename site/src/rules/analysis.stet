@@ -12,3 +12,7 @@ pub fn Analysis.of(design: Design) -> Analysis {
 }
 
 pub fn Analysis.stock_dollars(self) -> F64 { @kits.sum(kit => kit.dollars_at_all_sites()) }
+
+pub fn Analysis.outcome_of(self, fault_id: Int) -> Outcome? {
+  @outcomes.first_where(outcome => outcome.fault.id == fault_id)
+}

@@ -52,6 +52,8 @@ pub fn Outcome.best(self) -> (Tier, Repair)? {
   best
 }
 
+pub fn Outcome.best_tier(self) -> Tier? { (try @best()).0 }
+
 // An average year for the whole fleet. Faults that no site can repair are `stranded`. They have no
 // cost or end, so they count only there and in `failures`.
 pub data Year {

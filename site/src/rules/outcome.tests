@@ -1,7 +1,7 @@
 import ./fixtures { small_design }
 
 fn best_tiers(design: Design) -> List<Tier?> {
-  outcomes_of(design).map(outcome => outcome.best().map(((tier, _)) => tier))
+  outcomes_of(design).map(outcome => outcome.best_tier())
 }
 
 test "each fault goes to its cheapest site" {

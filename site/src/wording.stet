@@ -1,0 +1,54 @@
+// How figures and remedies are put into words.
+import ./rules/assembly { Assembly }
+import ./rules/repair { Repair }
+
+pub fn cents(amount: Int) -> Text {
+  "${(amount / 100).with_commas()}.{(amount % 100).zero_pad(2)}"
+}
+
+pub fn dollars(amount: F64) -> Text { "${whole(amount)}" }
+
+pub fn rounded_cents(amount: Int) -> Text { dollars(F64(amount) / 100.0) }
+
+fn whole(number: F64) -> Text {
+  number.round().to_int()?.with_commas() else number.to_fixed(0)
+}
+
+// A large figure has no use for a decimal place, and a tiny one shouldn't look like none.
+pub fn figure(number: F64) -> Text {
+  if number >= 99.95 or number == 0.0 { return whole(number) }
+  if number < 0.05 { "<0.1" } else { number.to_fixed(1) }
+}
+
+pub fn outage(days: F64) -> Text {
+  if days == 0.0 { return "no downtime" }
+  if days < 1.0 { "{figure(days * 24.0)} hours" } else { "{figure(days)} days" }
+}
+
+// Gives "a", "a and b" or "a, b and c".
+pub fn listed(names: [Text]) -> Text {
+  last = names.last() else return ""
+  if names.size == 1 { last } else { "{names[..names.size - 1].join(", ")} and {last}" }
+}
+
+pub fn spares_of(repair: Repair, assembly: Assembly) -> Text {
+  repair.replaced_rows().map(row => assembly.items[row].name).join(" + ")
+}
+
+// The largest thing that a repair replaces.
+pub table Scale | label: Str {
+  part          | "Part"
+  module        | "Module"
+  unit          | "Whole unit"
+}
+
+pub fn Scale.of(repair: Repair, assembly: Assembly) -> Scale {
+  rows = repair.replaced_rows()
+  if rows.has(0) { return :unit }
+  if rows.all(row => assembly.items[row].kind == :part) { :part } else { :module }
+}
+
+expect cents(123_405) == "$1,234.05" and rounded_cents(123_450) == "$1,235"
+expect figure(99.96) == "100" and figure(0.04) == "<0.1" and figure(0.0) == "0"
+expect outage(0.25) == "6.0 hours" and outage(6.04) == "6.0 days"
+expect listed(["a"]) == "a" and listed(["a", "b", "c"]) == "a, b and c"
