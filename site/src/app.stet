@@ -1,8 +1,8 @@
-import ./views/fault_table { FaultTable }
+import ./views/repairs { Repairs }
 
 view Page() {
   <main class="flow">
     <h1>"Which Spares to Stock"</h1>
-    <FaultTable/>
+    <Repairs/>
   </main>
 }

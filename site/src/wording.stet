@@ -1,5 +1,6 @@
 // How figures and remedies are put into words.
-import ./rules/assembly { Assembly }
+import ./rules/assembly { Assembly, Work }
+import ./rules/design { Fault }
 import ./rules/repair { Repair }
 
 pub fn cents(amount: Int) -> Text {
@@ -20,9 +21,18 @@ pub fn figure(number: F64) -> Text {
   if number < 0.05 { "<0.1" } else { number.to_fixed(1) }
 }
 
-pub fn outage(days: F64) -> Text {
-  if days == 0.0 { return "no downtime" }
+pub fn duration(days: F64) -> Text {
   if days < 1.0 { "{figure(days * 24.0)} hours" } else { "{figure(days)} days" }
+}
+
+pub fn toll(fault: Fault, repair: Repair) -> Text {
+  lost = if fault.stops_cooling { duration(repair.days_without_cooling) } else { "stays cold" }
+  "{rounded_cents(repair.cost())} · {lost}"
+}
+
+pub fn effort(work: Work) -> Text {
+  tools = if work.tools.is_empty() { "by hand" } else { work.tools.join(", ") }
+  "{work.minutes} min · {tools}"
 }
 
 // Gives "a", "a and b" or "a, b and c".
@@ -50,5 +60,5 @@ pub fn Scale.of(repair: Repair, assembly: Assembly) -> Scale {
 
 expect cents(123_405) == "$1,234.05" and rounded_cents(123_450) == "$1,235"
 expect figure(99.96) == "100" and figure(0.04) == "<0.1" and figure(0.0) == "0"
-expect outage(0.25) == "6.0 hours" and outage(6.04) == "6.0 days"
+expect duration(0.25) == "6.0 hours" and duration(6.04) == "6.0 days"
 expect listed(["a"]) == "a" and listed(["a", "b", "c"]) == "a, b and c"

@@ -2,9 +2,10 @@
 import fields
 import icons { Icon }
 import extra/data_table
-import ../rules/design { Tier }
+import ../rules/design { Fault, Tier }
 import ../rules/outcome { Outcome }
 import ../rules/units { Rate }
+import ../selection
 import ../wording { Scale }
 import ../workspace
 
@@ -31,13 +32,16 @@ pub view FaultTable() {
       if Tier.from_name(field) is some(tier) {
         <Remedy outcome={outcome} tier={tier}/>
       } else {
-        times = outcome.fault.times_a_year(workspace.design.fleet.units)
-        <div class="fault-name">
-          <b>{row.name}</b> <small>"{wording.figure(times)} a year"</small>
-        </div>
+        <FaultName fault={outcome.fault}/>
       }
     }
   </data_table.Table>
+  <div class="key">
+    <span class="cheapest">"Cheapest site"</span>
+    for scale in Scale.all {
+      <span><i class="scale" data-scale={scale}></i>{scale.label}</span>
+    }
+  </div>
 }
 
 fn columns() -> List<data_table.Column> {
@@ -49,21 +53,42 @@ fn columns() -> List<data_table.Column> {
   all
 }
 
-view Remedy(outcome: Outcome, tier: Tier) {
-  live is_best = outcome.best_tier() == tier
+// On a narrow screen the job sheet is below the table, where a change to it wouldn't be seen.
+fn show_job(fault_id: Int, tier: Tier?) {
+  selection.show_fault(fault_id, at: tier)
+  Window.scroll_into_view("job-sheet")
+}
 
-  <div class="remedy" class.best={@is_best}>
+view FaultName(fault: Fault) {
+  <button
+    class="plain fault-name"
+    aria-current={selection.outcome?.fault.id == fault.id}
+    on.click={show_job(fault.id, none)}
+  >
+    <b>"{fault.name} "</b>
+    <small>"{wording.figure(fault.times_a_year(workspace.design.fleet.units))} a year"</small>
+  </button>
+}
+
+view Remedy(outcome: Outcome, tier: Tier) {
+  live is_shown = selection.outcome?.fault.id == outcome.fault.id and selection.tier == tier
+
+  <button
+    class="plain remedy"
+    class.best={outcome.best_tier() == tier}
+    data-tier={tier}
+    aria-current={@is_shown}
+    on.click={show_job(outcome.fault.id, tier)}
+  >
     if outcome.at(tier) is some(repair) {
       scale = Scale.of(repair, workspace.design.assembly)
-      <div class="spares">
+      <span class="spares">
         <i class="scale" data-scale={scale} role="img" aria-label={scale.label}></i>
-        {wording.spares_of(repair, workspace.design.assembly)}
-      </div>
-      <small>
-        "{wording.rounded_cents(repair.cost())} · {wording.outage(repair.days_without_cooling)}"
-      </small>
+        "{wording.spares_of(repair, workspace.design.assembly)} "
+      </span>
+      <small>{wording.toll(outcome.fault, repair)}</small>
     } else {
-      <div class="unrepairable"><Icon name={icons.ban}/>"Unrepairable"</div>
+      <span class="unrepairable"><Icon name={icons.ban}/>"Unrepairable"</span>
     }
-  </div>
+  </button>
 }

@@ -1,0 +1,14 @@
+import json
+import test_tabs { BrowserTab, open_blank_tab }
+import ../rules/design { Design }
+import ../rules/fixtures { small_design }
+import ../workspace { Study }
+
+pub fn open_with(design: Design) -> BrowserTab {
+  tab = open_blank_tab()
+  tab.store(:local, "study", json.encode(Study { design }))
+  tab.visit("/")
+  tab
+}
+
+pub fn open_small() -> BrowserTab { open_with(small_design()) }

@@ -1,0 +1,119 @@
+// One fault at one site: the steps of its repair, and the bill.
+import icons { Icon }
+import ../rules/design { Tier }
+import ../rules/outcome { Outcome }
+import ../rules/repair { Bill, Repair, Step }
+import ../selection
+import ../wording
+import ../workspace
+
+pub view JobSheet(outcome: Outcome) {
+  <article class="job-sheet" id="job-sheet" aria-label="Job sheet">
+    <header>
+      <hgroup>
+        <h2>{outcome.fault.name}</h2>
+        <p class="verdict">{verdict(outcome)}</p>
+      </hgroup>
+    </header>
+    <div class="site-choice" role="group" aria-label="Site">
+      for tier in Tier.all { <SiteButton outcome={outcome} tier={tier}/> }
+    </div>
+    if selection.repair is some(repair) {
+      <Steps repair={repair}/>
+      <Breakdown bill={repair.bill()}/>
+    }
+  </article>
+}
+
+fn verdict(outcome: Outcome) -> Text {
+  (tier, repair) = outcome.best() else return "No site can repair this."
+  effect = if outcome.fault.stops_cooling {
+    "after {wording.duration(repair.days_without_cooling)} without cooling"
+  } else {
+    "and the cooling stays on"
+  }
+
+  "Cheapest at the {tier.label.lower_ascii()}, {effect}."
+}
+
+view SiteButton(outcome: Outcome, tier: Tier) {
+  <button
+    class="plain"
+    class.best={outcome.best_tier() == tier}
+    aria-pressed={selection.tier == tier}
+    on.click={selection.show_fault(outcome.fault.id, at: tier)}
+  >
+    <small>"{tier.short_label} "</small>
+    <b>
+      if outcome.at(tier) is some(repair) {
+        {wording.rounded_cents(repair.cost())}
+      } else {
+        "Can’t"
+      }
+    </b>
+  </button>
+}
+
+view Steps(repair: Repair) {
+  live days = workspace.design.site(selection.tier).travel_days
+
+  <ol class="steps">
+    <li>
+      <Icon name={icons.truck}/>
+      <div>"Travel and wait " <small>{wording.duration(F64(@days.units) / 100.0)}</small></div>
+      <div>{wording.cents(repair.journey.total())}</div>
+    </li>
+    for step in repair.steps key step.row { <StepLine step={step}/> }
+  </ol>
+}
+
+view StepLine(step: Step) {
+  item = workspace.design.assembly.items[step.row]
+  is_opening = step.action == :open
+  work = if is_opening { item.opening } else { item.swapping }
+
+  <li data-action={step.action}>
+    <Icon name={if is_opening { icons.package_open } else { icons.refresh_cw }}/>
+    <div>
+      if is_opening { "Open " } else { "Replace " }
+      <b>"{item.name} "</b>
+      <small>{wording.effort(work)}</small>
+    </div>
+    <div>{wording.cents(step.bill.total())}</div>
+  </li>
+}
+
+table Charge | label: Str {
+  parts      | "Parts"
+  labor      | "Labor"
+  travel     | "Travel"
+  downtime   | "Downtime"
+}
+
+fn Charge.cents_in(self, bill: Bill) -> Int {
+  match self {
+    :parts => bill.parts
+    :labor => bill.labor
+    :travel => bill.travel
+    :downtime => bill.downtime
+  }
+}
+
+view Breakdown(bill: Bill) {
+  <footer>
+    <p class="total"><span>"Total "</span> <span>{wording.cents(bill.total())}</span></p>
+    <div class="shares" aria-hidden="true">
+      for charge in Charge.all {
+        <i data-charge={charge} style.flex-grow={charge.cents_in(bill)}></i>
+      }
+    </div>
+    <dl class="charges">
+      for charge in Charge.all {
+        <div>
+          <dt><i data-charge={charge}></i>{charge.label}</dt>
+          <dd>{wording.cents(charge.cents_in(bill))}</dd>
+        </div>
+      }
+    </dl>
+  </footer>
+}

@@ -1,0 +1,64 @@
+import test_tabs { css, in_row }
+import ../rules/fixtures { small_design }
+import ./helpers { open_small, open_with }
+
+with test_tabs
+
+test "each fault has a remedy at each site, or is marked unrepairable" {
+  tab = open_small()
+  expect tab.texts(css(".fault-name")) == [
+    "Fuse blows 40.0 a year",
+    "Lightning 10.0 a year",
+    "Seized 4.0 a year",
+    "Display dims 20.0 a year",
+  ]
+  expect tab.texts(css(".remedy[data-tier=clinic]"))
+    == ["Fuse $81 · 12.6 hours", "Box $179 · 12.4 hours", "Unrepairable", "Box $105 · stays cold"]
+  expect tab.texts(css(".remedy[data-tier=workshop]")) == [
+    "Fuse $639 · 4.0 days",
+    "Fuse + Board $728 · 4.0 days",
+    "Circuit $965 · 4.1 days",
+    "Board $142 · stays cold",
+  ]
+  expect tab.texts(css(".remedy[data-tier=factory]")) == [
+    "Fuse $4,761 · 30.0 days",
+    "Box $4,850 · 30.0 days",
+    "Circuit $5,163 · 30.1 days",
+    "Box $527 · stays cold",
+  ]
+  expect tab.texts(css(".remedy.best small"))
+    == ["$81 · 12.6 hours", "$179 · 12.4 hours", "$965 · 4.1 days", "$105 · stays cold"]
+  expect tab.texts(css(".remedy.best .spares:has([data-scale=module])"))
+    == ["Box", "Circuit", "Box"]
+}
+
+test "the job sheet lists each shared cover once, and adds up both ways" {
+  tab = open_small()
+  tab.click(in_row("Lightning", css(".remedy[data-tier=workshop]")))
+  expect tab.texts(css(".verdict")) == ["Cheapest at the clinic, after 12.4 hours without cooling."]
+  expect tab.texts(css(".steps li")) == [
+    "Travel and wait 4.0 days $626.00",
+    "Open Fridge 10 min · by hand $3.00",
+    "Open Box 20 min · Screwdriver $6.00",
+    "Replace Fuse 5 min · by hand $3.50",
+    "Replace Board 30 min · Iron $89.00",
+  ]
+  expect tab.texts(css(".total")) == ["Total $727.50"]
+  expect tab.texts(css(".charges div"))
+    == ["Parts $82.00", "Labor $13.00", "Travel $50.00", "Downtime $582.50"]
+}
+
+test "a fault's name shows it at its cheapest site, and the sheet's buttons at the others" {
+  tab = open_small()
+  tab.click(in_row("Seized", css(".fault-name")))
+  expect tab.texts(css(".site-choice [aria-pressed=true]")) == ["Workshop $965"]
+  tab.click("Factory $5,163")
+  expect tab.texts(css(".total")) == ["Total $5,163.00"]
+}
+
+test "with no faults there's no job sheet" {
+  var design = small_design()
+  design.faults = []
+  tab = open_with(design)
+  expect tab.is_visible("No faults are listed yet.") and tab.count(css(".job-sheet")) == 0
+}
