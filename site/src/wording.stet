@@ -1,6 +1,7 @@
 // How figures and remedies are put into words.
 import ./rules/assembly { Assembly, Work }
 import ./rules/design { Fault }
+import ./rules/obstacles { Obstacle }
 import ./rules/repair { Repair }
 
 pub fn cents(amount: Int) -> Text {
@@ -33,6 +34,14 @@ pub fn toll(fault: Fault, repair: Repair) -> Text {
 pub fn effort(work: Work) -> Text {
   tools = if work.tools.is_empty() { "by hand" } else { work.tools.join(", ") }
   "{work.minutes} min · {tools}"
+}
+
+pub fn obstacle(found: Obstacle) -> Text {
+  match found {
+    :is_sealed(name) => "{name} is sealed."
+    :cannot_open(name, missing) => "Opening {name} needs {listed(missing)}."
+    :cannot_replace(name, missing) => "Replacing {name} needs {listed(missing)}."
+  }
 }
 
 // Gives "a", "a and b" or "a, b and c".

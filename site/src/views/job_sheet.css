@@ -47,3 +47,8 @@ footer { display: grid; gap: 0.45rem; padding-top: 0.5rem; border-top: 1px solid
 [data-charge="labor"] { background: var(--opened); }
 [data-charge="travel"] { background: var(--muted-foreground); }
 [data-charge="downtime"] { background: var(--broken); }
+
+.why { display: block; font-style: italic; }
+.obstacles { padding: 0.7rem 0.9rem; border-radius: var(--radius); background: color-mix(in srgb, var(--broken) 9%, transparent); }
+.obstacles h3 { margin: 0; color: var(--broken); font-size: 0.9rem; }
+.obstacles ul { margin: 0.3rem 0 0; padding-left: 1.1rem; font-size: 0.85rem; }

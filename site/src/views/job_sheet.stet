@@ -1,11 +1,13 @@
 // One fault at one site: the steps of its repair, and the bill.
 import icons { Icon }
-import ../rules/design { Tier }
+import ../rules/design { Fault, Tier }
+import ../rules/obstacles
 import ../rules/outcome { Outcome }
-import ../rules/repair { Bill, Repair, Step }
+import ../rules/repair { Bill, Job, Repair, Step }
 import ../selection
 import ../wording
 import ../workspace
+import ./cutaway { Cutaway }
 
 pub view JobSheet(outcome: Outcome) {
   <article class="job-sheet" id="job-sheet" aria-label="Job sheet">
@@ -18,9 +20,16 @@ pub view JobSheet(outcome: Outcome) {
     <div class="site-choice" role="group" aria-label="Site">
       for tier in Tier.all { <SiteButton outcome={outcome} tier={tier}/> }
     </div>
+    <Cutaway
+      assembly={workspace.design.assembly}
+      fault={outcome.fault}
+      plan={selection.repair?.plan else []}
+    />
     if selection.repair is some(repair) {
-      <Steps repair={repair}/>
+      <Steps fault={outcome.fault} repair={repair}/>
       <Breakdown bill={repair.bill()}/>
+    } else {
+      <Obstacles fault={outcome.fault}/>
     }
   </article>
 }
@@ -54,7 +63,18 @@ view SiteButton(outcome: Outcome, tier: Tier) {
   </button>
 }
 
-view Steps(repair: Repair) {
+view Obstacles(fault: Fault) {
+  live found = obstacles.to_any_repair(Job(workspace.design, fault, selection.tier))
+
+  <div class="obstacles">
+    <h3>"Unrepairable at the {selection.tier.label.lower_ascii()}"</h3>
+    <ul>
+      for at, obstacle in @found key at { <li>{wording.obstacle(obstacle)}</li> }
+    </ul>
+  </div>
+}
+
+view Steps(fault: Fault, repair: Repair) {
   live days = workspace.design.site(selection.tier).travel_days
 
   <ol class="steps">
@@ -63,11 +83,11 @@ view Steps(repair: Repair) {
       <div>"Travel and wait " <small>{wording.duration(F64(@days.units) / 100.0)}</small></div>
       <div>{wording.cents(repair.journey.total())}</div>
     </li>
-    for step in repair.steps key step.row { <StepLine step={step}/> }
+    for step in repair.steps key step.row { <StepLine fault={fault} step={step}/> }
   </ol>
 }
 
-view StepLine(step: Step) {
+view StepLine(fault: Fault, step: Step) {
   item = workspace.design.assembly.items[step.row]
   is_opening = step.action == :open
   work = if is_opening { item.opening } else { item.swapping }
@@ -78,9 +98,18 @@ view StepLine(step: Step) {
       if is_opening { "Open " } else { "Replace " }
       <b>"{item.name} "</b>
       <small>{wording.effort(work)}</small>
+      if not is_opening and not fault.breaks.has(item.id) {
+        <small class="why">{why_whole(fault, step.row)}</small>
+      }
     </div>
     <div>{wording.cents(step.bill.total())}</div>
   </li>
+}
+
+fn why_whole(fault: Fault, row: Size) -> Text {
+  job = Job(workspace.design, fault, selection.tier)
+  obstacles.to_working_inside(job, row).map(wording.obstacle)
+    else "That’s cheaper than working inside it."
 }
 
 table Charge | label: Str {

@@ -62,3 +62,28 @@ test "with no faults there's no job sheet" {
   tab = open_with(design)
   expect tab.is_visible("No faults are listed yet.") and tab.count(css(".job-sheet")) == 0
 }
+
+test "the cutaway marks what's broken, opened, replaced and sealed" {
+  tab = open_small()
+  tab.click(in_row("Lightning", css(".fault-name")))
+  expect tab.texts(css(".tag.broken")) == ["Fuse", "Board"]
+  expect tab.texts(css("[data-action=open] > .tag")) == ["Fridge"]
+  expect tab.texts(css("[data-action=replace] > .tag")) == ["Box"]
+  expect tab.texts(css("[data-kind=sealed_module] .tag")) == ["Circuit", "Compressor"]
+  tab.click("Workshop $728")
+  expect tab.texts(css("[data-action=open] > .tag")) == ["Fridge", "Box"]
+  expect tab.texts(css("[data-action=replace] > .tag")) == ["Fuse", "Board"]
+}
+
+test "the sheet says why a module goes whole, and why a site can't repair at all" {
+  tab = open_small()
+  tab.click(in_row("Lightning", css(".fault-name")))
+  expect tab.texts(css(".why")) == ["Replacing Board needs Iron."]
+  tab.click("Factory $4,850")
+  expect tab.texts(css(".why")) == ["That’s cheaper than working inside it."]
+  tab.click(in_row("Seized", css(".fault-name")))
+  expect tab.texts(css(".why")) == ["Circuit is sealed."]
+  tab.click("Clinic Can’t")
+  expect tab.texts(css(".obstacles li"))
+    == ["Circuit is sealed.", "Replacing Circuit needs Torch.", "Replacing Fridge needs Trolley."]
+}

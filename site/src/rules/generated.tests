@@ -1,0 +1,101 @@
+// Tries the rules on small designs that are made up at random.
+import ./assembly { Assembly, Item, Kind, Work }
+import ./design { Design, Fault, Fleet, Site }
+import ./obstacles
+import ./repair { Job }
+import ./units
+
+type Need = nothing | owned_tool | missing_tool
+
+pub data RowSeed {
+  climb: u8,
+  kind: Kind,
+  price: u8,
+  to_swap: (u8, Need),
+  to_open: (u8, Need),
+  is_broken: Bool,
+}
+
+fn work_from(seed: (u8, Need)) -> Work {
+  tools: List<Text> = match seed.1 {
+    :nothing => []
+    :owned_tool => ["Pliers"]
+    :missing_tool => ["Pliers", "Lathe"]
+  }
+
+  Work { minutes: seed.0, tools }
+}
+
+// The design has one fault, which always breaks the last row. Each item's id is its row.
+pub fn design_from(unit: RowSeed, rest: [RowSeed]) -> Design {
+  var items = List<Item>(), breaks = List<units.Id>()
+  seeds = [unit] + rest[..min(rest.size, 8)]
+  for row, seed in seeds {
+    deepest = items.last().map(last => if last.kind == :part { last.level } else { last.level + 1 })
+    items.push(Item {
+      id: row,
+      name: "Item {row}",
+      level: deepest.map(level => max(1, level - seed.climb % 3)) else 0,
+      kind: if row == 0 { :module } else { seed.kind },
+      price: units.Usd.units(Int(seed.price) * 10),
+      swapping: work_from(seed.to_swap),
+      opening: work_from(seed.to_open),
+    })
+
+    if seed.is_broken or row == seeds.size - 1 { breaks.push(row) }
+  }
+
+  site = Site { tools: ["Pliers"], hourly_rate: 60 }
+  Design {
+    assembly: Assembly.of(items) else panic("no level is too deep"),
+    faults: [Fault { id: 99, name: "Fault", breaks, rate: 1 }],
+    clinic: site,
+    workshop: site,
+    factory: site,
+    fleet: Fleet { units: 1, downtime_cost: 0 },
+  }
+}
+
+fn covers_of(assembly: Assembly, row: Size) -> List<Size> {
+  if row == 0 {
+    []
+  } else {
+    covers_of(assembly, assembly.parents[row]) + [assembly.parents[row]]
+  }
+}
+
+// Returns the cost of replacing just the rows whose bits are set, if that's allowed and enough.
+fn cost_of_swapping(design: Design, bits: Int) -> Int? {
+  assembly = design.assembly
+  var cents = 0, covers = Set<Size>()
+  for row, item in assembly.items {
+    is_new = (covers_of(assembly, row) + [row]).any(outer => (bits >> outer) % 2 == 1)
+    if design.faults[0].breaks.has(row) and not is_new { return none }
+    if (bits >> row) % 2 == 0 { continue }
+    if item.swapping.tools.has("Lathe") { return none }
+    cents += assembly.spare_prices[row].units + 100 * item.swapping.minutes
+    for cover in covers_of(assembly, row) { covers.add(cover) }
+  }
+
+  for row in covers {
+    cover = assembly.items[row]
+    if cover.kind == :sealed_module or cover.opening.tools.has("Lathe") { return none }
+    cents += 100 * cover.opening.minutes
+  }
+
+  cents
+}
+
+test "a repair costs the least of every set of spares" (unit: RowSeed, rest: List<RowSeed>) {
+  design = design_from(unit, rest)
+  costs = List.filled_by(1 << design.assembly.items.size, bits => cost_of_swapping(design, bits))
+  repair = Job(design, design.faults[0], :clinic).cheapest_repair()
+  expect repair?.cost() == costs.filter_map(cost => cost).min()
+  expect repair?.bill().total() == repair?.cost()
+}
+
+test "there are obstacles just when there's no repair" (unit: RowSeed, rest: List<RowSeed>) {
+  design = design_from(unit, rest)
+  job = Job(design, design.faults[0], :clinic)
+  expect obstacles.to_any_repair(job).is_empty() == (job.cheapest_repair() is not none)
+}
