@@ -1,0 +1,69 @@
+import ./fixtures { board, circuit, compressor, control_box, fridge, fuse, sketch, small_design }
+import ./generated { RowSeed, design_from }
+
+test "a part that moves takes its price with it" {
+  var design = small_design()
+  move_item(edit design, board, circuit, before: compressor)
+  expect sketch(design.assembly) == "Fridge -Box --Fuse -Circuit --Board --Compressor"
+  expect design.assembly.spare_prices == [902, 22, 2, 380, 80, 200]
+}
+
+test "a module moves with its contents, up or down" {
+  var design = small_design()
+  move_item(edit design, circuit, fridge, before: control_box)
+  expect sketch(design.assembly) == "Fridge -Circuit --Compressor -Box --Fuse --Board"
+  move_item(edit design, circuit, control_box)
+  expect sketch(design.assembly) == "Fridge -Box --Fuse --Board --Circuit ---Compressor"
+}
+
+test "an impossible move is refused" {
+  var design = small_design()
+  expect move_item(edit design, fridge, circuit) fails :whole_unit
+  expect move_item(edit design, fuse, board) fails :into_part
+  expect move_item(edit design, circuit, circuit) fails :into_itself
+  expect move_item(edit design, 77, circuit) fails :gone
+}
+
+test "a move changes one item's parent, or nothing" (
+  unit: RowSeed,
+  rest: List<RowSeed>,
+  picks: (u8, u8, u8),
+) {
+  earlier = design_from(unit, rest)
+  size = earlier.assembly.items.size
+  (id, into, before) = (picks.0 % size, picks.1 % size, picks.2 % size)
+  var design = copy earlier
+  move_item(edit design, id, into, before: before) catch _ {
+    expect design == earlier
+    return
+  }
+
+  expect design.assembly.items.size == size and design.faults == earlier.faults
+  for item in earlier.assembly.items {
+    parent = if item.id == id { some(into) } else { earlier.assembly.parent_of(item.id)?.id }
+    expect design.assembly.parent_of(item.id)?.id == parent
+  }
+}
+
+test "an item is added at the end of its module, and edited in place" {
+  var design = small_design()
+  add_item(edit design, Item { id: 7, name: "Lamp" }, control_box)
+  update_item(edit design, Item { id: fuse, name: "Breaker" })
+  expect sketch(design.assembly) == "Fridge -Box --Breaker --Board --Lamp -Circuit --Compressor"
+}
+
+test "a fault lasts until all that it breaks is removed" {
+  var design = small_design()
+  remove_item(edit design, fuse)
+  expect design.faults.map(fault => fault.breaks) == [[board], [compressor], [board]]
+  remove_item(edit design, control_box)
+  expect sketch(design.assembly) == "Fridge -Circuit --Compressor"
+  expect design.faults.map(fault => fault.name) == ["Seized"]
+}
+
+test "ungrouping keeps the contents and their faults" {
+  var design = small_design()
+  ungroup(edit design, control_box)
+  expect sketch(design.assembly) == "Fridge -Fuse -Board -Circuit --Compressor"
+  expect design.faults == small_design().faults
+}
