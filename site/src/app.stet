@@ -1,8 +1,33 @@
+// The page's frame: the outline on one side, and what follows from it on the other.
+import widgets/shortcuts { Command }
+import widgets/toasts
+import widgets/tooltips
+import ./views/outline { Outline }
 import ./views/repairs { Repairs }
+import ./views/top_bar { TopBar }
+import ./workspace
+
+type Shortcut = undo | redo
+
+const commands = [
+  Command { id: Shortcut.undo, label: "Undo", keys: "mod+z" },
+  Command { id: Shortcut.redo, label: "Redo", keys: "mod+shift+z" },
+]
 
 view Page() {
-  <main class="flow">
-    <h1>"Which Spares to Stock"</h1>
-    <Repairs/>
-  </main>
+  var listener = shortcuts.Listener()
+
+  <div
+    class="app"
+    on.keydown={match @listener.press(event, commands) else return {
+      :undo => workspace.step_back()
+      :redo => workspace.step_forward()
+    }}
+  >
+    <TopBar/>
+    <Outline/>
+    <main><Repairs/></main>
+    <toasts.ToastList/>
+    <tooltips.Tooltips/>
+  </div>
 }

@@ -3,8 +3,14 @@
 import ./rules/design { Tier }
 import ./workspace
 
+var chosen_item: Int? = none
 var chosen_fault: Int? = none
 var chosen_tier: Tier? = none
+
+pub live row: Size =
+  workspace.design.assembly.items.find_where(each => each.id == @chosen_item) else 0
+
+pub live item = workspace.design.assembly.items[@row]
 
 pub live outcome = workspace.analysis.outcomes.first_where(each => each.fault.id == @chosen_fault)
   else workspace.analysis.outcomes.first()
@@ -12,5 +18,7 @@ pub live outcome = workspace.analysis.outcomes.first_where(each => each.fault.id
 // Until a site is chosen, the view follows the fault to whichever is cheapest.
 pub live tier: Tier = @chosen_tier else @outcome?.best_tier() else :clinic
 pub live repair = @outcome?.at(@tier)
+
+pub fn show_item(id: Int) { @chosen_item = id }
 
 pub fn show_fault(id: Int, at: Tier? = none) { (@chosen_fault, @chosen_tier) = (id, at) }

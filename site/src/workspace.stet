@@ -1,14 +1,54 @@
 // The design that's being worked on, and all that follows from it. It's saved in the browser.
 import json { Json }
 import storage
+import extra/undo { History }
+import widgets/toasts
 import ./example
 import ./rules/analysis { Analysis }
 import ./rules/design { Design }
+import ./rules/edits { Refusal }
 
 pub data Study { design: Design }
 pub Study is Json
 
-live saved = storage.slot("study", Study { design: example.solar_refrigerator() })
+var history = History<Study>.new()
+
+// An undo here would erase what another tab has just saved, so that ends the history.
+live saved = storage.slot(
+  "study",
+  Study { design: example.solar_refrigerator() },
+  on.outside_change: @history.clear(),
+)
 
 pub live design = @saved.value.design
 pub live analysis = Analysis.of(@design)
+pub live can_undo = @history.can_undo()
+pub live can_redo = @history.can_redo()
+
+// Makes one step that can be undone. If it's refused, this says why and returns false.
+pub fn change(make_change: fn(edit Design) fails Refusal) -> ignorable Bool {
+  var changed = @design
+  make_change(edit changed) catch refusal {
+    toasts.show(refusal.message, kind: :warning)
+    return false
+  }
+
+  replace_study(Study { ..@saved.value, design: changed })
+  true
+}
+
+fn replace_study(next: Study) {
+  if next == @saved.value { return }
+  @history.record(@saved.value)
+  @saved.set(next)
+}
+
+pub fn step_back() {
+  var restored = copy @saved.value
+  if @history.undo(edit restored) { @saved.set(restored) }
+}
+
+pub fn step_forward() {
+  var restored = copy @saved.value
+  if @history.redo(edit restored) { @saved.set(restored) }
+}

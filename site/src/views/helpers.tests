@@ -1,5 +1,5 @@
 import json
-import test_tabs { BrowserTab, open_blank_tab }
+import test_tabs { BrowserTab, css, open_blank_tab }
 import ../rules/design { Design }
 import ../rules/fixtures { small_design }
 import ../workspace { Study }
@@ -12,3 +12,9 @@ pub fn open_with(design: Design) -> BrowserTab {
 }
 
 pub fn open_small() -> BrowserTab { open_with(small_design()) }
+
+pub fn item_row(name: Str) -> Text { css(".item-row .name", text: name) }
+
+pub fn clinic_remedies(tab: BrowserTab) -> List<Text> {
+  tab.texts(css(".remedy[data-tier=clinic] > span"))
+}
