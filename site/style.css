@@ -18,3 +18,6 @@ small { color: var(--muted-foreground); }
 [data-tier="clinic"] { --tier: light-dark(#17936a, #4fcf9f); }
 [data-tier="workshop"] { --tier: light-dark(#2f7fc4, #6fb4f0); }
 [data-tier="factory"] { --tier: light-dark(#7a54c0, #b79af0); }
+
+.better { color: var(--better); font-weight: 600; }
+.worse { color: var(--broken); font-weight: 600; }

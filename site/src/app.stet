@@ -5,6 +5,7 @@ import widgets/tooltips
 import ./views/outline { Outline }
 import ./views/repairs { Repairs }
 import ./views/top_bar { TopBar }
+import ./views/totals { Totals }
 import ./workspace
 
 type Shortcut = undo | redo
@@ -25,6 +26,7 @@ view Page() {
     }}
   >
     <TopBar/>
+    <Totals/>
     <Outline/>
     <main><Repairs/></main>
     <toasts.ToastList/>

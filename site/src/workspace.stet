@@ -8,20 +8,23 @@ import ./rules/analysis { Analysis }
 import ./rules/design { Design }
 import ./rules/edits { Refusal }
 
-pub data Study { design: Design }
+// `baseline` is the design that changes are measured against.
+pub data Study { design: Design, baseline: Design }
 pub Study is Json
+
+pub fn Study.of(design: Design) -> Study { Study { design, baseline: design } }
 
 var history = History<Study>.new()
 
 // An undo here would erase what another tab has just saved, so that ends the history.
-live saved = storage.slot(
-  "study",
-  Study { design: example.solar_refrigerator() },
-  on.outside_change: @history.clear(),
-)
+live saved =
+  storage.slot("study", Study.of(example.solar_refrigerator()), on.outside_change: @history.clear())
 
 pub live design = @saved.value.design
 pub live analysis = Analysis.of(@design)
+pub live baseline = @saved.value.baseline
+pub live baseline_analysis = Analysis.of(@baseline)
+pub live is_changed = @design != @baseline
 pub live can_undo = @history.can_undo()
 pub live can_redo = @history.can_redo()
 

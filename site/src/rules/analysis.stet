@@ -1,5 +1,5 @@
 // All that's worked out from a design.
-import ./design { Design, Tier }
+import ./design { Design, Fault, Tier }
 import ./kit { Kit }
 import ./outcome { Outcome, Year, outcomes_of }
 
@@ -15,4 +15,14 @@ pub fn Analysis.stock_dollars(self) -> F64 { @kits.sum(kit => kit.dollars_at_all
 
 pub fn Analysis.outcome_of(self, fault_id: Int) -> Outcome? {
   @outcomes.first_where(outcome => outcome.fault.id == fault_id)
+}
+
+// The faults that no site can repair.
+pub fn Analysis.stranded(self) -> List<Fault> {
+  @outcomes.filter(outcome => outcome.best() is none).map(outcome => outcome.fault)
+}
+
+// The totals leave out stranded faults, so a change that strands one would look like a saving.
+pub fn Analysis.is_comparable_with(self, other: Analysis) -> Bool {
+  @stranded().map(fault => fault.id) == other.stranded().map(fault => fault.id)
 }

@@ -1,5 +1,6 @@
-.faults { border-radius: var(--panel-radius); background: var(--card); }
+.faults { margin: 0; padding: 0 0.3rem; border: 1px solid var(--border); border-radius: var(--panel-radius); background: var(--card); }
 .faults :global(td) { padding: 0.2rem 0.3rem; }
+.faults :global(th) { padding-inline: 0.75rem; }
 
 .fault-name, .remedy {
   display: grid;

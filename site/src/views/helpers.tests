@@ -6,7 +6,7 @@ import ../workspace { Study }
 
 pub fn open_with(design: Design) -> BrowserTab {
   tab = open_blank_tab()
-  tab.store(:local, "study", json.encode(Study { design }))
+  tab.store(:local, "study", json.encode(Study.of(design)))
   tab.visit("/")
   tab
 }

@@ -1,0 +1,22 @@
+// How far a figure has moved. Less is better for every figure on this page.
+import ../wording
+
+pub type Unit = days | dollars
+
+pub fn Unit.text(self, amount: F64) -> Text {
+  match self {
+    :days => wording.figure(amount)
+    :dollars => wording.dollars(amount)
+  }
+}
+
+pub view Difference(amount: F64, unit: Unit) {
+  // Sums that are equal can differ in their last bits.
+  if amount.abs() < 0.000001 {
+    <span class="muted">"No change"</span>
+  } else if amount < 0.0 {
+    <span class="better">"−{unit.text(-amount)}"</span>
+  } else {
+    <span class="worse">"+{unit.text(amount)}"</span>
+  }
+}

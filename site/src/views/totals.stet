@@ -1,0 +1,88 @@
+// The fleet's figures for a year, and how they've moved since the baseline.
+import ../rules/design { Tier }
+import ../rules/outcome { Year }
+import ../wording
+import ../workspace
+import ./difference { Difference, Unit }
+
+pub view Totals() {
+  (now, before) = (workspace.analysis, workspace.baseline_analysis)
+  stranded = now.stranded().map(fault => "“{fault.name}”")
+
+  <section class="totals" aria-label="Fleet totals">
+    <dl>
+      <Total
+        label="Days without cooling"
+        unit={:days}
+        now={now.year.days_without_cooling}
+        before={before.year.days_without_cooling}
+      >
+        "a year, over {workspace.design.fleet.units.with_noun("refrigerator", "refrigerators")}"
+      </Total>
+      <Total
+        label="Cost of faults"
+        unit={:dollars}
+        now={now.year.dollars}
+        before={before.year.dollars}
+      >
+        "a year, with travel and downtime"
+      </Total>
+      <Total
+        label="Spares on shelves"
+        unit={:dollars}
+        now={now.stock_dollars()}
+        before={before.stock_dollars()}
+      >
+        "in all the sites’ kits"
+      </Total>
+      <Shares year={now.year}/>
+    </dl>
+    if not stranded.is_empty() {
+      <p class="alert danger" role="status">
+        "No site can repair {wording.listed(stranded)}, so the days, cost and spares above leave that out."
+      </p>
+    }
+  </section>
+}
+
+view Total(label: Str, unit: Unit, now: F64, before: F64, children: view()) {
+  <div class="tile">
+    <dt>{label}</dt>
+    <dd class="amount">
+      <b>"{unit.text(now)} "</b>
+      if not workspace.analysis.is_comparable_with(workspace.baseline_analysis) {
+        <span class="muted" data-tip="This design and the baseline leave out different faults.">
+          "Can’t compare"
+        </span>
+      } else if workspace.is_changed {
+        <span data-tip="The baseline has {unit.text(before)}.">
+          <Difference amount={now - before} unit={unit}/>
+        </span>
+      }
+    </dd>
+    <dd class="note">children()</dd>
+  </div>
+}
+
+view Shares(year: Year) {
+  <div class="tile">
+    <dt>"Repairs a year, by site"</dt>
+    <dd class="bar" aria-hidden="true">
+      for tier in Tier.all {
+        share = if year.failures == 0.0 {
+          0.0
+        } else {
+          year.repairs_by_tier[Int(tier)] / year.failures
+        }
+        <i data-tier={tier} style.width="{share * 100.0}%"></i>
+      }
+    </dd>
+    <dd class="note by-site">
+      for tier in Tier.all {
+        <span data-tier={tier}>
+          <b>{wording.figure(year.repairs_by_tier[Int(tier)])}</b>" {tier.name} "
+        </span>
+      }
+    </dd>
+  </div>
+}

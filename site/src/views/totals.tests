@@ -1,0 +1,30 @@
+import test_tabs { css }
+import ../rules/fixtures
+import ./helpers { item_row, open_small }
+
+with test_tabs
+
+test "the totals follow a regrouping, and say how far they've moved" {
+  tab = open_small()
+  expect tab.texts(css(".amount")) == ["42.5", "$10,980", "$8,080"]
+  expect tab.texts(css(".by-site span")) == ["70.0 clinic", "4.0 workshop", "0 factory"]
+
+  // Four repairs of $965 and 4.09 days become four of $282 and 0.53 days. Ten clinics each stock
+  // two compressors, in place of two workshops' three circuits.
+  tab.click(item_row("Compressor"))
+  tab.type("Inside", "Fridge")
+  expect tab.texts(css(".amount")) == ["28.3 −14.2", "$8,248 −$2,732", "$10,280 +$2,200"]
+  expect tab.texts(css(".by-site span")) == ["74.0 clinic", "0 workshop", "0 factory"]
+}
+
+test "a change that leaves a fault with no repair isn't shown as a saving" {
+  var design = fixtures.small_design()
+  design.factory.tools = []
+  tab = helpers.open_with(design)
+  tab.click("Seal")
+  expect tab.texts(css(".amount")) == ["0 Can’t compare", "$0 Can’t compare", "$0 Can’t compare"]
+  expect tab.has_text(
+    css(".totals .alert"),
+    "No site can repair “Fuse blows”, “Lightning”, “Seized” and “Display dims”",
+  )
+}
