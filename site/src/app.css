@@ -1,5 +1,3 @@
-main { container: results / inline-size; min-width: 0; padding: 0 1rem 1rem; }
-
 /* With room for both, the outline stays put while the results scroll. */
 @media screen and (min-width: 56rem) and (min-height: 30rem) {
   .app {
@@ -12,5 +10,4 @@ main { container: results / inline-size; min-width: 0; padding: 0 1rem 1rem; }
   }
   .app > :global(.top-bar) { grid-area: bar; }
   .app > :global(.outline) { grid-area: outline; border-right: 1px solid var(--border); }
-  main { position: relative; grid-area: results; overflow-y: auto; }
 }

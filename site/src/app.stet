@@ -3,7 +3,7 @@ import widgets/shortcuts { Command }
 import widgets/toasts
 import widgets/tooltips
 import ./views/outline { Outline }
-import ./views/repairs { Repairs }
+import ./views/results { Results }
 import ./views/top_bar { TopBar }
 import ./views/totals { Totals }
 import ./workspace
@@ -28,7 +28,7 @@ view Page() {
     <TopBar/>
     <Totals/>
     <Outline/>
-    <main><Repairs/></main>
+    <Results/>
     <toasts.ToastList/>
     <tooltips.Tooltips/>
   </div>

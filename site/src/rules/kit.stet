@@ -20,6 +20,10 @@ pub fn Kit.dollars(self) -> F64 { @spares.sum(spare => spare.dollars()) }
 
 pub fn Kit.dollars_at_all_sites(self) -> F64 { @dollars() * F64(@site_count) }
 
+pub fn Kit.quantity_of(self, item_id: Int) -> Int {
+  @spares.first_where(spare => spare.item_id == item_id)?.quantity else 0
+}
+
 pub fn Kit.of(design: Design, outcomes: [Outcome], tier: Tier) -> Kit {
   site = design.site(tier)
   var spares = spares_used(design, outcomes, tier)

@@ -1,0 +1,29 @@
+import test_tabs { BrowserTab, css }
+import ./helpers { item_row, open_small }
+
+with test_tabs
+
+fn packed(tab: BrowserTab, tier: Str) -> List<Text> {
+  tab.texts(css(".kit[data-tier={tier}] tbody tr"))
+}
+
+test "each kit lists its spares and what it's worth" {
+  tab = open_small()
+  tab.click("Spares")
+  expect packed(tab, "clinic")
+    == ["Box 6 $102.00 30.0 Lightning, Display dims", "Fuse 8 $2.00 40.0 Fuse blows"]
+  expect packed(tab, "workshop") == ["Circuit 3 $300.00 4.0 Seized"]
+  expect tab.is_visible("Nothing is repaired here, so there’s nothing to stock.")
+  expect tab.texts(css(".worth")) == ["$628 a kit", "$900 a kit", "$0 a kit"]
+  expect tab.is_visible("2 kits, to last 6 months")
+}
+
+test "a regrouping shows what joins a kit and what leaves one" {
+  tab = open_small()
+  tab.click("Spares")
+  tab.click(item_row("Compressor"))
+  tab.type("Inside", "Fridge")
+  expect packed(tab, "clinic")[2] == "Compressor new 2 $200.00 4.0 Seized"
+  expect packed(tab, "workshop") == ["Circuit was 3 0 $300.00 0 No longer needed"]
+  expect tab.texts(css(".worth")) == ["+$400 $1,028 a kit", "−$900 $0 a kit", "$0 a kit"]
+}

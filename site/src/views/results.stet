@@ -1,0 +1,31 @@
+import widgets/tabs
+import ./kits { Kits }
+import ./repairs { Repairs }
+
+table Topic | label: Str {
+  repairs   | "Repairs"
+  kits      | "Spares"
+}
+
+pub view Results() {
+  var topic = Topic.repairs
+
+  <main>
+    <tabs.Tabs
+      id="results"
+      class="topics"
+      aria-label="Results"
+      items={Topic.all}
+      selected={@topic}
+      on.select={@topic = value}
+    >
+      view label(choice) { {choice.label} }
+    </tabs.Tabs>
+    <tabs.Panel id="results" class="topic" key={@topic}>
+      match @topic {
+        :repairs => <Repairs/>
+        :kits => <Kits/>
+      }
+    </tabs.Panel>
+  </main>
+}
