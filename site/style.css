@@ -30,3 +30,7 @@ small { color: var(--muted-foreground); }
 
 .intro { display: flex; flex-wrap: wrap; align-items: center; gap: 0.5rem; }
 .intro p { flex: 1 1 20rem; max-width: none; margin: 0; color: var(--muted-foreground); font-size: 0.85rem; }
+
+.fields { display: grid; grid-template-columns: repeat(auto-fit, minmax(7.5rem, 1fr)); align-items: start; gap: 0.6rem; }
+.fields .input input { width: 100%; min-width: 0; }
+.fields .unit { flex: none; white-space: nowrap; }

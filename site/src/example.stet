@@ -15,9 +15,14 @@ pub fn solar_refrigerator() -> Design {
   Design {
     faults: solar_faults(assembly),
     assembly,
-    clinic: Site { tools: [screwdriver], travel_days: 0.25, hourly_rate: 4, count: 120 },
+    clinic: Site {
+      tools: Set<Text>.of([screwdriver]),
+      travel_days: 0.25,
+      hourly_rate: 4,
+      count: 120,
+    },
     workshop: Site {
-      tools: [screwdriver, wrench, meter, iron, torch],
+      tools: Set<Text>.of([screwdriver, wrench, meter, iron, torch]),
       travel_cost: 140,
       travel_days: 6,
       hourly_rate: 15,
@@ -25,7 +30,7 @@ pub fn solar_refrigerator() -> Design {
       restock_months: 6,
     },
     factory: Site {
-      tools: [screwdriver, wrench, meter, iron, torch, hoist],
+      tools: Set<Text>.of([screwdriver, wrench, meter, iron, torch, hoist]),
       travel_cost: 850,
       travel_days: 40,
       hourly_rate: 70,

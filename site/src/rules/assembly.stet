@@ -104,3 +104,15 @@ pub fn Assembly.children_of(self, row: Size) -> List<Size> {
 
   children
 }
+
+// Every tool that the work on some item needs, in alphabetical order.
+pub fn Assembly.tools(self) -> List<Text> {
+  var tools = List<Text>()
+  for item in @items {
+    for tool in item.swapping.tools + item.opening.tools {
+      if not tools.has(tool) { tools.push(tool) }
+    }
+  }
+
+  tools.sorted_by(tool => tool.lower_ascii())
+}

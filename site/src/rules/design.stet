@@ -11,7 +11,7 @@ pub table Tier | label: Str          | short_label: Str {
 }
 
 pub data Site {
-  tools: List<Text> = [],
+  tools: Set<Text> = Set(),
   // Getting the refrigerator and the person who mends it together, for one repair.
   travel_cost: Price = 0,
   travel_days: Days = 0,
@@ -24,6 +24,11 @@ pub data Site {
 pub Site is Json
 
 pub fn Site.can_do(self, work: Work) -> Bool { work.tools.all(tool => @tools.has(tool)) }
+
+pub fn Site.equip(edit self, tool: Str, has_it: Bool) {
+  @tools.retain(other => other != tool)
+  if has_it { @tools.add(tool) }
+}
 
 // One fault can break several items at once, as lightning does.
 pub data Fault { key id: Id, name: Name, breaks: List<Id>, rate: Rate, stops_cooling: Bool = true }

@@ -71,9 +71,14 @@ pub fn small_design() -> Design {
       Fault { id: 13, name: "Seized", breaks: [compressor], rate: 2 },
       Fault { id: 14, name: "Display dims", breaks: [board], rate: 10, stops_cooling: false },
     ],
-    clinic: Site { tools: ["Screwdriver"], travel_days: 0.5, hourly_rate: 6, count: 10 },
+    clinic: Site {
+      tools: Set<Text>.of(["Screwdriver"]),
+      travel_days: 0.5,
+      hourly_rate: 6,
+      count: 10,
+    },
     workshop: Site {
-      tools: ["Screwdriver", "Iron", "Torch"],
+      tools: Set<Text>.of(["Screwdriver", "Iron", "Torch"]),
       travel_cost: 50,
       travel_days: 4,
       hourly_rate: 12,
@@ -81,7 +86,7 @@ pub fn small_design() -> Design {
       restock_months: 6,
     },
     factory: Site {
-      tools: ["Screwdriver", "Iron", "Torch", "Trolley"],
+      tools: Set<Text>.of(["Screwdriver", "Iron", "Torch", "Trolley"]),
       travel_cost: 400,
       travel_days: 30,
       hourly_rate: 60,

@@ -45,7 +45,7 @@ pub fn design_from(unit: RowSeed, rest: [RowSeed]) -> Design {
     if seed.is_broken or row == seeds.size - 1 { breaks.push(row) }
   }
 
-  site = Site { tools: ["Pliers"], hourly_rate: 60 }
+  site = Site { tools: Set<Text>.of(["Pliers"]), hourly_rate: 60 }
   Design {
     assembly: Assembly.of(items) else panic("no level is too deep"),
     faults: [Fault { id: 99, name: "Fault", breaks, rate: 1 }],

@@ -32,7 +32,7 @@ test "a year weighs each repair by how often it's needed" {
 
 test "a fault that no site can repair is counted apart" {
   var design = small_design()
-  (design.workshop.tools, design.factory.tools) = ([], [])
+  (design.workshop.tools, design.factory.tools) = (Set(), Set())
   year = Year.of(outcomes_of(design), 200)
   expect best_tiers(design)[2] is none
   expect year.stranded == 4.0 and year.failures == 74.0 and year.dollars == 7120.0

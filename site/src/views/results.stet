@@ -1,10 +1,12 @@
 import widgets/tabs
 import ./kits { Kits }
 import ./repairs { Repairs }
+import ./sites { Sites }
 
 table Topic | label: Str {
   repairs   | "Repairs"
   kits      | "Spares"
+  sites     | "Sites"
 }
 
 pub view Results() {
@@ -25,6 +27,7 @@ pub view Results() {
       match @topic {
         :repairs => <Repairs/>
         :kits => <Kits/>
+        :sites => <Sites/>
       }
     </tabs.Panel>
   </main>

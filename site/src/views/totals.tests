@@ -19,7 +19,7 @@ test "the totals follow a regrouping, and say how far they've moved" {
 
 test "a change that leaves a fault with no repair isn't shown as a saving" {
   var design = fixtures.small_design()
-  design.factory.tools = []
+  design.factory.tools = Set()
   tab = helpers.open_with(design)
   tab.click("Seal")
   expect tab.texts(css(".amount")) == ["0 Can’t compare", "$0 Can’t compare", "$0 Can’t compare"]

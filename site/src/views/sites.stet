@@ -1,0 +1,107 @@
+// The tools, distances and costs of each site, and the size of the fleet.
+import ../rules/design { Fleet, Site, Tier }
+import ../workspace
+import ./field { Field }
+import ./tier_heading { TierHeading }
+
+pub view Sites() {
+  <div class="sites">
+    for tier in Tier.all {
+      <SiteCard tier={tier} site={workspace.design.site(tier)}/>
+    }
+  </div>
+  <FleetCard fleet={workspace.design.fleet}/>
+}
+
+view SiteCard(tier: Tier, site: Site) {
+  fn change(make_change: fn(edit Site)) {
+    workspace.change(design => make_change(edit design.site(tier)))
+  }
+
+  <section class="panel" role="group" aria-label={tier.label}>
+    <header><TierHeading tier={tier}>{summary(tier)}</TierHeading></header>
+    <div class="fields">
+      <Field label="Travel cost" unit="$">
+        <input
+          inputmode="decimal"
+          value={site.travel_cost}
+          on.change={change(it => it.travel_cost = value)}
+        />
+      </Field>
+      <Field label="Travel and wait" unit="days">
+        <input
+          inputmode="decimal"
+          value={site.travel_days}
+          on.change={change(it => it.travel_days = value)}
+        />
+      </Field>
+      <Field label="Labor" unit="$/hour">
+        <input
+          inputmode="decimal"
+          value={site.hourly_rate}
+          on.change={change(it => it.hourly_rate = value)}
+        />
+      </Field>
+      <Field label="Restocked every" unit="months">
+        <input
+          inputmode="numeric"
+          value={site.restock_months}
+          on.change={change(it => it.restock_months = value)}
+        />
+      </Field>
+      <Field label="How many" unit="sites">
+        <input inputmode="numeric" value={site.count} on.change={change(it => it.count = value)}/>
+      </Field>
+    </div>
+    <fieldset class="tools">
+      <legend>"Tools on hand"</legend>
+      needed = workspace.design.assembly.tools()
+      for tool in needed {
+        <label>
+          <input
+            type="checkbox"
+            checked={site.tools.has(tool)}
+            on.change={change(it => it.equip(tool, checked))}
+          />
+          {tool}
+        </label>
+      }
+      if needed.is_empty() { <small>"Nothing needs a tool yet."</small> }
+    </fieldset>
+  </section>
+}
+
+table summary(tier: Tier) -> Str {
+  :clinic   => "Staff mend it where it stands"
+  :workshop => "A round trip for each repair"
+  :factory  => "Shipped out and back"
+}
+
+view FleetCard(fleet: Fleet) {
+  fn change(make_change: fn(edit Fleet)) {
+    workspace.change(design => make_change(edit design.fleet))
+  }
+
+  <section class="panel">
+    <h2>"The fleet"</h2>
+    <div class="fields">
+      <Field label="Refrigerators" unit="units" hint="Sites of one kind share them evenly.">
+        <input inputmode="numeric" value={fleet.units} on.change={change(it => it.units = value)}/>
+      </Field>
+      <Field label="A day without cooling" unit="$" hint="Spoiled vaccine and missed sessions.">
+        <input
+          inputmode="decimal"
+          value={fleet.downtime_cost}
+          on.change={change(it => it.downtime_cost = value)}
+        />
+      </Field>
+      <Field label="Stock confidence" unit="%" hint="The chance that a spare doesn’t run out.">
+        <input
+          inputmode="numeric"
+          value={fleet.confidence}
+          on.change={change(it => it.confidence = value)}
+        />
+      </Field>
+    </div>
+  </section>
+}

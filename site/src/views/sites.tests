@@ -1,0 +1,52 @@
+import test_tabs { BrowserTab, css, in_row }
+import ./helpers { clinic_remedies, open_small }
+
+with test_tabs
+
+fn enter(tab: BrowserTab, field: Str, text: Str) {
+  tab.type(field, text)
+  tab.press("enter")
+}
+
+test "a tool for the clinic changes its remedies, and taking it back is no change" {
+  tab = open_small()
+  tab.click("Sites")
+  for _ in 0..2 { tab.click(in_row("District workshop", "Screwdriver")) }
+  expect tab.texts(css(".amount")) == ["42.5", "$10,980", "$8,080"]
+  tab.click(in_row("Clinic", "Iron"))
+  tab.click("Repairs")
+  expect clinic_remedies(tab) == ["Fuse", "Fuse + Board", "Unrepairable", "Board"]
+}
+
+test "each of a site's figures reaches the totals" {
+  tab = open_small()
+  tab.click("Sites")
+  for (field, text) in [
+    ("Travel cost", "150"), ("Travel and wait", "2"), ("Labor", "18"), ("Restocked every", "12"),
+    ("How many", "1"),
+  ] {
+    enter(tab, in_row("District workshop", field), text)
+  }
+
+  // Each of four repairs is two days shorter and $175 cheaper, and one workshop keeps 8 circuits.
+  expect tab.texts(css(".amount")) == ["34.5 −8.0", "$10,280 −$700", "$8,680 +$600"]
+}
+
+test "each of the fleet's figures reaches the totals" {
+  tab = open_small()
+  tab.click("Sites")
+  enter(tab, "Refrigerators", "400")
+  enter(tab, "A day without cooling", "0")
+  enter(tab, "Stock confidence", "50")
+
+  // That's 80 × $5.50, 60 × $104.50 and 8 × $376, and each site stocks just what it expects to use.
+  expect tab.texts(css(".amount b")) == ["85.0", "$9,718", "$7,480"]
+}
+
+test "a figure that makes no sense is not taken" {
+  tab = open_small()
+  tab.click("Sites")
+  for text in ["0", "-3", "lots", ""] { enter(tab, in_row("Clinic", "How many"), text) }
+  tab.press("tab")
+  expect tab.value(in_row("Clinic", "How many")) == "10" and tab.is_disabled("Undo")
+}
