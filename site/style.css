@@ -32,5 +32,5 @@ small { color: var(--muted-foreground); }
 .intro p { flex: 1 1 20rem; max-width: none; margin: 0; color: var(--muted-foreground); font-size: 0.85rem; }
 
 .fields { display: grid; grid-template-columns: repeat(auto-fit, minmax(7.5rem, 1fr)); align-items: start; gap: 0.6rem; }
-.fields .input input { width: 100%; min-width: 0; }
-.fields .unit { flex: none; white-space: nowrap; }
+.input input { width: 100%; min-width: 0; }
+.input .unit { flex: none; white-space: nowrap; }

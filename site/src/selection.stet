@@ -12,6 +12,13 @@ pub live row: Size =
 
 pub live item = workspace.design.assembly.items[@row]
 
+// The module that a new item goes into.
+pub live holder = if @item.kind == :part {
+  workspace.design.assembly.items[workspace.design.assembly.parents[@row]]
+} else {
+  @item
+}
+
 pub live outcome = workspace.analysis.outcomes.first_where(each => each.fault.id == @chosen_fault)
   else workspace.analysis.outcomes.first()
 

@@ -7,6 +7,7 @@ import ./example
 import ./rules/analysis { Analysis }
 import ./rules/design { Design }
 import ./rules/edits { Refusal }
+import ./rules/units { Id }
 
 // `baseline` is the design that changes are measured against.
 pub data Study { design: Design, baseline: Design }
@@ -55,3 +56,6 @@ pub fn step_forward() {
   var restored = copy @saved.value
   if @history.redo(edit restored) { @saved.set(restored) }
 }
+
+// The baseline's ids count too, or a new item could be taken for one that has been deleted.
+pub fn unused_id() -> Id { max(@design.highest_id(), @baseline.highest_id()) + 1 }

@@ -76,3 +76,7 @@ pub fn Design.site(self, tier: Tier) -> edit Site {
     :factory => @factory
   }
 }
+
+pub fn Design.highest_id(self) -> Id {
+  (@assembly.items.map(item => item.id) + @faults.map(fault => fault.id)).max() else 0
+}

@@ -30,6 +30,6 @@ small { font-size: 0.75rem; }
 .scale[data-scale="module"] { border-radius: 2px; }
 .scale[data-scale="unit"] { outline: 1.5px solid; outline-offset: 1.5px; scale: 0.8; }
 
-.key { display: flex; flex-wrap: wrap; align-items: center; gap: 0.3rem 1rem; margin: 0.6rem 0.2rem; }
+.key { display: flex; flex-wrap: wrap; align-items: center; gap: 0.3rem 1rem; }
 .key > span { color: var(--muted-foreground); font-size: 0.78rem; }
 .key .cheapest { padding: 0.1rem 0.45rem; border-radius: var(--radius); background: var(--best-wash); color: inherit; font-weight: 600; }

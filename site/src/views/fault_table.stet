@@ -36,6 +36,9 @@ pub view FaultTable() {
       }
     }
   </data_table.Table>
+}
+
+pub view TableKey() {
   <div class="key">
     <span class="cheapest">"Cheapest site"</span>
     for scale in Scale.all {

@@ -6,9 +6,12 @@ import ../rules/design { Design }
 import ../rules/edits { Refusal }
 import ../wording
 import ../workspace
+import ./item_form { ItemForm }
 
 pub view ItemCard(item: Item, row: Size) {
-  <section class="item-card" aria-label="Selected item" tabindex="-1">
+  var is_editing = false
+
+  <section class="item-card" aria-label="Selected item">
     <h3>{item.name}</h3>
     <dl>
       <dt>"Replace"</dt>
@@ -27,6 +30,9 @@ pub view ItemCard(item: Item, row: Size) {
       </dd>
     </dl>
     <div class="actions">
+      <button class="small" aria-label="Edit item" on.click={@is_editing = true}>
+        <Icon name={icons.pencil}/>"Edit"
+      </button>
       if item.kind != :part { <SealButton item={item}/> }
       if row > 0 and item.kind != :part {
         <button
@@ -48,6 +54,9 @@ pub view ItemCard(item: Item, row: Size) {
       }
     </div>
   </section>
+  if @is_editing {
+    <ItemForm key={item.id} existing={copy item} kind={item.kind} on.close={@is_editing = false}/>
+  }
 }
 
 // Faults go along with their items, which would be easy to miss.
@@ -67,7 +76,6 @@ view Holder(item: Item, row: Size) {
 
   <select
     aria-label="Inside"
-    key={item.id}
     value={holder}
     on.change={workspace.change(design => edits.move_item(edit design, item.id, value))}
   >

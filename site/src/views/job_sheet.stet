@@ -8,14 +8,20 @@ import ../selection
 import ../wording
 import ../workspace
 import ./cutaway { Cutaway }
+import ./fault_form { FaultForm }
 
 pub view JobSheet(outcome: Outcome) {
+  var is_editing = false
+
   <article class="job-sheet" id="job-sheet" aria-label="Job sheet">
     <header>
       <hgroup>
         <h2>{outcome.fault.name}</h2>
         <p class="verdict">{verdict(outcome)}</p>
       </hgroup>
+      <button class="small" aria-label="Edit fault" on.click={@is_editing = true}>
+        <Icon name={icons.pencil}/>"Edit"
+      </button>
     </header>
     <div class="site-choice" role="group" aria-label="Site">
       for tier in Tier.all { <SiteButton outcome={outcome} tier={tier}/> }
@@ -32,6 +38,9 @@ pub view JobSheet(outcome: Outcome) {
       <Obstacles fault={outcome.fault}/>
     }
   </article>
+  if @is_editing {
+    <FaultForm key={outcome.fault.id} existing={copy outcome.fault} on.close={@is_editing = false}/>
+  }
 }
 
 fn verdict(outcome: Outcome) -> Text {

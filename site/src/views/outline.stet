@@ -9,8 +9,10 @@ import ../selection
 import ../wording
 import ../workspace
 import ./item_card { ItemCard }
+import ./item_form { ItemForm }
 
 pub view Outline() {
+  var adding: Kind? = none
   live content = tree_of(workspace.design.assembly)
   live tree = tree_view.tree(
     @content,
@@ -19,15 +21,24 @@ pub view Outline() {
     on.select: selection.show_item(id_from(value)),
   )
 
-  <aside class="outline" aria-label="Assembly outline">
+  <aside class="outline" aria-label="Assembly outline" tabindex="-1">
     <header>
       <h2>"Assembly"</h2>
+      <button class="small" aria-label="Add part" on.click={@adding = :part}>
+        <Icon name={icons.plus}/>"Part"
+      </button>
+      <button class="small" aria-label="Add module" on.click={@adding = :module}>
+        <Icon name={icons.plus}/>"Module"
+      </button>
       <p>"Drag a part into another module, and see what changes."</p>
     </header>
     <movable.Movable tree={@tree} label="Assembly" class="rows" on.move={regroup(value)}>
       view text(row) { <RowText id={id_from(row.id)}/> }
     </movable.Movable>
-    <ItemCard item={selection.item} row={selection.row}/>
+    <ItemCard key={selection.item.id} item={selection.item} row={selection.row}/>
+    if @adding is some(kind) {
+      <ItemForm key={kind} existing={none} kind={kind} on.close={@adding = none}/>
+    }
   </aside>
 }
 

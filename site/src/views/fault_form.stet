@@ -1,0 +1,95 @@
+// The dialog that adds a fault, or edits or deletes one.
+import text_search
+import widgets/combobox { MultiSelect, Option }
+import widgets/dialog
+import ../rules/assembly { Item }
+import ../rules/design { Fault }
+import ../rules/edits
+import ../rules/units { Id, Name, Rate }
+import ../selection
+import ../workspace
+import ./field { Field }
+
+pub view FaultForm(existing: Fault?, on.close) {
+  var name: Text = existing?.name else ""
+  var rate: Rate? = existing?.rate
+  var stops_cooling = existing?.stops_cooling else true
+  var breaks: List<Id> = existing?.breaks else []
+  live title = if existing is none { "Add a fault" } else { "Edit the fault" }
+
+  fn save() {
+    fault = Fault {
+      id: existing?.id else workspace.unused_id(),
+      name: Name.of(@name.trim()) else return,
+      breaks: @breaks,
+      rate: @rate else return,
+      stops_cooling: @stops_cooling,
+    }
+
+    if not workspace.change(design => edits.put_fault(edit design, fault)) { return }
+    selection.show_fault(fault.id)
+    on.close()
+  }
+
+  fn delete(id: Int) {
+    workspace.change(design => edits.remove_fault(edit design, id))
+    on.close()
+  }
+
+  <dialog.AlertDialog aria-label={@title} on.close={on.close()}>
+    <form on.submit={save()}>
+      <h2>{@title}</h2>
+      <label>"What happens" <input autofocus required value={edit @name}/></label>
+      <BrokenItems ids={edit @breaks}/>
+      <Field label="Times a year" unit="per 100 units">
+        <input inputmode="decimal" required value={edit @rate}/>
+      </Field>
+      <label>
+        <input type="checkbox" checked={edit @stops_cooling}/>"Cooling stops until it’s repaired"
+      </label>
+      <footer>
+        if existing is some(fault) {
+          <button type="button" class="ghost danger" on.click={delete(fault.id)}>
+            "Delete fault"
+          </button>
+        }
+        <button type="button" on.click={on.close()}>"Cancel"</button>
+        <button class="primary" disabled={@name.is_blank() or @breaks.is_empty()}>"Save"</button>
+      </footer>
+    </form>
+  </dialog.AlertDialog>
+}
+
+view BrokenItems(edit ids: List<Id>) {
+  var search = ""
+  live chosen = @ids.filter_map(id => workspace.design.assembly.item(id))
+  live offered =
+    workspace.design.assembly.items.filter(item => text_search.contains(item.name, @search))
+
+  <div>
+    <label for="broken-items">"What it breaks"</label>
+    <MultiSelect
+      id="broken-items"
+      placeholder="Choose one or more"
+      no_options="No item has that name."
+      chosen={@chosen.map(item => option_for(item))}
+      options={@offered.map(item => option_for(item))}
+      on.search={@search = value}
+      on.change={@ids = value.filter_map(option => Id.of(try option.value.to_int()))}
+    />
+    <small>"They’re all replaced in one repair, so a cover that they share is opened once."</small>
+  </div>
+}
+
+// Items that have the same name are told apart by their modules.
+fn option_for(item: Item) -> Option {
+  assembly = workspace.design.assembly
+  has_twin = assembly.items.count(other => other.name == item.name) > 1
+  place = if has_twin and assembly.parent_of(item.id) is some(parent) {
+    " in {parent.name}"
+  } else {
+    ""
+  }
+
+  Option { value: "{item.id}", label: "{item.name}{place}" }
+}

@@ -1,0 +1,44 @@
+import test_tabs { BrowserTab, css, in_row, role }
+import ./helpers { clinic_remedies, open_small }
+
+with test_tabs
+
+fn choose(tab: BrowserTab, name: Str) {
+  tab.type("What it breaks", name)
+  tab.click(role(:option, name))
+}
+
+test "a new fault has to break something, and is then shown" {
+  tab = open_small()
+  tab.click("Add fault")
+  tab.type("What happens", "Dropped")
+  tab.type("Times a year", "0.5")
+  expect tab.is_disabled("Save")
+  choose(tab, "Compressor")
+  choose(tab, "Fuse")
+  tab.press_in("What happens", "enter")
+  expect tab.texts(css(".fault-name[aria-current=true]")) == ["Dropped 1.0 a year"]
+  expect tab.texts(css(".steps b")) == ["Fridge", "Box", "Fuse", "Circuit"]
+  expect tab.texts(css(".total")) == ["Total $974.50"]
+}
+
+test "a fault can be edited, and a canceled edit is forgotten" {
+  tab = open_small()
+  tab.click("Edit fault")
+  tab.type("What happens", "Oops")
+  tab.press("escape")
+  tab.click("Edit fault")
+  tab.type("Times a year", "1")
+  tab.click("Cooling stops until it’s repaired")
+  tab.click("Save")
+  expect tab.texts(css(".fault-name"))[0] == "Fuse blows 2.0 a year"
+  expect tab.texts(css(".remedy.best"))[0] == "Fuse $6 · stays cold"
+}
+
+test "deleting a fault takes just that one" {
+  tab = open_small()
+  tab.click(in_row("Seized", css(".fault-name")))
+  tab.click("Edit fault")
+  tab.click("Delete fault")
+  expect clinic_remedies(tab) == ["Fuse", "Box", "Box"] and tab.count(css("dialog")) == 0
+}

@@ -1,0 +1,105 @@
+// The dialog that adds a part or a module, or edits one.
+import widgets/dialog
+import ../rules/assembly { Item, Kind, Work }
+import ../rules/design { Fault }
+import ../rules/edits
+import ../rules/units { Name, Price, Rate }
+import ../selection
+import ../workspace
+import ./field { Field }
+import ./work_fields { WorkFields, respelled }
+
+// With no `existing` item, this adds one to the selected module, or beside the selected part.
+pub view ItemForm(existing: Item?, kind: Kind, on.close) {
+  var name: Text = existing?.name else ""
+  var price: Price? = existing?.price
+  var includes_contents = existing?.price_includes_contents else false
+  var swapping = existing?.swapping else Work { minutes: 15 }
+  var opening = existing?.opening else Work { minutes: if kind == :part { 0 } else { 5 } }
+  var rate: Rate? = none
+  live known_tools =
+    respelled(workspace.design.assembly.tools() + @swapping.tools + @opening.tools, [])
+  live title = if existing is some(item) {
+    "Edit {item.name}"
+  } else {
+    "Add a {kind.name} to {selection.holder.name}"
+  }
+
+  fn save() {
+    item = Item {
+      id: existing?.id else workspace.unused_id(),
+      name: Name.of(@name.trim()) else return,
+      kind,
+      price: @price else return,
+      price_includes_contents: @includes_contents,
+      swapping: @swapping,
+      opening: @opening,
+    }
+
+    is_saved = if existing is none {
+      add(item, @rate)
+    } else {
+      workspace.change(design => edits.update_item(edit design, item))
+    }
+
+    if is_saved { on.close() }
+  }
+
+  <dialog.AlertDialog aria-label={@title} on.close={on.close()}>
+    <form on.submit={save()}>
+      <h2>{@title}</h2>
+      <label>"Name" <input autofocus required value={edit @name}/></label>
+      <div class="fields">
+        <Field label="Price" unit="$" hint={price_hint(kind, @includes_contents)}>
+          <input inputmode="decimal" required value={edit @price}/>
+        </Field>
+        if existing is none and kind == :part {
+          <Field
+            label="Failures a year"
+            unit="per 100 units"
+            hint="Optional. It adds a fault for this part."
+          >
+            <input inputmode="decimal" value={edit @rate}/>
+          </Field>
+        }
+      </div>
+      if kind != :part {
+        <label>
+          <input type="checkbox" checked={edit @includes_contents}/>
+          "The price includes the contents"
+        </label>
+        <WorkFields verb="open" work={edit @opening} known_tools={@known_tools}/>
+      }
+      <WorkFields verb="replace" work={edit @swapping} known_tools={@known_tools}/>
+      <small>"No site has a new tool until you tick it under Sites."</small>
+      <footer>
+        <button type="button" on.click={on.close()}>"Cancel"</button>
+        <button class="primary" disabled={@name.is_blank()}>"Save"</button>
+      </footer>
+    </form>
+  </dialog.AlertDialog>
+}
+
+table price_hint(kind: Kind, includes_contents: Bool) -> Str {
+  :part | _     => "What one spare costs."
+  _     | true  => "What a whole spare costs, whatever is moved in or out."
+  _     | false => "The housing alone. The price of whatever is inside is added."
+}
+
+fn add(item: Item, failure_rate: Rate?) -> Bool {
+  into = selection.holder.id
+  is_added = workspace.change(design => {
+    edits.add_item(edit design, item, into)
+    if failure_rate is some(rate) {
+      edits.put_fault(edit design, Fault {
+        id: item.id + 1,
+        name: "{item.name} fails",
+        breaks: [item.id],
+        rate,
+      })
+    }
+  })
+
+  if is_added { selection.show_item(item.id) }
+  is_added
+}

@@ -1,0 +1,63 @@
+import test_tabs { css, in_row }
+import ./helpers { clinic_remedies, item_row, open_small }
+
+with test_tabs
+
+test "a new part goes beside the selected one, with its fault, in one step" {
+  tab = open_small()
+  tab.click(item_row("Fuse"))
+  tab.click("Add part")
+  tab.type("Name", "Lamp")
+  tab.type("Price", "3.50")
+  tab.type("Failures a year", "1.5")
+
+  // The tool is in the wrong case, and is still in its field when Save is pressed.
+  tab.type("Tools to replace", "iron")
+  tab.click("Save")
+  expect tab.texts(css(".item-row"))[1] == "Box $105.50"
+  expect tab.texts(css(".item-card dd"))[0] == "15 min · Iron"
+  expect tab.texts(css(".fault-name")).last() == "Lamp fails 3.0 a year"
+  expect clinic_remedies(tab).last() == "Box"
+  tab.click("Undo")
+  expect tab.count(css(".item-row")) == 6 and tab.count(css(".fault-name")) == 4
+}
+
+test "a form that's half filled or wrong saves nothing" {
+  tab = open_small()
+  tab.click("Add module")
+  tab.type("Name", "  ")
+  expect tab.is_disabled("Save")
+  tab.type("Name", "Door")
+  tab.click("Save")
+  tab.type("Price", "-4")
+  tab.click("Save")
+  tab.type("Price", "4")
+  tab.type("Minutes to open", "")
+  tab.click("Save")
+  tab.click("Cancel")
+  expect tab.is_disabled("Undo")
+  tab.click("Add module")
+  expect tab.value("Name") == ""
+}
+
+test "editing a module changes its price, its times and the tools that sites can have" {
+  tab = open_small()
+  tab.click(item_row("Box"))
+  tab.click("Edit item")
+  tab.click("The price includes the contents")
+  tab.type("Minutes to replace", "25")
+  tab.type("Tools to open", "Key,")
+  tab.click("Save")
+  expect tab.texts(css(".item-card dd"))[..2] == ["25 min · by hand", "20 min · Screwdriver, Key"]
+  expect tab.texts(css(".remedy.best"))[0] == "Box $99 · 12.6 hours"
+  tab.click("Sites")
+  expect not tab.is_checked(in_row("Factory", "Key"))
+}
+
+test "saving an item as it was is no change" {
+  tab = open_small()
+  tab.click(item_row("Circuit"))
+  tab.click("Edit item")
+  tab.click("Save")
+  expect tab.count(css("dialog")) == 0 and tab.is_disabled("Undo")
+}
