@@ -41,6 +41,9 @@ pub fn change(make_change: fn(edit Design) fails Refusal) -> ignorable Bool {
   true
 }
 
+// Makes this both the design and the baseline.
+pub fn start_from(start: Design) { replace_study(Study.of(start)) }
+
 fn replace_study(next: Study) {
   if next == @saved.value { return }
   @history.record(@saved.value)

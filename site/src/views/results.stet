@@ -1,4 +1,5 @@
 import widgets/tabs
+import ./compare { Compare }
 import ./kits { Kits }
 import ./repairs { Repairs }
 import ./sites { Sites }
@@ -6,6 +7,7 @@ import ./sites { Sites }
 table Topic | label: Str {
   repairs   | "Repairs"
   kits      | "Spares"
+  compare   | "Compare"
   sites     | "Sites"
 }
 
@@ -27,6 +29,7 @@ pub view Results() {
       match @topic {
         :repairs => <Repairs/>
         :kits => <Kits/>
+        :compare => <Compare/>
         :sites => <Sites/>
       }
     </tabs.Panel>

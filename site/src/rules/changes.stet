@@ -1,0 +1,71 @@
+// Says how a design differs from its baseline, with a sentence for each change.
+import ./assembly { Assembly, Item }
+import ./design { Design, Fault, Site, Tier }
+
+pub fn between(before: Design, after: Design) -> List<Text> {
+  var found = of_items(before.assembly, after.assembly) + of_faults(before.faults, after.faults)
+  for tier in Tier.all {
+    found += of_site(before.site(tier), after.site(tier), tier.name)
+  }
+
+  if before.fleet != after.fleet { found.push("Changed the fleet’s figures") }
+  if found.is_empty() and before != after { found.push("Changed the order of the rows") }
+  found
+}
+
+fn of_items(before: Assembly, after: Assembly) -> List<Text> {
+  var found = List<Text>()
+  for item in after.items {
+    earlier = before.item(item.id) else {
+      found.push("Added {item.name}")
+      continue
+    }
+
+    if before.parent_of(item.id) is some(from) and after.parent_of(item.id) is some(to) {
+      if from.id != to.id {
+        found.push("Moved {item.name} from {from.name} to {to.name}")
+      }
+    }
+
+    if earlier.kind != item.kind {
+      verb = if item.kind == :sealed_module { "Sealed" } else { "Unsealed" }
+      found.push("{verb} {item.name}")
+    }
+
+    unedited = Item { ..earlier, level: item.level, kind: item.kind }
+    if item != unedited { found.push("Edited {item.name}") }
+  }
+
+  removed = before.items.filter(item => after.row_of(item.id) is none)
+  found + removed.map(item => "Removed {item.name}")
+}
+
+fn of_faults(before: [Fault], after: [Fault]) -> List<Text> {
+  var found = List<Text>()
+  for fault in after {
+    if before.has(fault) { continue }
+    verb = if before.any(earlier => earlier.id == fault.id) { "Edited" } else { "Added" }
+    found.push("{verb} the fault “{fault.name}”")
+  }
+
+  for fault in before {
+    if after.all(later => later.id != fault.id) { found.push("Removed the fault “{fault.name}”") }
+  }
+
+  found
+}
+
+fn of_site(before: Site, after: Site, name: Str) -> List<Text> {
+  var found = List<Text>()
+  for tool in after.tools {
+    if not before.tools.has(tool) { found.push("Added {tool} to the {name}’s tools") }
+  }
+
+  for tool in before.tools {
+    if not after.tools.has(tool) { found.push("Took {tool} from the {name}’s tools") }
+  }
+
+  unedited = Site { ..before, tools: after.tools }
+  if after != unedited { found.push("Changed the {name}’s figures") }
+  found
+}

@@ -1,0 +1,42 @@
+import test_tabs { BrowserTab, css }
+import ./helpers { item_row, open_small }
+
+with test_tabs
+
+fn open_unsealed() -> BrowserTab {
+  tab = open_small()
+  tab.click(item_row("Circuit"))
+  tab.click("Unseal")
+  tab.click("Compare")
+  tab
+}
+
+test "the chart shows each fault's days, and what they were" {
+  tab = open_unsealed()
+  expect tab.texts(css(".edits li")) == ["Unsealed Circuit"]
+  expect tab.texts(css(".losses li")) == [
+    "Fuse blows Fuse at the clinic 21.0",
+    "Seized Circuit at the workshop → Compressor at the clinic 2.2 −14.1 was 16.4",
+    "Lightning Box at the clinic 5.2",
+    "Display dims Box at the clinic 0",
+  ]
+
+  bars = tab.bounding_boxes(css(".bars i"))
+  expect bars[..4].map(bar => (bar.width / bars[0].width).to_fixed(2))
+    == ["1.00", "0.11", "0.78", "0.25"]
+}
+
+test "the design can go back to the baseline, or become it" {
+  tab = open_unsealed()
+  tab.click("Go back to the baseline")
+  expect tab.texts(css(".amount"))[0] == "42.5"
+  tab.click("Undo")
+  tab.click("Make this the baseline")
+  expect tab.texts(css(".amount"))[0] == "28.4" and tab.is_disabled("Go back to the baseline")
+}
+
+test "a fault that's removed stays in the chart" {
+  tab = open_unsealed()
+  tab.click("Delete item")
+  expect tab.texts(css(".losses li"))[1] == "Seized Circuit at the workshop → Not listed was 16.4"
+}
