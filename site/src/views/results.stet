@@ -1,5 +1,6 @@
 import widgets/tabs
 import ./compare { Compare }
+import ./idea_list { IdeaList }
 import ./kits { Kits }
 import ./repairs { Repairs }
 import ./sites { Sites }
@@ -8,6 +9,7 @@ table Topic | label: Str {
   repairs   | "Repairs"
   kits      | "Spares"
   compare   | "Compare"
+  ideas     | "Ideas"
   sites     | "Sites"
 }
 
@@ -30,6 +32,7 @@ pub view Results() {
         :repairs => <Repairs/>
         :kits => <Kits/>
         :compare => <Compare/>
+        :ideas => <IdeaList/>
         :sites => <Sites/>
       }
     </tabs.Panel>

@@ -1,0 +1,81 @@
+// Single changes that might help a design, and what each one would do.
+import ./analysis { Analysis }
+import ./assembly { Item }
+import ./design { Design, Tier }
+import ./edits
+
+pub type Idea =
+  | move_out(item: Item, from: Item, to: Item)
+  | unseal(item: Item)
+  | equip(tier: Tier, tool: Text)
+
+pub fn ideas_for(design: Design) -> List<Idea> {
+  assembly = design.assembly
+  var ideas = List<Idea>()
+  for item in assembly.items {
+    if item.kind == :sealed_module { ideas.push(:unseal(item)) }
+    from = assembly.parent_of(item.id) else continue
+    if assembly.parent_of(from.id) is some(to) { ideas.push(:move_out(item, from, to)) }
+  }
+
+  for tool in assembly.tools() {
+    for tier in Tier.all {
+      if not design.site(tier).tools.has(tool) { ideas.push(:equip(tier, tool)) }
+    }
+  }
+
+  ideas
+}
+
+pub fn Idea.apply(self, edit design: Design) {
+  match self {
+    :move_out(item, _, to) => edits.move_item(edit design, item.id, to.id)
+    :unseal(item) => edits.update_item(edit design, Item { ..item, kind: :module })
+    :equip(tier, tool) => design.site(tier).equip(tool, true)
+  }
+}
+
+// How an idea would move the totals. `rescued` counts the faults that would gain their first
+// repair, and `stranded` those that would lose their last.
+pub data Trial {
+  idea: Idea,
+  days: F64,
+  dollars: F64,
+  stock_dollars: F64,
+  rescued: Int,
+  stranded: Int,
+}
+
+pub fn Trial.of(idea: Idea, design: Design, before: Analysis) -> Trial {
+  var changed = copy design
+  idea.apply(edit changed) catch _ { panic("the idea came from this design") }
+  after = Analysis.of(changed)
+  (was_stranded, is_stranded) = (before.stranded(), after.stranded())
+  Trial {
+    idea,
+    days: after.year.days_without_cooling - before.year.days_without_cooling,
+    dollars: after.year.dollars - before.year.dollars,
+    stock_dollars: after.stock_dollars() - before.stock_dollars(),
+    rescued: was_stranded.count(fault => not is_stranded.has(fault)),
+    stranded: is_stranded.count(fault => not was_stranded.has(fault)),
+  }
+}
+
+// Keeps the trials that strand no fault, and that rescue one or save over 1% of the days or of the
+// cost. The best come first.
+pub fn shortlist(trials: [Trial], before: Analysis) -> List<Trial> {
+  var kept = trials.filter(trial => trial.stranded == 0 and trial.helps(before))
+  kept.sort_with((first, second) => first.beats(second))
+  kept
+}
+
+fn Trial.helps(self, before: Analysis) -> Bool {
+  @rescued > 0
+    or -@days > before.year.days_without_cooling / 100.0
+    or -@dollars > before.year.dollars / 100.0
+}
+
+fn Trial.beats(self, other: Trial) -> Bool {
+  if @rescued != other.rescued { return @rescued > other.rescued }
+  if @days != other.days { @days < other.days } else { @dollars < other.dollars }
+}
