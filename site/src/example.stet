@@ -40,6 +40,14 @@ pub fn solar_refrigerator() -> Design {
   }
 }
 
+// This keeps the example's sites, as a place to start.
+pub fn empty_refrigerator() -> Design {
+  unit =
+    group(0, "Refrigerator", 200, swapping: work(120, [hoist]), opening: work(5, [screwdriver]))
+  assembly = Assembly.of([unit]) else panic("one module is an outline")
+  Design { ..solar_refrigerator(), assembly, faults: [] }
+}
+
 fn solar_assembly() -> Assembly {
   var items: List<Item> = [
     group(0, "Solar refrigerator", 180, swapping: work(120, [hoist]), opening: work(5)),

@@ -1,6 +1,8 @@
 // The spares to pack for each kind of site, beside what the baseline would pack.
 import fields
+import icons { Icon }
 import extra/data_table
+import ../exchange
 import ../rules/kit { Kit }
 import ../wording
 import ../workspace
@@ -13,6 +15,9 @@ pub view Kits() {
       "Each site stocks spares for the faults that it repairs most cheaply. Each quantity is at least "
       "{workspace.design.fleet.confidence}% likely to last until the next delivery, and is never less than one."
     </p>
+    <button class="small primary" on.click={exchange.save_packing_list()}>
+      <Icon name={icons.download}/>"Packing list"
+    </button>
   </div>
   for kit in workspace.analysis.kits {
     <KitCard kit={kit} before={workspace.baseline_analysis.kits[Int(kit.tier)]}/>

@@ -1,5 +1,6 @@
 import icons { Icon }
 import ../workspace
+import ./file_menu { FileMenu }
 
 pub view TopBar() {
   <header class="top-bar">
@@ -25,6 +26,7 @@ pub view TopBar() {
       >
         <Icon name={icons.redo_2}/>
       </button>
+      <FileMenu/>
     </div>
   </header>
 }

@@ -10,6 +10,11 @@ pub view Totals() {
   stranded = now.stranded().map(fault => "“{fault.name}”")
 
   <section class="totals" aria-label="Fleet totals">
+    if workspace.is_unreadable {
+      <p class="alert warning">
+        "The design that this browser saved couldn’t be read, so this is the example."
+      </p>
+    }
     <dl>
       <Total
         label="Days without cooling"

@@ -1,0 +1,43 @@
+// Designs and packing lists as files.
+import browser
+import csv
+import json
+import widgets/toasts
+import ./rules/design { Design }
+import ./rules/units { Usd }
+import ./workspace
+
+pub fn save_design() {
+  Files.download(File([json.pretty(json.encode(workspace.design))], "design.json"))
+}
+
+pub action open_design(file: File) {
+  queue if running
+
+  text =
+    (await Files.read_text(file)) else return toasts.show("That file isn’t text.", kind: :error)
+  opened = json.decode<Design>(text) catch problem {
+    return toasts.show("That file isn’t a design: {problem}", kind: :error)
+  }
+
+  workspace.start_from(opened)
+  toasts.show("Opened {opened.assembly.items[0].name}.")
+}
+
+pub fn save_packing_list() {
+  var sheet = csv.Writer.for_people(',', [:words, :words])
+  sheet.write_row(["Site", "Spare", "In each kit", "Kits", "Total to send", "Price each (USD)"])
+  for kit in workspace.analysis.kits {
+    for spare in kit.spares {
+      counts = [spare.quantity, kit.site_count, spare.quantity * kit.site_count]
+      sheet.write_cell(kit.tier.label)
+      sheet.write_cell(spare.name)
+      for count in counts { sheet.write_cell("{count}") }
+      sheet.write_cell("{Usd.units(spare.cents_each)}")
+      sheet.end_row()
+    }
+  }
+
+  // Excel needs the mark at the start to read the file as UTF-8.
+  Files.download(File(["\u{feff}{sheet.take_text()}"], "packing-list.csv"))
+}

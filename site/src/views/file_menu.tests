@@ -1,0 +1,65 @@
+import json
+import test_tabs { BrowserTab, becomes_true, css, open_blank_tab, open_tab }
+import ../rules/fixtures { small_design }
+import ./helpers { open_small }
+
+with test_tabs
+
+fn pick(tab: BrowserTab, choice: Str) {
+  tab.click("File")
+  tab.click(choice)
+}
+
+fn open_file(tab: BrowserTab, text: Str) {
+  pick(tab, "Open a design…")
+  tab.add_file("design.json", "application/json", text.bytes)
+  tab.type("Design file", "design.json")
+  expect becomes_true(2s, () => tab.count(css(".toast")) > 0)
+}
+
+test "a saved design opens in another browser" {
+  tab = open_small()
+  pick(tab, "Save the design to a file")
+  saved = tab.downloads()[0].text()
+  other = open_tab("/", browser: "other")
+  open_file(other, saved)
+  expect other.texts(css(".amount")) == ["42.5", "$10,980", "$8,080"]
+}
+
+test "a file whose fault breaks an unlisted item is refused" {
+  tab = open_tab("/")
+  open_file(tab, json.encode(small_design()).replace(`"breaks":[6]`, `"breaks":[66]`))
+  expect tab.has_text(css(".toast"), "has to break listed items") and tab.is_disabled("Undo")
+}
+
+test "an empty design shows on every tab, and can be undone" {
+  tab = open_small()
+  pick(tab, "Start an empty design")
+  tab.click("Start over")
+  for topic in ["Spares", "Compare", "Sites", "Ideas"] { tab.click(topic) }
+  expect becomes_true(
+    1s,
+    () => tab.is_visible("None of those would save over 1% of the days or the cost."),
+  )
+  expect tab.texts(css(".amount")) == ["0", "$0", "$0"]
+  tab.click("Undo")
+  expect tab.count(css(".item-row")) == 6
+}
+
+test "the packing list has every kit" {
+  tab = open_small()
+  tab.click("Spares")
+  tab.click("Packing list")
+  expect tab.downloads()[0].text().replace("\"", "").lines()[1..] == [
+    "Clinic,Box,6,10,60,102.00",
+    "Clinic,Fuse,8,10,80,2.00",
+    "District workshop,Circuit,3,2,6,300.00",
+  ]
+}
+
+test "a damaged save isn't passed over in silence" {
+  tab = open_blank_tab()
+  tab.store(:local, "study", "[1, 2")
+  tab.visit("/")
+  expect tab.has_text(css(".alert"), "couldn’t be read")
+}
