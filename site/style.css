@@ -34,3 +34,4 @@ small { color: var(--muted-foreground); }
 .fields { display: grid; grid-template-columns: repeat(auto-fit, minmax(7.5rem, 1fr)); align-items: start; gap: 0.6rem; }
 .input input { width: 100%; min-width: 0; }
 .input .unit { flex: none; white-space: nowrap; }
+.stack.tight { gap: 0.3rem; }

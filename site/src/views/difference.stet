@@ -10,10 +10,17 @@ pub fn Unit.text(self, amount: F64) -> Text {
   }
 }
 
+table smallest_shown(unit: Unit) -> F64 {
+  :days => 0.05
+  :dollars => 0.5
+}
+
 pub view Difference(amount: F64, unit: Unit) {
   // Sums that are equal can differ in their last bits.
   if amount.abs() < 0.000001 {
     <span class="muted">"No change"</span>
+  } else if amount.abs() < smallest_shown(unit) {
+    <span class="muted">"About the same"</span>
   } else if amount < 0.0 {
     <span class="better">"−{unit.text(-amount)}"</span>
   } else {

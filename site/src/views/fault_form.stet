@@ -66,11 +66,11 @@ view BrokenItems(edit ids: List<Id>) {
   live offered =
     workspace.design.assembly.items.filter(item => text_search.contains(item.name, @search))
 
-  <div>
+  <div class="stack tight">
     <label for="broken-items">"What it breaks"</label>
     <MultiSelect
       id="broken-items"
-      placeholder="Choose one or more"
+      placeholder="Add an item"
       no_options="No item has that name."
       chosen={@chosen.map(item => option_for(item))}
       options={@offered.map(item => option_for(item))}

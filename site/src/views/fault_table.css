@@ -33,3 +33,11 @@ small { font-size: 0.75rem; }
 .key { display: flex; flex-wrap: wrap; align-items: center; gap: 0.3rem 1rem; }
 .key > span { color: var(--muted-foreground); font-size: 0.78rem; }
 .key .cheapest { padding: 0.1rem 0.45rem; border-radius: var(--radius); background: var(--best-wash); color: inherit; font-weight: 600; }
+
+@container results (max-width: 34rem) {
+  .faults { padding-inline: 0.7rem; }
+  .faults :global(td) { padding: 0; }
+  .fault-name { padding: 0; font-size: 0.95rem; }
+  .remedy { width: calc(100% + 0.6rem); max-width: none; margin-inline: -0.3rem; padding-inline: 0.3rem; }
+  .unrepairable :global(svg) { display: none; }
+}

@@ -1,7 +1,7 @@
 .job-sheet {
   display: grid;
-  gap: 0.85rem;
-  padding: 1rem;
+  gap: 0.65rem;
+  padding: 0.75rem 1rem;
   border: 1px solid var(--border);
   border-radius: var(--panel-radius);
   background: var(--card);
@@ -14,12 +14,12 @@ h2 { margin: 0; font-size: 1.15rem; }
 
 .site-choice { display: grid; grid-template-columns: repeat(3, 1fr); gap: 0.4rem; }
 .site-choice button {
-  display: flex;
-  flex-wrap: wrap;
-  align-items: baseline;
-  justify-content: space-between;
-  gap: 0 0.3rem;
-  padding: 0.35rem 0.5rem;
+  display: grid;
+  justify-content: center;
+  gap: 0;
+  padding: 0.25rem 0.5rem;
+  line-height: 1.25;
+  text-align: center;
   border: 1px solid var(--border);
   border-radius: var(--radius);
 }

@@ -56,8 +56,8 @@ fn lines_of(kit: Kit, before: Kit) -> List<Line> {
 }
 
 const columns = [
-  data_table.column("name", "Spare", width: 200),
-  data_table.column("quantity", "Pack", width: 130),
+  data_table.column("name", "Spare", width: 250, cell_class: "wrap"),
+  data_table.column("quantity", "Pack", width: 80),
   data_table.column("cents", "Price each", width: 130),
   data_table.column("used", "Fleet uses a year", width: 160),
   data_table.column("faults", "For", sortable: false, cell_class: "wrap"),
@@ -94,19 +94,20 @@ view KitCard(kit: Kit, before: Kit) {
 
 view Cell(line: Line, field: Str) {
   match field {
-    "name" => if line.quantity == 0 { <del>{line.name}</del> } else { <b>{line.name}</b> }
-    "quantity" => <Quantity now={line.quantity} was={line.was}/>
+    "name" => <SpareName line={line}/>
+    "quantity" => <b>"{line.quantity}"</b>
     "cents" => "{wording.cents(line.cents)}"
     "used" => "{wording.figure(line.used)}"
     else => <span class="muted">{line.faults}</span>
   }
 }
 
-view Quantity(now: Int, was: Int) {
-  if was == 0 {
+view SpareName(line: Line) {
+  if line.quantity == 0 { <del>{line.name}</del> } else { <b>{line.name}</b> }
+  " "
+  if line.was == 0 {
     <span class="badge primary">"new"</span>
-  } else if was != now {
-    <span class="badge">"was {was}"</span>
+  } else if line.was != line.quantity {
+    <span class="badge">"was {line.was}"</span>
   }
-  <b>" {now}"</b>
 }

@@ -10,3 +10,8 @@ header p { max-width: none; width: 100%; margin: 0; color: var(--muted-foregroun
 .item-row[data-kind="part"] .name { font-weight: 400; }
 .item-row[data-kind="part"] :global(svg) { color: var(--muted-foreground); }
 .price { flex: none; margin-left: auto; }
+
+@media screen and (width < 56rem) {
+  .outline { margin-top: 0.5rem; border-block: 1px solid var(--border); }
+  .rows { max-height: 50vh; }
+}

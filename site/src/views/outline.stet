@@ -30,7 +30,7 @@ pub view Outline() {
       <button class="small" aria-label="Add module" on.click={@adding = :module}>
         <Icon name={icons.plus}/>"Module"
       </button>
-      <p>"Drag a part into another module, and see what changes."</p>
+      <p>"Drag a part into another module to regroup it."</p>
     </header>
     <movable.Movable tree={@tree} label="Assembly" class="rows" on.move={regroup(value)}>
       view text(row) { <RowText id={id_from(row.id)}/> }

@@ -1,5 +1,5 @@
 // The fleet's figures for a year, and how they've moved since the baseline.
-import ../rules/design { Tier }
+import ../rules/design { Fault, Tier }
 import ../rules/outcome { Year }
 import ../wording
 import ../workspace
@@ -7,7 +7,7 @@ import ./difference { Difference, Unit }
 
 pub view Totals() {
   (now, before) = (workspace.analysis, workspace.baseline_analysis)
-  stranded = now.stranded().map(fault => "“{fault.name}”")
+  stranded = now.stranded()
 
   <section class="totals" aria-label="Fleet totals">
     if workspace.is_unreadable {
@@ -44,10 +44,15 @@ pub view Totals() {
     </dl>
     if not stranded.is_empty() {
       <p class="alert danger" role="status">
-        "No site can repair {wording.listed(stranded)}, so the days, cost and spares above leave that out."
+        "No site can repair {named(stranded)}, so the days, cost and spares above are incomplete."
       </p>
     }
   </section>
+}
+
+fn named(faults: [Fault]) -> Text {
+  if faults.size > 4 { return "{faults.size} of the faults" }
+  wording.listed(faults.map(fault => "“{fault.name}”"))
 }
 
 view Total(label: Str, unit: Unit, now: F64, before: F64, children: view()) {
