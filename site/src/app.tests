@@ -1,4 +1,6 @@
-import test_tabs { css, open_tab }
+import test_tabs { css, in_row, open_tab }
+import ./rules/fixtures { large_design }
+import ./views/helpers { open_with }
 
 with test_tabs
 
@@ -19,4 +21,19 @@ test "every tab fits a phone" {
     expect not tab.overflows_horizontally(css("html"))
       and not tab.overflows_horizontally(css(".topic"))
   }
+}
+
+test "the last of 200 faults can be reached" {
+  set_time_limit(120s)
+  tab = open_with(large_design())
+  tab.resize(1440, 900)
+  expect tab.texts(css(".by-site span"))[0] == "400 clinic"
+  tab.scroll_by(css(".faults"), 0.0, 20_000.0)
+  tab.click(in_row("Fault 2010", css(".fault-name")))
+  expect tab.texts(css(".steps b")) == ["Fridge", "Module 20"]
+}
+
+test "clicking and typing at random breaks nothing" {
+  set_time_limit(120s)
+  open_tab("/").run_random_steps(120)
 }

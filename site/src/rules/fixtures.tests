@@ -94,3 +94,18 @@ pub fn small_design() -> Design {
     fleet: Fleet { units: 200, downtime_cost: 144 },
   }
 }
+
+// This has 20 modules of 10 parts, and a fault for each part.
+pub fn large_design() -> Design {
+  var items: List<Item> = [small_assembly().items[0]], faults = List<Fault>()
+  for group in 1..=20 {
+    opening = Work { minutes: 10, tools: [if group % 2 == 0 { "Iron" } else { "Screwdriver" }] }
+    items.push(Item { id: group * 100, name: "Module {group}", level: 1, kind: :module, opening })
+    for id in group * 100 + 1..=group * 100 + 10 {
+      items.push(Item { id, name: "Part {id}", level: 2, price: 30 })
+      faults.push(Fault { id: id + 50, name: "Fault {id}", breaks: [id], rate: 1 })
+    }
+  }
+
+  Design { ..small_design(), assembly: Assembly.of(items) else panic("it's an outline"), faults }
+}

@@ -1,4 +1,6 @@
 import ./analysis { Analysis }
+import ./assembly { Assembly }
+import ./design { Fleet, Site }
 import ./fixtures { small_design }
 
 fn contents(design: Design) -> List<List<Text>> {
@@ -31,4 +33,27 @@ test "quantities match the Poisson distribution, as summed term by term elsewher
 test "more failures never need fewer spares" (hundredths: u16, more: u8, confidence: Confidence) {
   expected = F64(hundredths) / 100.0
   expect enough_for(expected, confidence) <= enough_for(expected + F64(more) / 100.0, confidence)
+}
+
+test "the largest figures that can be typed don't overflow" {
+  var design = small_design(), items = small_design().assembly.items
+  for edit item in items {
+    (item.price, item.swapping.minutes, item.opening.minutes) = (1_000_000, 10_000, 10_000)
+  }
+
+  design.assembly = Assembly.of(items) else panic("only figures changed")
+  design.faults[0].rate = 1000
+  design.fleet = Fleet { units: 1_000_000, downtime_cost: 1_000_000, confidence: 50 }
+  for tier in Tier.all {
+    design.site(tier) = Site {
+      tools: small_design().factory.tools,
+      travel_cost: 1_000_000,
+      travel_days: 1000,
+      hourly_rate: 1_000_000,
+      restock_months: 120,
+    }
+  }
+
+  // Labor is so dear that every fault takes a whole unit: 10.17 a year for each of a million.
+  expect contents(design)[0] == ["101700000 Fridge"]
 }

@@ -11,7 +11,7 @@ pub fn Unit.text(self, amount: F64) -> Text {
 }
 
 table smallest_shown(unit: Unit) -> F64 {
-  :days => 0.05
+  :days    => 0.05
   :dollars => 0.5
 }
 

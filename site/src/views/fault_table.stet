@@ -48,7 +48,9 @@ pub view TableKey() {
 }
 
 fn columns() -> List<data_table.Column> {
-  var all: List<data_table.Column> = [data_table.column("name", "Fault", sortable: false, cell_class: "wrap")]
+  var all: List<data_table.Column> = [
+    data_table.column("name", "Fault", sortable: false, cell_class: "wrap"),
+  ]
   for tier in Tier.all {
     all.push(data_table.column(tier.name, tier.short_label, cell_class: "wrap", has_data: false))
   }

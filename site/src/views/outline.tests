@@ -68,3 +68,13 @@ test "another tab's change shows here, and can't be undone from here" {
   expect rows(tab) == "Fridge sealed $602.00, Box $102.00, Fuse $2.00, Board $80.00"
   expect tab.is_disabled("Undo")
 }
+
+test "a part can be dragged into a module that's new and empty" {
+  tab = open_small()
+  tab.click("Add module")
+  tab.type("Name", "Drawer")
+  tab.type("Price", "5")
+  tab.click("Save")
+  tab.drag(item_row("Board"), item_row("Drawer"))
+  expect clinic_remedies(tab) == ["Fuse", "Fuse + Drawer", "Unrepairable", "Drawer"]
+}

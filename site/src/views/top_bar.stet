@@ -7,7 +7,9 @@ pub view TopBar() {
     <span class="mark"><Icon name={icons.snowflake}/></span>
     <h1>"Which Spares to Stock"</h1>
     <p>"Part, module or whole unit? The cheapest fix for each vaccine refrigerator fault."</p>
-    if workspace.is_example { <span class="badge wide-only">"Example, with made-up figures"</span> }
+    if workspace.is_example {
+      <span class="badge wide-only">"Example, with made-up figures"</span>
+    }
     <div class="commands">
       <button
         class="ghost icon"
