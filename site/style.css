@@ -22,16 +22,36 @@ small { color: var(--muted-foreground); }
 .better { color: var(--better); font-weight: 600; }
 .worse { color: var(--broken); font-weight: 600; }
 
-.panel { display: grid; grid-template-columns: minmax(0, 1fr); align-content: start; gap: 0.7rem; padding: 1rem; border: 1px solid var(--border); border-radius: var(--panel-radius); background: var(--card); }
+.panel {
+  display: grid;
+  grid-template-columns: minmax(0, 1fr);
+  align-content: start;
+  gap: 0.7rem;
+  padding: 1rem;
+  border: 1px solid var(--border);
+  border-radius: var(--panel-radius);
+  background: var(--card);
+}
 .panel > header { display: flex; flex-wrap: wrap; align-items: center; gap: 0.7rem; }
 .panel hgroup { flex: 1; gap: 0; }
 .panel h2 { margin: 0; font-size: 1rem; }
 .panel hgroup p { margin: 0; color: var(--muted-foreground); font-size: 0.8rem; }
 
 .intro { display: flex; flex-wrap: wrap; align-items: center; gap: 0.5rem; }
-.intro p { flex: 1 1 20rem; max-width: none; margin: 0; color: var(--muted-foreground); font-size: 0.85rem; }
+.intro p {
+  flex: 1 1 20rem;
+  max-width: none;
+  margin: 0;
+  color: var(--muted-foreground);
+  font-size: 0.85rem;
+}
 
-.fields { display: grid; grid-template-columns: repeat(auto-fit, minmax(7.5rem, 1fr)); align-items: start; gap: 0.6rem; }
+.fields {
+  display: grid;
+  grid-template-columns: repeat(auto-fit, minmax(7.5rem, 1fr));
+  align-items: start;
+  gap: 0.6rem;
+}
 .input input { width: 100%; min-width: 0; }
 .input .unit { flex: none; white-space: nowrap; }
 .stack.tight { gap: 0.3rem; }

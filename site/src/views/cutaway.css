@@ -31,14 +31,22 @@
 .broken { color: var(--broken); }
 .broken > :global(svg:first-child) { fill: currentColor; }
 
-.piece[data-kind="part"] { padding: 0.2rem 0.35rem; border-width: 1px; border-radius: 0.3rem; background-color: var(--card); }
+.piece[data-kind="part"] {
+  padding: 0.2rem 0.35rem;
+  border-width: 1px;
+  border-radius: 0.3rem;
+  background-color: var(--card);
+}
 .piece[data-kind="part"] > .tag { justify-content: center; }
 .piece[data-kind="part"] > .tag:not(.broken) { font-weight: 400; }
 .piece[data-kind="sealed_module"] {
   background-image: repeating-linear-gradient(135deg, #8fa5b033 0 3px, transparent 3px 7px);
 }
 
-.cutaway [data-action="open"] { border: 1.5px dashed var(--opened); background-color: var(--opened-wash); }
+.cutaway [data-action="open"] {
+  border: 1.5px dashed var(--opened);
+  background-color: var(--opened-wash);
+}
 
 /* All that's inside a replaced module is new along with it. */
 .cutaway [data-action="replace"], .cutaway [data-action="replace"] .piece {
@@ -48,6 +56,13 @@
   color: white;
 }
 
-figcaption { display: flex; flex-wrap: wrap; justify-content: center; gap: 0.8rem; margin-top: 0.4rem; font-size: inherit; }
+figcaption {
+  display: flex;
+  flex-wrap: wrap;
+  justify-content: center;
+  gap: 0.8rem;
+  margin-top: 0.4rem;
+  font-size: inherit;
+}
 figcaption > span { display: flex; align-items: center; gap: 0.25rem; }
 figcaption i { width: 0.9rem; height: 0.7rem; border-radius: 2px; }

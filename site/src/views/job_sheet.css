@@ -42,13 +42,23 @@ footer { display: grid; gap: 0.45rem; padding-top: 0.5rem; border-top: 1px solid
 .charges { display: flex; flex-wrap: wrap; justify-content: space-between; gap: 0.5rem; margin: 0; }
 .charges dt { color: var(--muted-foreground); font-size: 0.75rem; font-weight: 400; }
 .charges dd { margin: 0; font-size: 0.85rem; }
-.charges i { display: inline-block; width: 0.5rem; height: 0.5rem; margin-right: 0.3rem; border-radius: 50%; }
+.charges i {
+  display: inline-block;
+  width: 0.5rem;
+  height: 0.5rem;
+  margin-right: 0.3rem;
+  border-radius: 50%;
+}
 [data-charge="parts"] { background: var(--primary-text); }
 [data-charge="labor"] { background: var(--opened); }
 [data-charge="travel"] { background: var(--muted-foreground); }
 [data-charge="downtime"] { background: var(--broken); }
 
 .why { display: block; font-style: italic; }
-.obstacles { padding: 0.7rem 0.9rem; border-radius: var(--radius); background: color-mix(in srgb, var(--broken) 9%, transparent); }
+.obstacles {
+  padding: 0.7rem 0.9rem;
+  border-radius: var(--radius);
+  background: color-mix(in srgb, var(--broken) 9%, transparent);
+}
 .obstacles h3 { margin: 0; color: var(--broken); font-size: 0.9rem; }
 .obstacles ul { margin: 0.3rem 0 0; padding-left: 1.1rem; font-size: 0.85rem; }

@@ -1,5 +1,11 @@
 .repairs { display: grid; grid-template-columns: minmax(0, 1fr); align-items: start; gap: 1rem; }
-footer { display: flex; align-items: center; justify-content: space-between; gap: 0.5rem; margin-top: 0.5rem; }
+footer {
+  display: flex;
+  align-items: center;
+  justify-content: space-between;
+  gap: 0.5rem;
+  margin-top: 0.5rem;
+}
 footer button { flex: none; }
 
 @container results (min-width: 54rem) {

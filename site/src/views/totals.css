@@ -1,16 +1,33 @@
 .totals { display: grid; grid-area: totals; gap: 0.5rem; padding: 0.75rem 1rem 0.25rem; }
-dl { display: grid; grid-template-columns: repeat(3, minmax(0, 1fr)) minmax(0, 1.2fr); gap: 0.6rem; margin: 0; }
+dl {
+  display: grid;
+  grid-template-columns: repeat(3, minmax(0, 1fr)) minmax(0, 1.2fr);
+  gap: 0.6rem;
+  margin: 0;
+}
 dt, dd { margin: 0; }
 .alert { max-width: none; margin: 0; }
 
-.tile { padding: 0.5rem 0.85rem; border: 1px solid var(--border); border-radius: var(--panel-radius); background: var(--card); }
+.tile {
+  padding: 0.5rem 0.85rem;
+  border: 1px solid var(--border);
+  border-radius: var(--panel-radius);
+  background: var(--card);
+}
 dt { color: inherit; font-size: 0.8rem; font-weight: 600; }
 .amount { display: flex; flex-wrap: wrap; align-items: baseline; gap: 0 0.5rem; font-size: 0.9rem; }
 .amount b { font-size: 1.6rem; font-weight: 700; letter-spacing: -0.02em; line-height: 2rem; }
 .tile:first-child .amount b { color: var(--primary-text); }
 .note { color: var(--muted-foreground); font-size: 0.75rem; }
 
-.bar { display: flex; height: 0.9rem; margin: 0.55rem 0; overflow: hidden; border-radius: 0.3rem; background: var(--border); }
+.bar {
+  display: flex;
+  height: 0.9rem;
+  margin: 0.55rem 0;
+  overflow: hidden;
+  border-radius: 0.3rem;
+  background: var(--border);
+}
 .bar i { background: var(--tier); transition: width 0.3s; }
 .by-site { display: flex; flex-wrap: wrap; justify-content: space-between; gap: 0 0.5rem; }
 .by-site b { color: var(--tier); }

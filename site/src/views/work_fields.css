@@ -1,1 +1,9 @@
-.work { display: grid; grid-template-columns: 6.5rem minmax(0, 1fr); align-items: start; gap: 0 0.6rem; margin: 0; padding: 0; border: 0; }
+.work {
+  display: grid;
+  grid-template-columns: 6.5rem minmax(0, 1fr);
+  align-items: start;
+  gap: 0 0.6rem;
+  margin: 0;
+  padding: 0;
+  border: 0;
+}
