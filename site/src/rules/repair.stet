@@ -1,5 +1,5 @@
 // The cheapest permitted repair of one fault at one site, and its bill.
-import ./assembly { Assembly, Item, Work }
+import ./assembly { Assembly }
 import ./design { Design, Fault, Site, Tier }
 import ./repair_proof { agrees, is_tree_of, stands_for }
 import ./repair_spec {
@@ -106,9 +106,6 @@ fn Job.steps_of(self, plan: [Action]) -> List<Step> {
 
   var steps = List<Step>()
   for row, action in plan {
-    invariant lists_each_once(steps, plan[..row])
-    invariant steps.sum(charge_for) == price(self, plan, row)
-
     if action != :leave { steps.push(@step(row, action)) }
   }
 

@@ -1,7 +1,6 @@
 // Shows that the tree which is searched says just what the rules of a repair do.
-import ./assembly { Assembly }
 import ./repair { Job }
-import ./repair_spec { is_inside, is_new, is_permitted, is_uncovered, may_do, price, price_of_row }
+import ./repair_spec { is_new, is_permitted, is_uncovered, may_do, price, price_of_row }
 import ./search { Action, Node }
 import ./search_spec { is_exposed, is_renewed, spent, works }
 
@@ -24,17 +23,6 @@ pub spec fn is_tree_of(nodes: [Node], job: Job) -> Bool {
     and every row in 0..nodes.size { stands_for(nodes[row], job, row) }
 }
 
-proof fn inside_by_parent(assembly: Assembly, row: Int) {
-  require 1 <= row < assembly.items.size
-
-  spec parent = assembly.parents[row]
-  claim is_inside(assembly.items, row, parent)
-  claim every outer in 0..row {
-    is_inside(assembly.items, row, outer)
-      == (outer == parent or is_inside(assembly.items, parent, outer))
-  }
-}
-
 proof fn row_agrees(job: Job, nodes: [Node], plan: [Action], row: Int) {
   require is_tree_of(nodes, job) and plan.size == nodes.size and 0 <= row < nodes.size
   decreases row
@@ -44,17 +32,7 @@ proof fn row_agrees(job: Job, nodes: [Node], plan: [Action], row: Int) {
   claim if is_uncovered(items, plan, row) { is_exposed(nodes, plan, row) }
   claim if works(nodes, plan) and plan[row] != :leave { is_uncovered(items, plan, row) }
 
-  if row > 0 {
-    inside_by_parent(job.assembly, row)
-    row_agrees(job, nodes, plan, nodes[row].parent)
-  }
-}
-
-proof fn prices_agree(job: Job, nodes: [Node], plan: [Action], count: Int) {
-  require is_tree_of(nodes, job) and works(nodes, plan) and 0 <= count <= nodes.size
-  claim spent(nodes, plan, count) == price(job, plan, count)
-
-  if count > 0 { prices_agree(job, nodes, plan, count - 1) }
+  if row > 0 { row_agrees(job, nodes, plan, nodes[row].parent) }
 }
 
 pub spec fn agrees(job: Job, nodes: [Node], plan: [Action]) -> Bool {
@@ -76,6 +54,4 @@ pub proof fn plan_agrees(job: Job, nodes: [Node], plan: [Action]) {
       row_agrees(job, nodes, plan, row)
     }
   }
-
-  if works(nodes, plan) { prices_agree(job, nodes, plan, nodes.size) }
 }

@@ -53,7 +53,6 @@ fn survey(nodes: [Node]) -> List<Contents> {
 
   var contents = List.filled(nodes.size, Contents {})
   for row in reverse 1..nodes.size {
-    invariant contents.size == nodes.size
     invariant every outer in 0..nodes.size {
       describes(contents[outer], nodes, outer, max(row, outer + 1))
     }

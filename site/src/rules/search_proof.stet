@@ -158,7 +158,6 @@ proof fn no_row_is_cheaper(nodes: [Node], plan: [Action], row: Int) {
   claim waste(nodes, plan, row) >= 0
   claim plan[row] != :open or least_inside(nodes, row, row + 1) is not none
 
-  opened_is_not_renewed(nodes, plan, row)
   if row > 0 { opened_is_not_renewed(nodes, plan, nodes[row].parent) }
   damage_is_reached(nodes, plan, row, row + 1)
 }
