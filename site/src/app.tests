@@ -11,6 +11,7 @@ test "a first visit shows the example, with a part, a module and a whole unit as
   expect best[1] == "Fuse $19 · 6.3 hours"
   expect best[2] == "Controller $141 · 6.5 hours"
   expect best[10] == "Solar refrigerator $4,919 · 40.1 days"
+  expect tab.texts(css(".spares:has([data-scale=unit])")) == ["Solar refrigerator"]
 }
 
 test "every tab fits a phone" {

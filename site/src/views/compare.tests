@@ -1,5 +1,6 @@
 import test_tabs { BrowserTab, css }
-import ./helpers { item_row, open_small }
+import ../rules/fixtures { small_design }
+import ./helpers { item_row, open_small, open_with }
 
 with test_tabs
 
@@ -39,4 +40,18 @@ test "a fault that's removed stays in the chart" {
   tab = open_unsealed()
   tab.click("Delete item")
   expect tab.texts(css(".losses li"))[1] == "Seized Circuit at the workshop → Not listed was 16.4"
+}
+
+test "a new item isn't taken for a deleted one" {
+  var design = small_design()
+  design.faults = []
+  tab = open_with(design)
+  tab.click(item_row("Compressor"))
+  tab.click("Delete item")
+  tab.click("Add part")
+  tab.type("Name", "Lamp")
+  tab.type("Price", "1")
+  tab.click("Save")
+  tab.click("Compare")
+  expect tab.texts(css(".edits li")) == ["Added Lamp", "Removed Compressor"]
 }

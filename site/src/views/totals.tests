@@ -8,6 +8,9 @@ test "the totals follow a regrouping, and say how far they've moved" {
   tab = open_small()
   expect tab.texts(css(".amount")) == ["42.5", "$10,980", "$8,080"]
   expect tab.texts(css(".by-site span")) == ["70.0 clinic", "4.0 workshop", "0 factory"]
+  whole = tab.bounding_boxes(css(".bar"))[0].width
+  expect tab.bounding_boxes(css(".bar i"))[..2].map(part => (part.width / whole).to_fixed(2))
+    == ["0.95", "0.05"]
 
   // Four repairs of $965 and 4.09 days become four of $282 and 0.53 days. Ten clinics each stock
   // two compressors, in place of two workshops' three circuits.
