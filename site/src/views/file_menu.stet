@@ -1,5 +1,6 @@
 // Starting, opening and saving a design.
 import icons { Icon }
+import uploads
 import widgets/dialog
 import widgets/menus { Menu, MenuItem }
 import ../example
@@ -44,7 +45,12 @@ view OpenDialog(on.close) {
     <div class="stack">
       <h2>"Open a design"</h2>
       <p class="muted">{warning}</p>
-      <input type="file" aria-label="Design file" accept=".json" on.change={open(event.files)}/>
+      <uploads.DropZone class="empty" on.files={open(value)}>
+        <p>"Drop a saved design here."</p>
+        <uploads.FileButton accept=".json" on.files={open(value)}>
+          "Choose a file"
+        </uploads.FileButton>
+      </uploads.DropZone>
       <button on.click={on.close()}>"Cancel"</button>
     </div>
   </dialog.Dialog>

@@ -13,7 +13,7 @@ fn pick(tab: BrowserTab, choice: Str) {
 fn open_file(tab: BrowserTab, text: Str) {
   pick(tab, "Open a design…")
   tab.add_file("design.json", "application/json", text.bytes)
-  tab.type("Design file", "design.json")
+  tab.drop_files(css(".drop-zone"), ["design.json"])
   expect becomes_true(2s, () => tab.count(css(".toast")) > 0)
 }
 
