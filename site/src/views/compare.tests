@@ -22,6 +22,7 @@ test "the chart shows each fault's days, and what they were" {
     "Display dims Box at the clinic 0",
   ]
 
+  expect tab.count(css(".now [data-tier=clinic]")) == 4
   bars = tab.bounding_boxes(css(".bars i"))
   expect bars[..4].map(bar => (bar.width / bars[0].width).to_fixed(2))
     == ["1.00", "0.11", "0.78", "0.25"]

@@ -78,3 +78,10 @@ test "a part can be dragged into a module that's new and empty" {
   tab.drag(item_row("Board"), item_row("Drawer"))
   expect clinic_remedies(tab) == ["Fuse", "Fuse + Drawer", "Unrepairable", "Drawer"]
 }
+
+test "the keys move an item above its neighbor" {
+  tab = open_small()
+  tab.click(item_row("Board"))
+  tab.press("alt+shift+up")
+  expect tab.texts(css(".item-row .name"))[2..4] == ["Board", "Fuse"]
+}

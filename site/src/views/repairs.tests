@@ -87,3 +87,11 @@ test "the sheet says why a module goes whole, and why a site can't repair at all
   expect tab.texts(css(".obstacles li"))
     == ["Circuit is sealed.", "Replacing Circuit needs Torch.", "Replacing Fridge needs Trolley."]
 }
+
+test "the bill's bar is divided as the bill is" {
+  tab = open_small()
+  tab.click(in_row("Seized", css(".fault-name")))
+  whole = tab.bounding_boxes(css(".shares"))[0].width
+  shares = tab.bounding_boxes(css(".shares i")).map(part => (part.width / whole).to_fixed(2))
+  expect shares == ["0.31", "0.03", "0.05", "0.61"]
+}
