@@ -25,7 +25,8 @@ can now reach it, and the fleet gains 121 days of cooling a year.
 - **Sites** has the tools, travel and labor of each site, and the size of the fleet.
 
 Your work is kept in the browser, and each change can be undone until you leave the page or another
-tab changes the design. The File menu saves and opens designs.
+tab changes the design. The File menu saves and opens designs. A file with an unknown or repeated key
+is refused, and the page says where it is. A key that's left out takes its default, if it has one.
 
 ## The rules
 

@@ -1,14 +1,13 @@
 // Designs and packing lists as files.
 import browser
 import csv
-import json
 import widgets/toasts
 import ./rules/design { Design }
 import ./rules/units { Usd }
 import ./workspace
 
 pub fn save_design() {
-  Files.download(File([json.pretty(json.encode(workspace.design))], "design.json"))
+  Files.download(File([workspace.design.to_file()], "design.json"))
 }
 
 pub action open_design(file: File) {
@@ -16,7 +15,7 @@ pub action open_design(file: File) {
 
   text =
     (await Files.read_text(file)) else return toasts.show("That file isn’t text.", kind: :error)
-  opened = json.decode<Design>(text) catch problem {
+  opened = Design.from_file(text) catch problem {
     return toasts.show("That file isn’t a design: {problem}", kind: :error)
   }
 

@@ -32,6 +32,17 @@ test "a file whose fault breaks an unlisted item is refused" {
   expect tab.has_text(css(".toast"), "has to break listed items") and tab.is_disabled("Undo")
 }
 
+test "a file with a misspelled key is refused, and the key is named" {
+  tab = open_small()
+  cover = `"opening":{"minutes":25,"tools":`
+  open_file(
+    tab,
+    json.encode(example.solar_refrigerator()).replace(cover, cover.replace("tools", "tool")),
+  )
+  expect tab.has_text(css(".toast"), `"assembly[8].opening": line 1: tool isn't allowed here.`)
+  expect tab.texts(css(".amount"))[0] == "42.5" and tab.is_disabled("Undo")
+}
+
 test "an empty design shows on every tab, and can be undone" {
   tab = open_small()
   pick(tab, "Start an empty design")
