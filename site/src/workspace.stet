@@ -62,5 +62,4 @@ pub fn step_forward() {
   if @history.redo(edit restored) { @saved.set(restored) }
 }
 
-// The baseline's ids count too, or a new item could be taken for one that has been deleted.
-pub fn unused_id() -> Id { max(@design.highest_id(), @baseline.highest_id()) + 1 }
+pub fn unused_id() -> Id { @design.unused_id(@baseline) }

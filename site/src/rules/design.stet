@@ -82,6 +82,15 @@ pub fn Design.site(self, tier: Tier) -> edit Site {
   }
 }
 
-pub fn Design.highest_id(self) -> Id {
-  (@assembly.items.map(item => item.id) + @faults.map(fault => fault.id)).max() else 0
+// Returns the lowest id that no item or fault has. A file may hold the highest that there is.
+// The baseline's ids count too, or a new item could be taken for one that has been deleted.
+pub fn Design.unused_id(self, baseline: Design) -> Id {
+  claim every item in @assembly.items + baseline.assembly.items { item.id != result }
+  claim every fault in @faults + baseline.faults { fault.id != result }
+
+  var taken = Set<Id>(), id: Id = 0
+  for item in @assembly.items + baseline.assembly.items { taken.add(item.id) }
+  for fault in @faults + baseline.faults { taken.add(fault.id) }
+  while taken.has(id) { id += 1 }
+  id
 }

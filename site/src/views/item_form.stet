@@ -92,7 +92,7 @@ fn add(item: Item, failure_rate: Rate?) -> Bool {
     edits.add_item(edit design, item, into)
     if failure_rate is some(rate) {
       edits.put_fault(edit design, Fault {
-        id: item.id + 1,
+        id: design.unused_id(workspace.baseline),
         name: "{item.name} fails",
         breaks: [item.id],
         rate,

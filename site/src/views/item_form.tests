@@ -1,5 +1,6 @@
 import test_tabs { css, in_row }
-import ./helpers { clinic_remedies, item_row, open_small }
+import ../rules/fixtures { small_design }
+import ./helpers { clinic_remedies, item_row, open_small, open_with }
 
 with test_tabs
 
@@ -60,4 +61,20 @@ test "saving an item as it was is no change" {
   tab.click("Edit item")
   tab.click("Save")
   expect tab.count(css("dialog")) == 0 and tab.is_disabled("Undo")
+}
+
+test "parts and their faults can be added to a design that has the highest id" {
+  // The id 1 is a fault's too, and comes just after the first free one.
+  var design = small_design()
+  (design.faults[0].id, design.faults[1].id) = (1_000_000_000_000, 1)
+  tab = open_with(design)
+  for name in ["Lamp", "Latch"] {
+    tab.click("Add part")
+    tab.type("Name", name)
+    tab.type("Price", "1")
+    tab.type("Failures a year", "1")
+    tab.click("Save")
+  }
+
+  expect clinic_remedies(tab) == ["Fuse", "Box", "Unrepairable", "Box", "Lamp", "Latch"]
 }
