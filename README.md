@@ -71,6 +71,10 @@ The brief leaves these open, so they were decided here.
 - A fault that no site can repair has no cost or end, so the totals leave it out and say so. They
   aren't compared with a baseline that leaves out different faults.
 - Deleting an item takes it out of its faults, and deletes any fault that then breaks nothing.
+- Ungrouping removes just a module's housing. A fault that broke the module then breaks each item
+  that was directly in it. If a fault breaks an empty module, ungrouping that is refused.
+- A fault that breaks a module breaks whatever is in it now. So moving a part out of the Cooling
+  unit also takes it out of the flood's reach, unless the fault lists that part too.
 
 Ideas works the design out again for each change that it tries. That's a moment for the example,
 and took about ten seconds for 200 parts and 200 faults.

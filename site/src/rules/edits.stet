@@ -1,12 +1,14 @@
 // The changes that can be made to a design. One that's refused leaves the design as it was.
 import ./assembly { Assembly, Item }
 import ./design { Design, Fault }
+import ./units { Id }
 
 pub table Refusal | message: Str {
   gone            | "That’s no longer in the design."
   whole_unit      | "The whole unit has to stay at the top."
   into_part       | "Only a module can hold other items."
   into_itself     | "A module can’t go inside itself."
+  nothing_inside  | "A fault breaks this module, and it has no contents to take that over. Delete it instead."
 }
 
 // Moves an item, with all that's in it, to just before one of a module's items or else to its end.
@@ -20,13 +22,12 @@ pub fn move_item(edit design: Design, id: Int, into: Int, before: Int? = none) {
   place = next else assembly.end_of(target)
   items = assembly.items
   moved = shifted(items[row..end], items[target].level + 1 - items[row].level)
-  set_rows(
-    edit design,
+  design.assembly = outline_of(
     if place <= row {
       items[..place] + moved + items[place..row] + items[end..]
     } else {
       items[..row] + items[end..place] + moved + items[place..]
-    },
+    }
   )
 }
 
@@ -34,7 +35,7 @@ pub fn add_item(edit design: Design, item: Item, into: Int) {
   target = module_row(design.assembly, into)
   var items = design.assembly.items
   items.insert(design.assembly.end_of(target), Item { ..item, level: items[target].level + 1 })
-  set_rows(edit design, items)
+  design.assembly = outline_of(items)
 }
 
 // The item stays where it is, whatever its `level` says.
@@ -45,21 +46,43 @@ pub fn update_item(edit design: Design, item: Item) {
 
   var items = design.assembly.items
   items[row] = Item { ..item, level: items[row].level }
-  set_rows(edit design, items)
+  design.assembly = outline_of(items)
 }
 
-// Removes an item and all that's in it.
+// Removes an item and all that's in it. A fault goes along with the last of the items that it
+// breaks.
 pub fn remove_item(edit design: Design, id: Int) {
   (items, row) = (design.assembly.items, inner_row(design.assembly, id))
   end = design.assembly.end_of(row)
-  set_rows(edit design, items[..row] + items[end..])
+  assembly = outline_of(items[..row] + items[end..])
+  var faults = design.faults
+  for edit fault in faults {
+    fault.breaks.retain(broken => assembly.row_of(broken) is not none)
+  }
+
+  faults.retain(fault => not fault.breaks.is_empty())
+  design = Design { ..design, assembly, faults }
 }
 
-// Removes a module's housing, and leaves its contents in its place.
+// Removes a module's housing, and leaves its contents in its place. A fault that broke the module
+// broke all of it, and so goes on breaking those contents.
 pub fn ungroup(edit design: Design, id: Int) {
   (items, row) = (design.assembly.items, inner_row(design.assembly, id))
   end = design.assembly.end_of(row)
-  set_rows(edit design, items[..row] + shifted(items[row + 1..end], -1) + items[end..])
+  if end == row + 1 and design.faults.any(fault => fault.breaks.has(items[row].id)) {
+    fail Refusal.nothing_inside
+  }
+
+  contents = design.assembly.children_of(row).map(child => items[child].id)
+  assembly = outline_of(items[..row] + shifted(items[row + 1..end], -1) + items[end..])
+  faults = design.faults.map(fault => handed_down(fault, items[row].id, contents))
+  design = Design { ..design, assembly, faults }
+}
+
+fn handed_down(fault: Fault, module: Id, contents: [Id]) -> Fault {
+  if not fault.breaks.has(module) { return fault }
+  others = fault.breaks.filter(id => id != module and not contents.has(id))
+  Fault { ..fault, breaks: others + contents }
 }
 
 // Adds the fault, or replaces the one that has its id.
@@ -74,13 +97,8 @@ pub fn put_fault(edit design: Design, fault: Fault) {
 
 pub fn remove_fault(edit design: Design, id: Int) { design.faults.retain(fault => fault.id != id) }
 
-// A fault goes along with the last of the items that it breaks.
-fn set_rows(edit design: Design, take items: List<Item>) {
-  assembly = Assembly.of(items) else panic("an edit leaves an outline")
-  var faults = design.faults
-  for edit fault in faults { fault.breaks.retain(id => assembly.row_of(id) is not none) }
-  faults.retain(fault => not fault.breaks.is_empty())
-  design = Design { ..design, assembly, faults }
+fn outline_of(take items: List<Item>) -> Assembly {
+  Assembly.of(items) else panic("an edit leaves an outline")
 }
 
 fn shifted(items: [Item], levels: Int) -> List<Item> {

@@ -67,3 +67,22 @@ test "ungrouping keeps the contents and their faults" {
   expect sketch(design.assembly) == "Fridge -Fuse -Board -Circuit --Compressor"
   expect design.faults == small_design().faults
 }
+
+test "a fault that broke an ungrouped module breaks each of its contents, once" {
+  var design = small_design()
+  design.faults[0].breaks = [control_box]
+  design.faults[1].breaks = [board, control_box, circuit]
+  ungroup(edit design, control_box)
+  expect design.faults.map(fault => fault.breaks)
+    == [[fuse, board], [circuit, fuse, board], [compressor], [board]]
+}
+
+test "an empty module can be ungrouped, unless a fault breaks it" {
+  var design = small_design()
+  move_item(edit design, compressor, fridge)
+  design.faults[2].breaks = [circuit]
+  expect ungroup(edit design, circuit) fails :nothing_inside
+  design.faults[2].breaks = [compressor]
+  ungroup(edit design, circuit)
+  expect sketch(design.assembly) == "Fridge -Box --Fuse --Board -Compressor"
+}

@@ -1,4 +1,4 @@
-import test_tabs { BrowserTab, css, open_tab, wait }
+import test_tabs { BrowserTab, css, in_row, open_tab, wait }
 import ./helpers { clinic_remedies, item_row, open_small }
 
 with test_tabs
@@ -56,6 +56,16 @@ test "a deleted module takes its faults, and an ungrouped one leaves them" {
   tab.click("Ungroup")
   expect rows(tab) == "Fridge $700.00, Compressor $200.00"
     and clinic_remedies(tab) == ["Compressor"]
+}
+
+test "the flood still breaks what was in the cooling unit, once that's ungrouped" {
+  tab = open_tab("/")
+  tab.click(item_row("Cooling unit"))
+  tab.click("Ungroup")
+  tab.click(in_row("Flood damage", css(".fault-name")))
+  expect tab.texts(css(".tag.broken"))
+    == ["Control box", "Gas circuit", "Compressor drive", "Fan", "Insulated liner"]
+  expect tab.texts(css(".remedy.best"))[10] == "Solar refrigerator $4,859 · 40.1 days"
 }
 
 test "another tab's change shows here, and can't be undone from here" {
