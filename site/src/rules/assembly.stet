@@ -32,7 +32,23 @@ pub type Assembly {
   pub readonly spare_prices: List<Usd>,
 }
   claim @items.size >= 1 and @parents.size == @items.size
+  claim is_nested(@items) and has_own_ids(@items)
   claim every row in 1..@items.size { is_parent(@items, @parents[row], row) }
+  claim are_prices_of(@spare_prices, @items)
+
+// One module holds all the rest, and a row is deeper than the last only by being its first item.
+pub spec fn is_nested(items: [Item]) -> Bool {
+  items.size >= 1
+    and items[0].level == 0
+    and items[0].kind != :part
+    and every row in 1..items.size { may_follow(items[row - 1], items[row].level) }
+}
+
+pub spec fn may_follow(above: Item, level: Int) -> Bool {
+  1 <= level <= above.level or (level == above.level + 1 and above.kind != :part)
+}
+
+pub spec fn has_own_ids(items: [Item]) -> Bool { items.all_distinct(item => item.id) }
 
 pub spec fn is_parent(items: [Item], parent: Int, row: Int) -> Bool {
   0 <= parent < row < items.size
@@ -40,8 +56,55 @@ pub spec fn is_parent(items: [Item], parent: Int, row: Int) -> Bool {
     and every between in parent + 1..row { items[between].level >= items[row].level }
 }
 
+// A spare costs its own price, plus the spares directly inside it unless that price includes them.
+pub spec fn are_prices_of(prices: [Usd], items: [Item]) -> Bool {
+  prices.size == items.size and every row in 0..items.size {
+    prices[row].units == items[row].price.units + added_for_contents(prices, items, row, row + 1)
+  }
+}
+
+// What the rows from `from` on add to the price of `outer`, in cents.
+spec fn added_for_contents(prices: [Usd], items: [Item], outer: Int, from: Int) -> Int {
+  decreases max(0, prices.size - from)
+
+  if not 0 <= from < prices.size { return 0 }
+  is_added = is_parent(items, outer, from) and not items[outer].price_includes_contents
+  (if is_added { prices[from].units } else { 0 })
+    + added_for_contents(prices, items, outer, from + 1)
+}
+
+// Buying a module is never a cheap way to get what's in it, unless the engineer fixed its price.
+pub proof fn module_is_no_bargain(assembly: Assembly, outer: Int, inner: Int) {
+  spec (items, prices) = (assembly.items, assembly.spare_prices)
+
+  require is_parent(items, outer, inner) and not items[outer].price_includes_contents
+
+  claim prices[outer].units >= items[outer].price.units + prices[inner].units
+
+  contents_only_add(prices, items, outer, outer + 1)
+}
+
+proof fn contents_only_add(prices: [Usd], items: [Item], outer: Int, from: Int) {
+  require are_prices_of(prices, items) and 0 <= outer < from <= items.size
+  decreases items.size - from
+
+  spec added = added_for_contents(prices, items, outer, from)
+  claim added >= 0
+  claim every inner in from..items.size {
+    if is_parent(items, outer, inner) and not items[outer].price_includes_contents {
+      added >= prices[inner].units
+    }
+  }
+
+  if from < items.size {
+    contents_only_add(prices, items, outer, from + 1)
+    contents_only_add(prices, items, from, from + 1)
+  }
+}
+
 // Returns none unless the rows make one unit, with nothing inside a part and no id used twice.
 pub fn Assembly.of(take items: List<Item>) -> Assembly? {
+  claim (result is not none) == (is_nested(items) and has_own_ids(items))
   claim if result is some(assembly) { assembly.items == items }
 
   unit = try items.first()
@@ -61,13 +124,49 @@ pub fn Assembly.of(take items: List<Item>) -> Assembly? {
 }
 
 fn roll_up_prices(items: [Item], parents: [Size]) -> List<Usd> {
+  proved require items.size >= 1 and parents.size == items.size
+  proved require every row in 1..items.size { is_parent(items, parents[row], row) }
+  claim are_prices_of(result, items)
+
   var prices = items.map(item => Usd.units(item.price.units))
   for row in reverse 1..items.size {
+    invariant prices.size == items.size
+    invariant every outer in 0..items.size {
+      prices[outer].units
+        == items[outer].price.units + added_for_contents(prices, items, outer, max(row, outer + 1))
+    }
+
+    spec before = prices
     parent = parents[row]
     if not items[parent].price_includes_contents { prices[parent] += prices[row] }
+    prove every outer in 0..items.size {
+      added_for_contents(prices, items, outer, max(row, outer + 1))
+        == added_for_contents(before, items, outer, max(row, outer + 1))
+    } by {
+      only_later_prices_count(prices, before, items, outer, max(row, outer + 1))
+    }
   }
 
   prices
+}
+
+proof fn only_later_prices_count(
+  prices: [Usd],
+  others: [Usd],
+  items: [Item],
+  outer: Int,
+  from: Int,
+) {
+  require from >= 0
+    and prices.size == others.size
+    and every row in from..prices.size { prices[row] == others[row] }
+  decreases max(0, prices.size - from)
+  claim added_for_contents(prices, items, outer, from)
+    == added_for_contents(others, items, outer, from)
+
+  if from < prices.size {
+    only_later_prices_count(prices, others, items, outer, from + 1)
+  }
 }
 
 // Only the rows are saved, and loading checks them again.

@@ -34,3 +34,17 @@ test "a file is refused if it's unclear, or doesn't hold together" {
     expect Design.from_file(file.replace(right, wrong)) fails json.Error { .. }
   }
 }
+
+test "a file that's written out by hand opens, with its modules' prices worked out" {
+  design = Design.from_file(
+    `{"assembly":[{"id":1,"name":"Fridge","kind":"module","price":500},`
+      + `{"id":2,"name":"Fuse","level":1,"price":2.50,"swapping":{"tools":["Pliers"]}}],`
+      + `"faults":[{"id":3,"name":"Fuse blows","breaks":[2],"rate":20}],`
+      + `"clinic":{"count":10},"workshop":{"count":2},"factory":{},`
+      + `"fleet":{"units":200,"downtime_cost":144}}`
+  )
+
+  expect design.assembly.spare_prices == [502.50, 2.50]
+  expect design.assembly.tools() == ["Pliers"]
+  expect Tier.all.map(tier => design.site(tier).count) == [10, 2, 1]
+}
