@@ -1,5 +1,6 @@
 // What becomes of each fault: its remedy at each site, and the site that it's sent to.
 import ./design { Design, Fault, Tier }
+import ./outcome_spec { is_outcome_of, repair_at }
 import ./repair { Job, Repair }
 
 // A site's repair is none if the fault is unrepairable there.
@@ -17,13 +18,9 @@ pub fn outcomes_of(design: Design) -> List<Outcome> {
   })
 }
 
-spec fn is_outcome_of(outcome: Outcome, design: Design, fault: Fault) -> Bool {
-  outcome.fault == fault and every tier: Tier {
-    identical(outcome.at(tier), Job(design, fault, tier).cheapest_repair())
-  }
-}
-
 pub fn Outcome.at(self, tier: Tier) -> Repair? {
+  claim identical(result, repair_at(self, tier))
+
   match tier {
     :clinic => @clinic
     :workshop => @workshop

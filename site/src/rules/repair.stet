@@ -3,8 +3,7 @@ import ./assembly { Assembly }
 import ./design { Design, Fault, Site, Tier }
 import ./repair_proof { agrees, is_tree_of, stands_for }
 import ./repair_spec {
-  charge_for, total_of, does_no_harm, is_permitted, lists_each_once, price, price_of_journey,
-  price_of_row,
+  charge_for, total_of, does_no_harm, is_remedy, lists_each_once, price, price_of_row,
 }
 import ./search { Action, Node }
 import ./units { Price, Usd }
@@ -58,21 +57,7 @@ pub fn Repair.replaced_rows(self) -> List<Size> {
 
 // Returns none if the fault is unrepairable at this site.
 pub fn Job.cheapest_repair(self) -> Repair? {
-  claim if result is some(repair) {
-    is_permitted(self, repair.plan)
-      and lists_each_once(repair.steps, repair.plan)
-      and total_of(repair.journey) == price_of_journey(self)
-      and repair.steps.sum(charge_for) == price(self, repair.plan, repair.plan.size)
-  }
-
-  // If anything is permitted then there's a repair, and nothing that's permitted costs less.
-  claim every other: List<Action> {
-    if is_permitted(self, other) {
-      result is some(repair)
-        and price(self, repair.plan, repair.plan.size) <= price(self, other, other.size)
-    }
-  }
-
+  claim is_remedy(self, result)
   claim if result is some(repair) { does_no_harm(@assembly.items, repair.steps) }
 
   nodes = @nodes()

@@ -1,8 +1,27 @@
 // The rules of a repair, in terms of the outline that the engineer sees. They share no code with
 // the search or the bill, so a slip in either can't change them too.
 import ./assembly { Item, Work }
-import ./repair { Bill, Job, Step }
+import ./repair { Bill, Job, Repair, Step }
 import ./search { Action }
+
+// If anything is permitted then there's a repair, and nothing that's permitted costs less.
+pub spec fn is_remedy(job: Job, found: Repair?) -> Bool {
+  (if found is some(repair) { is_repair(job, repair) } else { true })
+    and every other: List<Action> {
+      if is_permitted(job, other) {
+        found is some(repair)
+          and price(job, repair.plan, repair.plan.size) <= price(job, other, other.size)
+      }
+    }
+}
+
+// The plan is permitted, and the steps and the bill are that plan's.
+pub spec fn is_repair(job: Job, repair: Repair) -> Bool {
+  is_permitted(job, repair.plan)
+    and lists_each_once(repair.steps, repair.plan)
+    and total_of(repair.journey) == price_of_journey(job)
+    and repair.steps.sum(charge_for) == price(job, repair.plan, repair.plan.size)
+}
 
 // No row after `outer`, down to `row`, comes back out to `outer`'s level.
 pub spec fn is_inside(items: [Item], row: Int, outer: Int) -> Bool {
