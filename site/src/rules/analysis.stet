@@ -2,10 +2,19 @@
 import ./design { Design, Fault, Tier }
 import ./kit { Kit }
 import ./outcome { Outcome, Year, outcomes_of }
+import ./outcome_spec { days_a_year, dollars_a_year, is_outcome_of }
 
 pub data Analysis { outcomes: List<Outcome>, year: Year, kits: List<Kit> }
 
 pub fn Analysis.of(design: Design) -> Analysis {
+  claim result.outcomes.size == design.faults.size
+  claim every at, fault in design.faults { is_outcome_of(result.outcomes[at], design, fault) }
+  claim identical(
+    result.year.days_without_cooling,
+    days_a_year(result.outcomes, design.fleet.units),
+  )
+  claim identical(result.year.dollars, dollars_a_year(result.outcomes, design.fleet.units))
+
   outcomes = outcomes_of(design)
   kits = Tier.all.map(tier => Kit.of(design, outcomes, tier))
   Analysis { year: Year.of(outcomes, design.fleet.units), kits, outcomes }

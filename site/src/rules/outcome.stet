@@ -1,6 +1,8 @@
 // What becomes of each fault: its remedy at each site, and the site that it's sent to.
 import ./design { Design, Fault, Tier }
-import ./outcome_spec { is_outcome_of, repair_at }
+import ./outcome_spec {
+  chosen_repair, days_a_year, dollars_a_year, is_outcome_of, is_sent_to, repair_at,
+}
 import ./repair { Job, Repair }
 
 // A site's repair is none if the fault is unrepairable there.
@@ -31,12 +33,9 @@ pub fn Outcome.at(self, tier: Tier) -> Repair? {
 // Returns the cheapest site and its repair. A tie goes to the nearer site.
 pub fn Outcome.best(self) -> (Tier, Repair)? {
   claim (result is none) == (@clinic is none and @workshop is none and @factory is none)
-  claim if result is some((tier, repair)) {
-    identical(@at(tier), some(repair)) and every other: Tier {
-      if @at(other) is some(rival) {
-        repair.cost() < rival.cost() or (repair.cost() == rival.cost() and Int(tier) <= Int(other))
-      }
-    }
+  claim if result is some((tier, repair)) { identical(repair_at(self, tier), some(repair)) }
+  claim every tier: Tier {
+    is_sent_to(self, tier) == (result is some((best, _)) and best == tier)
   }
 
   var best: (Tier, Repair)? = none
@@ -62,8 +61,14 @@ pub data Year {
 }
 
 pub fn Year.of(outcomes: [Outcome], units: Int) -> Year {
+  claim identical(result.days_without_cooling, days_a_year(outcomes, units))
+  claim identical(result.dollars, dollars_a_year(outcomes, units))
+
   var year = Year {}
-  for outcome in outcomes {
+  for at, outcome in outcomes {
+    invariant identical(year.days_without_cooling, days_a_year(outcomes[..at], units))
+    invariant identical(year.dollars, dollars_a_year(outcomes[..at], units))
+
     times = outcome.fault.times_a_year(units)
     year.failures += times
     if outcome.best() is some((tier, repair)) {

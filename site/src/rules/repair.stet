@@ -3,7 +3,8 @@ import ./assembly { Assembly }
 import ./design { Design, Fault, Site, Tier }
 import ./repair_proof { agrees, is_tree_of, stands_for }
 import ./repair_spec {
-  charge_for, total_of, does_no_harm, is_remedy, lists_each_once, price, price_of_row,
+  charge_for, total_of, does_no_harm, is_remedy, days_lost, minutes_for, lists_each_once, price,
+  price_of_row,
 }
 import ./search { Action, Node }
 import ./units { Price, Usd }
@@ -88,6 +89,7 @@ fn Job.node(self, row: Size) -> Node {
 fn Job.steps_of(self, plan: [Action]) -> List<Step> {
   claim lists_each_once(result, plan)
   claim result.sum(charge_for) == price(self, plan, plan.size)
+  claim every step in result { step.minutes == minutes_for(@assembly.items, step) }
 
   var steps = List<Step>()
   for row, action in plan {
@@ -125,6 +127,13 @@ fn Job.daily_loss(self) -> Usd {
 }
 
 fn Job.days_without_cooling(self, steps: [Step]) -> F64 {
+  proved require every step in steps { step.minutes == minutes_for(@assembly.items, step) }
+  claim identical(result, days_lost(self, steps))
+
+  // A warm refrigerator is never shown as cold again before its repair could have begun. The
+  // millionth of a day is for rounding.
+  claim if @fault.stops_cooling { result >= F64(@site.travel_days.units) / 100.0 - 1e-6 }
+
   if not @fault.stops_cooling { return 0.0 }
   F64(@site.travel_days.units) / 100.0 + F64(steps.sum(step => step.minutes)) / F64(minutes_per_day)
 }

@@ -15,12 +15,29 @@ pub spec fn is_remedy(job: Job, found: Repair?) -> Bool {
     }
 }
 
-// The plan is permitted, and the steps and the bill are that plan's.
+// The plan is permitted, and the steps, the bill and the days without cooling are that plan's.
 pub spec fn is_repair(job: Job, repair: Repair) -> Bool {
   is_permitted(job, repair.plan)
     and lists_each_once(repair.steps, repair.plan)
     and total_of(repair.journey) == price_of_journey(job)
     and repair.steps.sum(charge_for) == price(job, repair.plan, repair.plan.size)
+    and identical(repair.days_without_cooling, days_lost(job, repair.steps))
+}
+
+// The site's travel and wait, and then the minutes that the outline gives for each step.
+pub spec fn days_lost(job: Job, steps: [Step]) -> F64 {
+  minutes = steps.sum(step => minutes_for(job.assembly.items, step))
+  days = F64(job.site.travel_days.units) / 100.0 + as_float(minutes) / 1440.0
+  if job.fault.stops_cooling { days } else { 0.0 }
+}
+
+pub spec fn minutes_for(items: [Item], step: Step) -> Int {
+  item = items.get(step.row) else return 0
+  match step.action {
+    :leave => 0
+    :open => item.opening.minutes
+    :replace => item.swapping.minutes
+  }
 }
 
 // No row after `outer`, down to `row`, comes back out to `outer`'s level.
@@ -110,3 +127,6 @@ pub spec fn price_of_journey(job: Job) -> Int {
 pub spec fn total_of(bill: Bill) -> Int { bill.parts + bill.labor + bill.travel + bill.downtime }
 
 pub spec fn charge_for(step: Step) -> Int { total_of(step.bill) }
+
+// A proof's numbers have no limit. Code that met one beyond an Int would panic, and give no answer.
+pub spec fn as_float(number: Int) -> F64 { F64(max(Int.min_value(), min(number, Int.max_value()))) }
