@@ -1,6 +1,7 @@
 // All that's worked out from a design.
 import ./design { Design, Fault, Tier }
 import ./kit { Kit }
+import ./kit_spec { is_kit_of }
 import ./outcome { Outcome, Year, outcomes_of }
 import ./outcome_spec { days_a_year, dollars_a_year, is_outcome_of }
 
@@ -14,6 +15,9 @@ pub fn Analysis.of(design: Design) -> Analysis {
     days_a_year(result.outcomes, design.fleet.units),
   )
   claim identical(result.year.dollars, dollars_a_year(result.outcomes, design.fleet.units))
+  claim result.kits.size == 3 and every tier: Tier {
+    is_kit_of(result.kits[Int(tier)], design, result.outcomes, tier)
+  }
 
   outcomes = outcomes_of(design)
   kits = Tier.all.map(tier => Kit.of(design, outcomes, tier))

@@ -1,6 +1,6 @@
 // Tries the rules on small designs that are made up at random.
 import ./assembly { Assembly, Item, Kind, Work }
-import ./design { Design, Fault, Fleet, Site }
+import ./design { Confidence, Design, Fault, Fleet, Site }
 import ./obstacles
 import ./repair { Job }
 import ./units
@@ -56,7 +56,56 @@ pub fn design_from(unit: RowSeed, rest: [RowSeed]) -> Design {
   }
 }
 
-fn covers_of(assembly: Assembly, row: Size) -> List<Size> {
+pub data SiteSeed { travel_cost: u8, travel_days: u8, count: u8, restock_months: units.Months }
+pub data FaultSeed { rows: (u8, u8), rate: u8, stops_cooling: Bool }
+
+pub data FleetSeed {
+  unit: RowSeed,
+  rest: List<RowSeed>,
+  faults: List<FaultSeed>,
+  sites: (SiteSeed, SiteSeed, SiteSeed),
+  units: u8,
+  confidence: Confidence,
+}
+
+fn site_from(seed: SiteSeed, tools: [Text]) -> Site {
+  Site {
+    tools: Set.of(tools),
+    travel_cost: units.Usd.units(Int(seed.travel_cost) * 100),
+    travel_days: units.Hundredths.units(seed.travel_days),
+    hourly_rate: 6,
+    count: 1 + seed.count % 8,
+    restock_months: seed.restock_months,
+  }
+}
+
+// This design has several faults, and three sites that differ.
+pub fn fleet_from(seed: FleetSeed) -> Design {
+  var design = design_from(seed.unit, seed.rest)
+  size = design.assembly.items.size
+  for at, fault in seed.faults[..min(seed.faults.size, 6)] {
+    design.faults.push(Fault {
+      id: 100 + at,
+      name: "Fault {at}",
+      breaks: [fault.rows.0 % size, fault.rows.1 % size],
+      rate: units.Hundredths.units(Int(fault.rate) * 10),
+      stops_cooling: fault.stops_cooling,
+    })
+  }
+
+  design.clinic = site_from(seed.sites.0, [])
+  design.workshop = site_from(seed.sites.1, ["Pliers"])
+  design.factory = site_from(seed.sites.2, ["Pliers", "Lathe"])
+  design.fleet = Fleet {
+    units: 1 + seed.units % 40,
+    downtime_cost: 20,
+    confidence: seed.confidence,
+  }
+
+  design
+}
+
+pub fn covers_of(assembly: Assembly, row: Size) -> List<Size> {
   if row == 0 {
     []
   } else {

@@ -1,5 +1,9 @@
 // The spares that each site keeps, for the faults that are sent to it.
 import ./design { Confidence, Design, Tier }
+import ./kit_spec {
+  are_spares_of, is_kit_of, is_line_for, is_needed, is_spare_for, repeat_no_step, takes_spare,
+}
+import ./outcome_spec { failures_a_year }
 import ./outcome { Outcome }
 
 // `quantity` is for one site, and `used_a_year` for all the sites of its tier.
@@ -25,6 +29,9 @@ pub fn Kit.quantity_of(self, item_id: Int) -> Int {
 }
 
 pub fn Kit.of(design: Design, outcomes: [Outcome], tier: Tier) -> Kit {
+  proved require repeat_no_step(outcomes, tier)
+  claim is_kit_of(result, design, outcomes, tier)
+
   site = design.site(tier)
   var spares = spares_used(design, outcomes, tier)
   for edit spare in spares {
@@ -39,6 +46,9 @@ pub fn Kit.of(design: Design, outcomes: [Outcome], tier: Tier) -> Kit {
 
 // The spares come in the outline's order. A fault that never happens needs none.
 fn spares_used(design: Design, outcomes: [Outcome], tier: Tier) -> List<Spare> {
+  proved require repeat_no_step(outcomes, tier)
+  claim are_spares_of(result, design, outcomes, tier)
+
   (items, prices) = (design.assembly.items, design.assembly.spare_prices)
   var spares = List.filled_by(items.size, row => Spare {
     item_id: items[row].id,
@@ -46,10 +56,36 @@ fn spares_used(design: Design, outcomes: [Outcome], tier: Tier) -> List<Spare> {
     cents_each: prices[row].units,
   })
 
-  for outcome in outcomes {
+  for at, outcome in outcomes {
+    invariant spares.size == items.size
+    invariant every row in 0..items.size {
+      is_line_for(spares[row], design, outcomes[..at], tier, row)
+    }
+
+    invariant every row in 0..items.size {
+      spares[row].faults.is_empty() != is_needed(outcomes[..at], tier, row)
+    }
+
     (best_tier, repair) = outcome.best() else continue
     if best_tier != tier or outcome.fault.rate == 0 { continue }
-    for row in repair.replaced_rows() {
+    rows = repair.replaced_rows()
+    spec before = spares
+    prove every row in 0..items.size { rows.has(row) == takes_spare(outcome, tier, row) }
+    for done, row in rows {
+      invariant spares.size == items.size
+      invariant every other in 0..items.size {
+        is_spare_for(spares[other], design, other)
+          and if rows[..done].has(other) {
+            not spares[other].faults.is_empty()
+              and identical(
+                spares[other].used_a_year,
+                before[other].used_a_year + failures_a_year(outcome.fault, design.fleet.units),
+              )
+          } else {
+            identical(spares[other], before[other])
+          }
+      }
+
       spares[row].used_a_year += outcome.fault.times_a_year(design.fleet.units)
       spares[row].faults.push(outcome.fault.name)
     }

@@ -2,6 +2,7 @@ import ./analysis { Analysis }
 import ./assembly { Assembly }
 import ./design { Fleet, Site }
 import ./fixtures { small_design }
+import ./generated { FleetSeed, fleet_from }
 
 fn contents(design: Design) -> List<List<Text>> {
   Analysis.of(design).kits.map(kit => kit.spares.map(spare => "{spare.quantity} {spare.name}"))
@@ -28,6 +29,29 @@ test "quantities match the Poisson distribution, as summed term by term elsewher
   expect enough_for(0.05, 95) == 0 and enough_for(0.06, 95) == 1
   expect enough_for(4.0, 50) == 4 and enough_for(4.0, 95) == 8 and enough_for(10.0, 99) == 18
   expect enough_for(1000.0, 95) == 1052 and enough_for(1_000_000.0, 99) == 1_002_327
+}
+
+// The Poisson distribution as a textbook gives it, which is exact enough up to an average of 700.
+fn chance_of_at_most(count: Int, average: F64) -> F64 {
+  var term = (-average).exp(), chance = 0.0
+  for failures in 1..=count + 1 {
+    chance += term
+    term *= average / F64(failures)
+  }
+
+  chance
+}
+
+test "each kit has the fewest spares that last at the chosen confidence" (seed: FleetSeed) {
+  design = fleet_from(seed)
+  (kits, wanted) = (Analysis.of(design).kits, F64(design.fleet.confidence) / 100.0)
+  for at, site in [design.clinic, design.workshop, design.factory] {
+    for spare in kits[at].spares {
+      average = spare.used_a_year / F64(site.count) * (F64(site.restock_months) / 12.0)
+      expect chance_of_at_most(spare.quantity, average) >= wanted
+      expect spare.quantity == 1 or chance_of_at_most(spare.quantity - 1, average) < wanted
+    }
+  }
 }
 
 test "more failures never need fewer spares" (hundredths: u16, more: u8, confidence: Confidence) {

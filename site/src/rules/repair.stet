@@ -53,6 +53,12 @@ pub fn Repair.bill(self) -> Bill {
 }
 
 pub fn Repair.replaced_rows(self) -> List<Size> {
+  claim every row: Size {
+    result.has(row) == any step in @steps { step.row == row and step.action == :replace }
+  }
+
+  claim if @steps.all_distinct(step => step.row) { result.all_distinct(row => row) }
+
   @steps.filter(step => step.action == :replace).map(step => step.row)
 }
 
