@@ -186,8 +186,16 @@ pub fn Assembly.parent_of(self, id: Int) -> Item? {
   if row == 0 { none } else { @items[@parents[row]] }
 }
 
+pub spec fn ends_at(items: [Item], row: Int, end: Int) -> Bool {
+  0 <= row < end <= items.size
+    and (end == items.size or items[end].level <= items[row].level)
+    and every inner in row + 1..end { items[inner].level > items[row].level }
+}
+
 // Returns the first row after this one that isn't inside it.
 pub fn Assembly.end_of(self, row: Size) -> Size {
+  claim if row < @items.size { ends_at(@items, row, result) }
+
   for later in row + 1..@items.size {
     if @items[later].level <= @items[row].level { return later }
   }
@@ -196,6 +204,8 @@ pub fn Assembly.end_of(self, row: Size) -> Size {
 }
 
 pub fn Assembly.children_of(self, row: Size) -> List<Size> {
+  claim every inner: Size { result.has(inner) == is_parent(@items, row, inner) }
+
   var children = List<Size>()
   for inner in row + 1..@end_of(row) {
     if @parents[inner] == row { children.push(inner) }

@@ -1,7 +1,11 @@
 // The changes that can be made to a design. One that's refused leaves the design as it was.
-import ./assembly { Assembly, Item }
+import ./assembly { Assembly, Item, ends_at, has_own_ids, is_nested, is_parent }
 import ./design { Design, Fault }
-import ./units { Id }
+import ./edits_proof { Move }
+import ./edits_spec {
+  is_handed_down, is_moved, is_parent_without, is_ungrouped, holds, may_move, may_ungroup,
+  keeps_sites, unplaced,
+}
 
 pub table Refusal | message: Str {
   gone            | "That’s no longer in the design."
@@ -13,6 +17,15 @@ pub table Refusal | message: Str {
 
 // Moves an item, with all that's in it, to just before one of a module's items or else to its end.
 pub fn move_item(edit design: Design, id: Int, into: Int, before: Int? = none) {
+  claim succeeds == may_move(old design.assembly.items, id, into)
+  claim if fails { identical(design, old design) }
+  claim is_permutation(unplaced(design.assembly.items), unplaced(old design.assembly.items))
+  claim if succeeds {
+    is_moved(old design.assembly.items, design.assembly.items, id, into)
+  }
+
+  claim design.faults == old design.faults and keeps_sites(old design, design)
+
   assembly = design.assembly
   (row, target) = (inner_row(assembly, id), module_row(assembly, into))
   end = assembly.end_of(row)
@@ -20,15 +33,34 @@ pub fn move_item(edit design: Design, id: Int, into: Int, before: Int? = none) {
 
   next = assembly.children_of(target).first_where(child => assembly.items[child].id == before)
   place = next else assembly.end_of(target)
-  items = assembly.items
+  design.assembly = outline_of(moved_rows(assembly.items, row, end, target, place))
+}
+
+fn moved_rows(items: [Item], row: Size, end: Size, target: Size, place: Size) -> List<Item> {
+  spec move = Move { row, end, target, place }
+  proved require is_nested(items) and has_own_ids(items) and edits_proof.fits(items, move)
+  claim is_nested(result) and has_own_ids(result)
+  claim is_moved(items, result, items[row].id, items[target].id)
+  claim is_permutation(unplaced(result), unplaced(items))
+
   moved = shifted(items[row..end], items[target].level + 1 - items[row].level)
-  design.assembly = outline_of(
-    if place <= row {
-      items[..place] + moved + items[place..row] + items[end..]
-    } else {
-      items[..row] + items[end..place] + moved + items[place..]
-    }
-  )
+  rows = if place <= row {
+    items[..place] + moved + items[place..row] + items[end..]
+  } else {
+    items[..row] + items[end..place] + moved + items[place..]
+  }
+
+  spec plain = unplaced(items)
+  prove if place <= row {
+    unplaced(rows) == plain[..place] + plain[row..end] + plain[place..row] + plain[end..]
+      and plain == plain[..place] + plain[place..row] + plain[row..end] + plain[end..]
+  } else {
+    unplaced(rows) == plain[..row] + plain[end..place] + plain[row..end] + plain[place..]
+      and plain == plain[..row] + plain[row..end] + plain[end..place] + plain[place..]
+  }
+
+  proof edits_proof.move_is_sound(items, rows, move)
+  rows
 }
 
 pub fn add_item(edit design: Design, item: Item, into: Int) {
@@ -67,21 +99,60 @@ pub fn remove_item(edit design: Design, id: Int) {
 // Removes a module's housing, and leaves its contents in its place. A fault that broke the module
 // broke all of it, and so goes on breaking those contents.
 pub fn ungroup(edit design: Design, id: Int) {
+  spec earlier = old design.assembly.items
+  claim succeeds == may_ungroup(old design, id)
+  claim if fails { identical(design, old design) }
+  claim design.faults.size == old design.faults.size and keeps_sites(old design, design)
+  claim every gone, item in earlier {
+    if succeeds and item.id == id {
+      is_ungrouped(earlier, design.assembly.items, gone) and every at, fault in old design.faults {
+        is_handed_down(fault, design.faults[at], earlier, gone)
+      }
+    }
+  }
+
   (items, row) = (design.assembly.items, inner_row(design.assembly, id))
   end = design.assembly.end_of(row)
   if end == row + 1 and design.faults.any(fault => fault.breaks.has(items[row].id)) {
     fail Refusal.nothing_inside
   }
 
-  contents = design.assembly.children_of(row).map(child => items[child].id)
-  assembly = outline_of(items[..row] + shifted(items[row + 1..end], -1) + items[end..])
-  faults = design.faults.map(fault => handed_down(fault, items[row].id, contents))
+  assembly = outline_of(ungrouped_rows(items, row, end))
+  faults = design.faults.map(fault => handed_down(fault, design.assembly, row))
   design = Design { ..design, assembly, faults }
 }
 
-fn handed_down(fault: Fault, module: Id, contents: [Id]) -> Fault {
-  if not fault.breaks.has(module) { return fault }
-  others = fault.breaks.filter(id => id != module and not contents.has(id))
+fn ungrouped_rows(items: [Item], gone: Size, end: Size) -> List<Item> {
+  proved require is_nested(items) and has_own_ids(items) and gone > 0 and ends_at(items, gone, end)
+  claim is_nested(result) and has_own_ids(result)
+  claim is_ungrouped(items, result, gone)
+
+  rows = items[..gone] + shifted(items[gone + 1..end], -1) + items[end..]
+  prove edits_proof.is_cut(items, rows, gone, end)
+  prove every row in 0..items.size {
+    every parent in 0..row {
+      if is_parent_without(items, parent, row, gone) {
+        holds(rows, items[parent].id, items[row].id)
+      }
+    }
+  } by {
+    edits_proof.cut_row_has_parent(items, rows, gone, end, parent, row)
+  }
+
+  rows
+}
+
+fn handed_down(fault: Fault, assembly: Assembly, row: Size) -> Fault {
+  claim is_handed_down(fault, result, assembly.items, row)
+
+  items = assembly.items
+  if not fault.breaks.has(items[row].id) { return fault }
+  contents = assembly.children_of(row).map(child => items[child].id)
+  prove every inner in 0..items.size {
+    contents.has(items[inner].id) == is_parent(items, row, inner)
+  }
+
+  others = fault.breaks.filter(id => id != items[row].id and not contents.has(id))
   Fault { ..fault, breaks: others + contents }
 }
 

@@ -1,5 +1,6 @@
 import ./fixtures { board, circuit, compressor, control_box, fridge, fuse, sketch, small_design }
-import ./generated { RowSeed, design_from }
+import ./generated { FleetSeed, RowSeed, covers_of, design_from, fleet_from }
+import ./repair { Job }
 
 test "a part that moves takes its price with it" {
   var design = small_design()
@@ -85,4 +86,35 @@ test "an empty module can be ungrouped, unless a fault breaks it" {
   design.faults[2].breaks = [compressor]
   ungroup(edit design, circuit)
   expect sketch(design.assembly) == "Fridge -Box --Fuse --Board -Compressor"
+}
+
+// Returns the ids of these items, and of all that's inside them.
+fn with_contents(assembly: Assembly, is_chosen: fn(Size) -> Bool) -> List<Int> {
+  var ids = List<Int>()
+  for row, item in assembly.items {
+    if (covers_of(assembly, row) + [row]).any(outer => is_chosen(outer)) { ids.push(item.id) }
+  }
+
+  ids
+}
+
+test "after ungrouping, no remedy leaves in place what its fault broke" (
+  seed: FleetSeed,
+  pick: u8,
+) {
+  earlier = fleet_from(seed)
+  gone = pick % earlier.assembly.items.size
+  var design = copy earlier
+  ungroup(edit design, gone) catch _ {
+    expect design == earlier
+    return
+  }
+
+  for at, fault in earlier.faults {
+    repair =
+      Job(design, design.faults[at], :factory).cheapest_repair() else panic("it has every tool")
+    renewed = with_contents(design.assembly, row => repair.plan[row] == :replace)
+    broken = with_contents(earlier.assembly, row => fault.breaks.has(row))
+    expect broken.all(id => id == gone or renewed.has(id))
+  }
 }

@@ -1,0 +1,87 @@
+// What an edit has to leave as it was.
+import ./assembly { Item, is_parent }
+import ./design { Design, Fault }
+import ./repair_spec { is_inside }
+
+pub spec fn keeps_sites(before: Design, after: Design) -> Bool {
+  identical(after.clinic, before.clinic)
+    and identical(after.workshop, before.workshop)
+    and identical(after.factory, before.factory)
+    and after.fleet == before.fleet
+}
+
+// All that's known of each item, apart from how deep it lies.
+pub spec fn unplaced(items: [Item]) -> [Item] { items.map(item => Item { ..item, level: 0 }) }
+
+// One item is directly inside the other.
+pub spec fn holds(items: [Item], outer_id: Int, inner_id: Int) -> Bool {
+  any row in 0..items.size {
+    any parent in 0..row {
+      is_parent(items, parent, row) and items[parent].id == outer_id and items[row].id == inner_id
+    }
+  }
+}
+
+// Anything but the whole unit can go into any module, other than itself or one that it holds.
+pub spec fn may_move(items: [Item], id: Int, into: Int) -> Bool {
+  any row in 1..items.size {
+    any target in 0..items.size {
+      items[row].id == id
+        and items[target].id == into
+        and items[target].kind != :part
+        and target != row
+        and not is_inside(items, target, row)
+    }
+  }
+}
+
+// This item is now in the module `into`, and every other is in the module that it was in.
+pub spec fn is_moved(before: [Item], after: [Item], id: Int, into: Int) -> Bool {
+  every row in 0..before.size {
+    every parent in 0..row {
+      if is_parent(before, parent, row) {
+        holds(after, if before[row].id == id { into } else { before[parent].id }, before[row].id)
+      }
+    }
+  }
+}
+
+pub spec fn may_ungroup(design: Design, id: Int) -> Bool {
+  items = design.assembly.items
+  any row in 1..items.size {
+    items[row].id == id
+      and (is_parent(items, row, row + 1)
+        or every fault in design.faults { not fault.breaks.has(items[row].id) })
+  }
+}
+
+// Only the row `gone` has gone. What it held is now in its own module, and nothing else has moved.
+pub spec fn is_ungrouped(before: [Item], after: [Item], gone: Int) -> Bool {
+  0 < gone < before.size
+    and unplaced(after) == unplaced(before[..gone] + before[gone + 1..])
+    and every row in 0..before.size {
+      every parent in 0..row {
+        if is_parent_without(before, parent, row, gone) {
+          holds(after, before[parent].id, before[row].id)
+        }
+      }
+    }
+}
+
+pub spec fn is_parent_without(items: [Item], parent: Int, row: Int, gone: Int) -> Bool {
+  (parent != gone and row != gone and is_parent(items, parent, row))
+    or (is_parent(items, parent, gone) and is_parent(items, gone, row))
+}
+
+// The fault is as it was, but for breaking what was directly in the module at `row` in its place.
+pub spec fn is_handed_down(before: Fault, after: Fault, items: [Item], row: Int) -> Bool {
+  module = items.get(row) else return false
+  if not before.breaks.has(module.id) { return after == before }
+  after == Fault { ..before, breaks: after.breaks }
+    and not after.breaks.has(module.id)
+    and every other in 0..items.size {
+      other == row
+        or after.breaks.has(items[other].id)
+          == (before.breaks.has(items[other].id) or is_parent(items, row, other))
+    }
+}
