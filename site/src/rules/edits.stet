@@ -3,8 +3,8 @@ import ./assembly { Assembly, Item, ends_at, has_own_ids, is_nested, is_parent }
 import ./design { Design, Fault }
 import ./edits_proof { Move }
 import ./edits_spec {
-  is_handed_down, is_moved, is_parent_without, is_ungrouped, holds, may_move, may_ungroup,
-  keeps_sites, unplaced,
+  is_handed_down, is_moved, is_removed, is_added, is_parent_without, is_ungrouped, holds, may_move,
+  may_ungroup, keeps_sites, unplaced,
 }
 
 pub table Refusal | message: Str {
@@ -64,6 +64,17 @@ fn moved_rows(items: [Item], row: Size, end: Size, target: Size, place: Size) ->
 }
 
 pub fn add_item(edit design: Design, item: Item, into: Int) {
+  require design.assembly.row_of(item.id) is none
+  claim succeeds
+    == any module in old design.assembly.items { module.id == into and module.kind != :part }
+  claim if fails {
+    identical(design, old design)
+  } else {
+    is_added(old design.assembly.items, design.assembly.items, item)
+  }
+
+  claim design.faults == old design.faults and keeps_sites(old design, design)
+
   target = module_row(design.assembly, into)
   var items = design.assembly.items
   items.insert(design.assembly.end_of(target), Item { ..item, level: items[target].level + 1 })
@@ -72,6 +83,18 @@ pub fn add_item(edit design: Design, item: Item, into: Int) {
 
 // The item stays where it is, whatever its `level` says.
 pub fn update_item(edit design: Design, item: Item) {
+  claim if fails {
+    identical(design, old design)
+  } else {
+    design.assembly.items == (old design.assembly.items).map(was => if was.id == item.id {
+      Item { ..item, level: was.level }
+    } else {
+      was
+    })
+  }
+
+  claim design.faults == old design.faults and keeps_sites(old design, design)
+
   row = design.assembly.row_of(item.id) else fail Refusal.gone
   holds_items = row == 0 or design.assembly.end_of(row) > row + 1
   if item.kind == :part and holds_items { fail Refusal.into_part }
@@ -84,6 +107,14 @@ pub fn update_item(edit design: Design, item: Item) {
 // Removes an item and all that's in it. A fault goes along with the last of the items that it
 // breaks.
 pub fn remove_item(edit design: Design, id: Int) {
+  claim if fails {
+    identical(design, old design)
+  } else {
+    is_removed(old design.assembly.items, design.assembly.items, id)
+  }
+
+  claim keeps_sites(old design, design)
+
   (items, row) = (design.assembly.items, inner_row(design.assembly, id))
   end = design.assembly.end_of(row)
   assembly = outline_of(items[..row] + items[end..])
@@ -169,6 +200,8 @@ pub fn put_fault(edit design: Design, fault: Fault) {
 pub fn remove_fault(edit design: Design, id: Int) { design.faults.retain(fault => fault.id != id) }
 
 fn outline_of(take items: List<Item>) -> Assembly {
+  proved require is_nested(items) and has_own_ids(items)
+
   Assembly.of(items) else panic("an edit leaves an outline")
 }
 

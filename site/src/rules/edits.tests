@@ -1,3 +1,4 @@
+import ./assembly { Kind }
 import ./fixtures { board, circuit, compressor, control_box, fridge, fuse, sketch, small_design }
 import ./generated { FleetSeed, RowSeed, covers_of, design_from, fleet_from }
 import ./repair { Job }
@@ -117,4 +118,70 @@ test "after ungrouping, no remedy leaves in place what its fault broke" (
     broken = with_contents(earlier.assembly, row => fault.breaks.has(row))
     expect broken.all(id => id == gone or renewed.has(id))
   }
+}
+
+// Each number picks one of the items or faults that there are by then.
+type Edit =
+  | move(u8, u8, u8)
+  | add(u8, Kind)
+  | change_kind(u8, Kind)
+  | delete(u8)
+  | flatten(u8)
+  | add_fault(u8)
+  | delete_fault(u8)
+
+type Edits = List<Edit> where it.size <= 12
+
+fn picked(design: Design, pick: u8) -> Item {
+  design.assembly.items[pick % design.assembly.items.size]
+}
+
+fn after_edit(before: Design, step: Edit) -> Design {
+  var design = before
+  new_id = before.unused_id(before)
+  match step {
+    :move(item, into, next) => move_item(
+      edit design,
+      picked(before, item).id,
+      picked(before, into).id,
+      before: picked(before, next).id,
+    )
+    :add(into, kind) => {
+      add_item(edit design, Item { id: new_id, name: "New", kind }, picked(before, into).id)
+      expect design.assembly.parent_of(new_id) == picked(before, into)
+    }
+    :change_kind(item, kind) => update_item(edit design, Item { ..picked(before, item), kind })
+    :delete(item) => {
+      remove_item(edit design, picked(before, item).id)
+      gone =
+        with_contents(before.assembly, row => before.assembly.items[row] == picked(before, item))
+      left = before.faults.map(fault => Fault {
+        ..fault,
+        breaks: fault.breaks.filter(id => not gone.has(id)),
+      })
+
+      expect design.faults == left.filter(fault => fault.breaks.size > 0)
+    }
+    :flatten(item) => ungroup(edit design, picked(before, item).id)
+    :add_fault(item) => {
+      fault = Fault { id: new_id, name: "New", breaks: [picked(before, item).id], rate: 1 }
+      put_fault(edit design, fault)
+      expect design.faults == before.faults + [fault]
+    }
+    :delete_fault(at) => if before.faults.get(at) is some(fault) {
+      remove_fault(edit design, fault.id)
+      expect design.faults == before.faults[..at] + before.faults[at + 1..]
+    }
+  }
+
+  design
+}
+
+test "any run of edits leaves a design that can be opened again" (seed: FleetSeed, steps: Edits) {
+  var design = fleet_from(seed)
+  for step in steps {
+    design = after_edit(design, step) catch _ { continue }
+  }
+
+  expect Design.from_file(design.to_file()) == design
 }

@@ -1,5 +1,5 @@
 // What an edit has to leave as it was.
-import ./assembly { Item, is_parent }
+import ./assembly { Item, ends_at, is_parent }
 import ./design { Design, Fault }
 import ./repair_spec { is_inside }
 
@@ -84,4 +84,17 @@ pub spec fn is_handed_down(before: Fault, after: Fault, items: [Item], row: Int)
         or after.breaks.has(items[other].id)
           == (before.breaks.has(items[other].id) or is_parent(items, row, other))
     }
+}
+
+pub spec fn is_added(before: [Item], after: [Item], item: Item) -> Bool {
+  any row in 1..=before.size {
+    after.size > row
+      and after == before[..row] + [Item { ..item, level: after[row].level }] + before[row..]
+  }
+}
+
+pub spec fn is_removed(before: [Item], after: [Item], id: Int) -> Bool {
+  any row in 1..before.size {
+    any end in row..=before.size { before[row].id == id and ends_at(before, row, end) and after == before[..row] + before[end..] }
+  }
 }
