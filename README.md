@@ -18,7 +18,8 @@ can now reach it, and the fleet gains 121 days of cooling a year.
 - **Assembly** is the outline. Add, edit, seal and regroup its items. To move one without dragging,
   use its "Inside" list.
 - **Repairs** has each fault's remedy at each site. Choose one to see a cutaway, the steps and the
-  bill, or what makes it unrepairable there.
+  bill, or what makes it unrepairable there. The cutaway draws items that are more than 20 levels
+  deep side by side.
 - **Spares** has each site's kit, and a packing list to download.
 - **Compare** shows what you've changed since the baseline, and what that did to each fault.
 - **Ideas** tries single changes for you, and lists those that help most.

@@ -1,5 +1,6 @@
 import test_tabs { css, in_row, open_tab }
-import ./rules/fixtures { large_design }
+import ./rules/assembly { Assembly, Item }
+import ./rules/fixtures { large_design, small_design }
 import ./views/helpers { open_with }
 
 with test_tabs
@@ -32,6 +33,24 @@ test "the last of 200 faults can be reached" {
   tab.scroll_by(css(".faults"), 0.0, 20_000.0)
   tab.click(in_row("Fault 2010", css(".fault-name")))
   expect tab.texts(css(".steps b")) == ["Fridge", "Module 20"]
+}
+
+test "a design that's 300 levels deep is drawn" {
+  set_time_limit(120s)
+  var design = small_design()
+  rows = List.filled_by(300, row => Item {
+    id: row,
+    name: "M{row}",
+    level: row,
+    kind: :module,
+    price: 1,
+  })
+
+  design.assembly = Assembly.of(rows) else panic("each module holds the next")
+  design.faults[0].breaks = [299]
+  tab = open_with(design)
+  expect tab.count(css(".steps b")) == 300 and tab.count(css(".piece")) == 300
+  expect tab.texts(css(".piece[data-action=replace]")) == ["M299"]
 }
 
 test "clicking and typing at random breaks nothing" {

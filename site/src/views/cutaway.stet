@@ -4,6 +4,9 @@ import ../rules/assembly { Assembly }
 import ../rules/design { Fault }
 import ../rules/search { Action }
 
+// A few hundred nested views overflow the browser's stack, so deeper items are drawn side by side.
+const deepest_box = 20
+
 // `plan` is empty if there's no repair, and then everything is left shut.
 pub view Cutaway(assembly: Assembly, fault: Fault, plan: [Action]) {
   <figure class="cutaway" aria-label="Cutaway of the repair">
@@ -29,8 +32,15 @@ view Piece(assembly: Assembly, fault: Fault, plan: [Action], row: Size) {
       if item.kind == :sealed_module { <Icon name={icons.lock} aria-label="Sealed"/> }
       {item.name}
     </div>
-    for inner in assembly.children_of(row) {
+    for inner in drawn_inside(assembly, row) {
       <Piece assembly={assembly} fault={fault} plan={plan} row={inner}/>
     }
   </div>
+}
+
+fn drawn_inside(assembly: Assembly, row: Size) -> List<Size> {
+  level = assembly.items[row].level
+  if level < deepest_box { return assembly.children_of(row) }
+  if level > deepest_box { return [] }
+  List.filled_by(assembly.end_of(row) - row - 1, at => row + 1 + at)
 }
