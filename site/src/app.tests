@@ -1,7 +1,7 @@
 import test_tabs { css, in_row, open_tab }
 import ./rules/assembly { Assembly, Item }
 import ./rules/fixtures { large_design, small_design }
-import ./views/helpers { open_with }
+import ./views/helpers { item_row, open_with }
 
 with test_tabs
 
@@ -13,6 +13,14 @@ test "a first visit shows the example, with a part, a module and a whole unit as
   expect best[2] == "Controller $141 · 6.5 hours"
   expect best[10] == "Solar refrigerator $4,919 · 40.1 days"
   expect tab.texts(css(".spares:has([data-scale=unit])")) == ["Solar refrigerator"]
+}
+
+test "moving the example's fan into its cabinet gains 121 of its 322 days" {
+  tab = open_tab("/")
+  expect tab.texts(css(".amount"))[0] == "322"
+  tab.click(item_row("Fan"))
+  tab.type("Inside", "Cabinet")
+  expect tab.texts(css(".amount"))[0] == "201 −121"
 }
 
 test "every tab fits a phone" {
