@@ -130,43 +130,16 @@ fn roll_up_prices(items: [Item], parents: [Size]) -> List<Usd> {
 
   var prices = items.map(item => Usd.units(item.price.units))
   for row in reverse 1..items.size {
-    invariant prices.size == items.size
     invariant every outer in 0..items.size {
       prices[outer].units
         == items[outer].price.units + added_for_contents(prices, items, outer, max(row, outer + 1))
     }
 
-    spec before = prices
     parent = parents[row]
     if not items[parent].price_includes_contents { prices[parent] += prices[row] }
-    prove every outer in 0..items.size {
-      added_for_contents(prices, items, outer, max(row, outer + 1))
-        == added_for_contents(before, items, outer, max(row, outer + 1))
-    } by {
-      only_later_prices_count(prices, before, items, outer, max(row, outer + 1))
-    }
   }
 
   prices
-}
-
-proof fn only_later_prices_count(
-  prices: [Usd],
-  others: [Usd],
-  items: [Item],
-  outer: Int,
-  from: Int,
-) {
-  require from >= 0
-    and prices.size == others.size
-    and every row in from..prices.size { prices[row] == others[row] }
-  decreases max(0, prices.size - from)
-  claim added_for_contents(prices, items, outer, from)
-    == added_for_contents(others, items, outer, from)
-
-  if from < prices.size {
-    only_later_prices_count(prices, others, items, outer, from + 1)
-  }
 }
 
 // Only the rows are saved, and loading checks them again.

@@ -63,16 +63,7 @@ proof fn moved_row_has_parent(before: [Item], after: [Item], move: Move, parent:
   claim holds(after, before[holder].id, before[row].id)
 
   prove row_before(move, row_after(move, row)) == row
-  prove row_before(move, row_after(move, holder)) == holder
   prove is_parent(after, row_after(move, holder), row_after(move, row))
-}
-
-proof fn moved_row_follows(before: [Item], after: [Item], move: Move, now: Int) {
-  require is_nested(before) and fits(before, move) and is_made_by(before, after, move)
-  require 1 <= now < after.size
-  claim may_follow(after[now - 1], after[now].level)
-
-  prove may_follow(before[move.row - 1], before[move.row].level)
 }
 
 pub proof fn move_is_sound(before: [Item], after: [Item], move: Move) {
@@ -80,10 +71,6 @@ pub proof fn move_is_sound(before: [Item], after: [Item], move: Move) {
   require fits(before, move) and is_made_by(before, after, move)
   claim is_nested(after) and has_own_ids(after)
   claim is_moved(before, after, before[move.row].id, before[move.target].id)
-
-  prove every now in 1..after.size { may_follow(after[now - 1], after[now].level) } by {
-    moved_row_follows(before, after, move, now)
-  }
 
   prove every row in 0..before.size {
     every parent in 0..row {

@@ -95,6 +95,8 @@ pub spec fn is_added(before: [Item], after: [Item], item: Item) -> Bool {
 
 pub spec fn is_removed(before: [Item], after: [Item], id: Int) -> Bool {
   any row in 1..before.size {
-    any end in row..=before.size { before[row].id == id and ends_at(before, row, end) and after == before[..row] + before[end..] }
+    any end in row..=before.size {
+      before[row].id == id and ends_at(before, row, end) and after == before[..row] + before[end..]
+    }
   }
 }

@@ -66,6 +66,7 @@ pub fn Year.of(outcomes: [Outcome], units: Int) -> Year {
 
   var year = Year {}
   for at, outcome in outcomes {
+    // Both totals are right for the faults so far.
     invariant identical(year.days_without_cooling, days_a_year(outcomes[..at], units))
     invariant identical(year.dollars, dollars_a_year(outcomes[..at], units))
 
