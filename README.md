@@ -31,8 +31,10 @@ is refused, and the page says where it is. A key that's left out takes its defau
 
 ## The rules
 
-These are **proved** for every design, of any calculation that finishes. They're stated in
-site/src/rules/repair_spec.stet, and claimed in repair.stet and outcome.stet beside it.
+These are **proved** for every design, of any calculation or edit that finishes. Each heading names
+the files in site/src/rules/ that state its rules.
+
+**Remedies** (repair_spec.stet, outcome_spec.stet and assembly.stet)
 
 - A repair never reaches inside a sealed module, and never needs a tool that the site lacks.
 - A repair renews everything that the fault breaks, by itself or with a module that holds it, and
@@ -40,20 +42,52 @@ site/src/rules/repair_spec.stet, and claimed in repair.stet and outcome.stet bes
 - A cover is charged once in a repair, however many broken parts are behind it.
 - Every listed fault gets one remedy at each site, or is marked unrepairable there. It's marked so
   only if no permitted repair exists.
-- No permitted repair at that site costs less, counting parts, labor, travel and downtime.
+- No permitted repair at that site costs less, counting parts, labor, travel and downtime. Each
+  site is judged by its own tools and figures.
+- A module's price is its housing plus its contents, unless its price includes them.
 - A fault goes to the site where it's cheapest, and to the nearer one in a tie.
+
+**Days without cooling** (repair_spec.stet and outcome_spec.stet)
+
+- A repair's days are its site's travel and wait, plus the minutes of each step. There are none if
+  the fault leaves the cooling on.
+- The year's days and cost count each fault at the site that it goes to, as often as it happens in
+  the fleet. These are sums of floats, and no limit is proved on their rounding.
+
+**Kits** (kit_spec.stet)
+
+- A site's kit has every spare that's replaced by the repairs sent there, and no other. A fault
+  whose rate is 0 doesn't count.
+- Each spare is listed once, with its item's name and price, its yearly use, and a quantity of at
+  least one. That the quantity is enough is only tested.
+
+**Editing** (edits_spec.stet, edits.stet and design.stet)
+
+- A move keeps every item and every fault. The item goes into the chosen module, and every other
+  stays in its own. Any item but the whole unit can go into any module that's not itself or in it.
+- Ungrouping removes only the module's housing, and its contents go into the module that held it.
+  Every fault is kept, and one that broke the module breaks those contents instead. It's refused
+  only for the whole unit, or for an empty module that a fault breaks.
+- Adding or editing an item changes no other row and no fault. Deleting one removes just its own
+  row and those inside it.
+- Those five edits leave one outline, and change no site. One that's refused changes nothing.
+- The id that's found for a new item or fault isn't used in the design or its baseline.
+
+These are **checked as the page runs**: a design that's loaded has rows that form one outline, and
+at every load and edit, each fault has its own id and breaks listed items.
 
 These are **only tested**:
 
-- What the proofs are given: a module's price as the sum of its contents, and which site's figures
-  go with which name.
-- The days without cooling, the yearly totals, the kits, and a bill's split into its four charges.
-- Editing and regrouping, the comparison, the ideas, and the reasons given for a remedy.
-- That the largest figures which can be typed don't overflow.
-- Saving, undo, and all that the page draws, which the tests read back in Chromium.
-
-That the rows form one outline, and that each fault breaks listed items, is checked at every edit
-and load.
+- How many of each spare a kit has, what it's worth, and which faults are named beside a spare.
+- The counts of repairs a year, the list of faults that no site can repair, and a bill's split into
+  its four charges.
+- The order within a module after a move, and which module a new item goes into.
+- What deleting an item does to the faults, and editing the faults, the sites and the fleet.
+- Reading and writing design files, the comparison, the ideas, and the reasons given for a remedy.
+- That nothing panics, as with the largest figures that can be typed, the highest id, or a design
+  that's 300 levels deep.
+- Saving, undo, which edit each control makes, and all that the page draws, which the tests read
+  back in Chromium.
 
 ## What the figures assume
 
@@ -82,7 +116,8 @@ and took about ten seconds for 200 parts and 200 faults.
 
 ## The code
 
-site/src/rules/ has the model and the proofs, with no vars or views. workspace.stet and
+site/src/rules/ has the model and the proofs, with no vars or views. The claims on `Analysis.of`
+tie the remedies, the year's days and cost, and the kits to the design. workspace.stet and
 selection.stet have the state, and site/src/views/ draws it.
 
 The page uses Stet's look, tree view, data table, undo, uploads, icons, dialogs, menus, tabs,
