@@ -1,6 +1,6 @@
 import test_tabs { BrowserTab, css }
 import ./rules/fixtures { small_design }
-import ./views/helpers { open_small }
+import ./views/helpers { item_row, open_small }
 
 with test_tabs
 
@@ -19,4 +19,44 @@ test "a tab that slept through another's save doesn't erase it" {
   tab.click("Seal")
   tab.reload()
   expect tab.texts(css(".note"))[0] == "a year, over 999 refrigerators"
+}
+
+// The last control of each of these saves, and those before it lead up to that.
+const ways_to_save: List<List<Text>> = [
+  ["Seal"],
+  ["Seal", "Undo"],
+  ["Seal", "Undo", "Redo"],
+  ["Edit fault", "Delete fault"],
+  ["Seal", "Compare", "Make this the baseline"],
+  ["Seal", "Compare", "Go back to the baseline"],
+  ["File", "Start an empty design", "Start over"],
+]
+
+test "no control saves over a design that this tab hasn't shown" {
+  set_time_limit(120s)
+  for controls in ways_to_save {
+    tab = open_small()
+    for control in controls[..controls.size - 1] { tab.click(control) }
+    newer = save_unheard(tab)
+    tab.click(controls[controls.size - 1])
+    expect tab.stored(:local, "study") == newer
+    expect tab.texts(css(".note"))[0] == "a year, over 999 refrigerators"
+    expect tab.has_text(css(".toast"), "Another tab")
+    expect tab.is_disabled("Undo") and tab.is_disabled("Redo")
+    tab.close()
+  }
+}
+
+test "while the browser can't save, edits and Undo go on working" {
+  tab = open_small()
+  tab.set_storage_full(true)
+  tab.click("Seal")
+  tab.click(item_row("Box"))
+  tab.click("Seal")
+  expect tab.count(css(".item-row .badge")) == 3
+  expect tab.is_visible("Your changes couldn't be saved on this device.")
+  tab.set_storage_full(false)
+  tab.click("Undo")
+  tab.reload()
+  expect tab.count(css(".item-row .badge")) == 2
 }
