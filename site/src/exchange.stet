@@ -19,8 +19,7 @@ pub action open_design(file: File) {
     return toasts.show("That file isn’t a design: {problem}", kind: :error)
   }
 
-  workspace.start_from(opened)
-  toasts.show("Opened {opened.assembly.items[0].name}.")
+  if workspace.start_from(opened) { toasts.show("Opened {opened.assembly.items[0].name}.") }
 }
 
 pub fn save_packing_list() {

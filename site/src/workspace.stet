@@ -40,26 +40,40 @@ pub fn change(make_change: fn(edit Design) fails Refusal) -> ignorable Bool {
   }
 
   replace_study(Study { ..@saved.value, design: changed })
-  true
 }
 
-// Makes this both the design and the baseline.
-pub fn start_from(start: Design) { replace_study(Study.of(start)) }
+// Makes this both the design and the baseline. If it's refused, this says why and returns false.
+pub fn start_from(start: Design) -> ignorable Bool { replace_study(Study.of(start)) }
 
-fn replace_study(next: Study) {
-  if next == @saved.value { return }
-  @history.record(@saved.value)
-  @saved.set(next)
+fn replace_study(next: Study) -> Bool {
+  earlier = copy @saved.value
+  if next == earlier { return true }
+  if not save(next) { return false }
+  @history.record(earlier)
+  true
 }
 
 pub fn step_back() {
   var restored = copy @saved.value
-  if @history.undo(edit restored) { @saved.set(restored) }
+  if @history.undo(edit restored) { save(restored) }
 }
 
 pub fn step_forward() {
   var restored = copy @saved.value
-  if @history.redo(edit restored) { @saved.set(restored) }
+  if @history.redo(edit restored) { save(restored) }
+}
+
+// A tab that's frozen doesn't hear what the others save, so this looks before it writes.
+fn save(next: Study) -> ignorable Bool {
+  shown = copy @saved.value
+  @saved.read_again()
+  if @saved.value != shown {
+    toasts.show("Another tab has changed the design, so that wasn’t done.", kind: :warning)
+    return false
+  }
+
+  @saved.set(next)
+  true
 }
 
 pub fn unused_id() -> Id { @design.unused_id(@baseline) }
