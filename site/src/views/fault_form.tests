@@ -1,5 +1,5 @@
-import test_tabs { BrowserTab, css, in_row, role }
-import ./helpers { clinic_remedies, open_small }
+import test_tabs { BrowserTab, css, in_row, open_tab, role, wait }
+import ./helpers { clinic_remedies, item_row, open_small }
 
 with test_tabs
 
@@ -41,4 +41,19 @@ test "deleting a fault takes just that one" {
   tab.click("Edit fault")
   tab.click("Delete fault")
   expect clinic_remedies(tab) == ["Fuse", "Box", "Box"] and tab.count(css("dialog")) == 0
+}
+
+test "a new fault can be saved after another tab deletes one of its items" {
+  tab = open_small()
+  tab.click("Add fault")
+  tab.type("What happens", "Dropped")
+  tab.type("Times a year", "1")
+  choose(tab, "Compressor")
+  choose(tab, "Fuse")
+  other = open_tab("/")
+  other.click(item_row("Compressor"))
+  other.click("Delete item")
+  wait(1s)
+  tab.press_in("What happens", "enter")
+  expect tab.count(css("dialog")) == 0 and clinic_remedies(tab) == ["Fuse", "Box", "Box", "Fuse"]
 }

@@ -1,4 +1,4 @@
-import test_tabs { css, in_row }
+import test_tabs { css, in_row, open_tab, wait }
 import ../rules/fixtures { small_design }
 import ./helpers { clinic_remedies, item_row, open_small, open_with }
 
@@ -77,4 +77,18 @@ test "parts and their faults can be added to a design that has the highest id" {
   }
 
   expect clinic_remedies(tab) == ["Fuse", "Box", "Unrepairable", "Box", "Lamp", "Latch"]
+}
+
+test "a form that's open warns that it would undo a tool that another tab added" {
+  tab = open_small()
+  other = open_tab("/")
+  for each_tab in [tab, other] {
+    each_tab.click(item_row("Fuse"))
+    each_tab.click("Edit item")
+  }
+
+  other.type("Tools to replace", "Torch,")
+  other.click("Save")
+  wait(1s)
+  expect tab.has_text(css("dialog"), "Another tab has changed this")
 }
