@@ -1,4 +1,4 @@
-import test_tabs { BrowserTab, css }
+import test_tabs { BrowserTab, css, wait }
 import ./rules/fixtures { small_design }
 import ./views/helpers { item_row, open_small }
 
@@ -59,4 +59,49 @@ test "while the browser can't save, edits and Undo go on working" {
   tab.click("Undo")
   tab.reload()
   expect tab.count(css(".item-row .badge")) == 2
+}
+
+// Each field that a form saves, as it is in the small design and as another tab changes it.
+const fields_of_forms: List<(Text, List<(Text, Text)>)> = [
+  (
+    "Edit item",
+    [
+      (`"Fridge"`, `"Cooler"`),
+      (`500.00`, `501.00`),
+      (`contents":false`, `contents":true`),
+      (`"minutes":60`, `"minutes":61`),
+      (`["Trolley"]`, `["Torch"]`),
+      (`"minutes":10`, `"minutes":11`),
+      (`10,"tools":[]`, `10,"tools":["Torch"]`),
+    ],
+  ),
+  (
+    "Edit fault",
+    [
+      (`"Fuse blows"`, `"Fuse melts"`),
+      (`"breaks":[3]`, `"breaks":[4]`),
+      (`"rate":20`, `"rate":21`),
+      (`cooling":true`, `cooling":false`),
+    ],
+  ),
+]
+
+test "a form warns just when another tab has changed one of its fields" {
+  study = json.encode(Study.of(small_design()))
+  for (form, changes) in fields_of_forms {
+    tab = open_small()
+    tab.click(form)
+    for (was, now) in changes {
+      tab.store(:local, "study", study.replace(`"Board"`, `"Card"`))
+      wait(1s)
+      expect tab.texts(css("dialog .primary")) == ["Save"] and tab.count(css("dialog .alert")) == 0
+      tab.store(:local, "study", study.replace(was, now))
+      wait(1s)
+      expect tab.has_text(css("dialog"), "Another tab has changed this")
+    }
+
+    tab.click("Save anyway")
+    expect tab.count(css("dialog")) == 0 and tab.is_enabled("Undo")
+    tab.close()
+  }
 }
