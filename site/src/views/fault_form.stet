@@ -9,12 +9,18 @@ import ../rules/units { Id, Name, Rate }
 import ../selection
 import ../workspace
 import ./field { Field }
+import ./form_save { SaveButton, StaleWarning }
 
 pub view FaultForm(existing: Fault?, on.close) {
   var name: Text = existing?.name else ""
   var rate: Rate? = existing?.rate
   var stops_cooling = existing?.stops_cooling else true
-  var breaks: List<Id> = existing?.breaks else []
+  var chosen: List<Id> = existing?.breaks else []
+  var as_opened = existing
+  live is_stale = existing != @as_opened
+
+  // Another tab may have deleted an item since it was chosen.
+  live breaks = @chosen.filter(id => workspace.design.assembly.row_of(id) is not none)
   live title = if existing is none { "Add a fault" } else { "Edit the fault" }
 
   fn save() {
@@ -40,13 +46,14 @@ pub view FaultForm(existing: Fault?, on.close) {
     <form on.submit={save()}>
       <h2>{@title}</h2>
       <label>"What happens" <input autofocus required value={edit @name}/></label>
-      <BrokenItems ids={edit @breaks}/>
+      <BrokenItems ids={edit @chosen}/>
       <Field label="Times a year" unit="per 100 units">
         <input inputmode="decimal" required value={edit @rate}/>
       </Field>
       <label>
         <input type="checkbox" checked={edit @stops_cooling}/>"Cooling stops until it’s repaired"
       </label>
+      if @is_stale { <StaleWarning/> }
       <footer>
         if existing is some(fault) {
           <button type="button" class="ghost danger" on.click={delete(fault.id)}>
@@ -54,7 +61,7 @@ pub view FaultForm(existing: Fault?, on.close) {
           </button>
         }
         <button type="button" on.click={on.close()}>"Cancel"</button>
-        <button class="primary" disabled={@name.is_blank() or @breaks.is_empty()}>"Save"</button>
+        <SaveButton is_stale={@is_stale} disabled={@name.is_blank() or @breaks.is_empty()}/>
       </footer>
     </form>
   </dialog.AlertDialog>

@@ -7,6 +7,7 @@ import ../rules/units { Name, Price, Rate }
 import ../selection
 import ../workspace
 import ./field { Field }
+import ./form_save { SaveButton, StaleWarning }
 import ./work_fields { WorkFields, respelled }
 
 // With no `existing` item, this adds one to the selected module, or beside the selected part.
@@ -17,6 +18,8 @@ pub view ItemForm(existing: Item?, kind: Kind, on.close) {
   var swapping = existing?.swapping else Work { minutes: 15 }
   var opening = existing?.opening else Work { minutes: if kind == :part { 0 } else { 5 } }
   var rate: Rate? = none
+  var as_opened = existing
+  live is_stale = existing != @as_opened
   live known_tools =
     respelled(workspace.design.assembly.tools() + @swapping.tools + @opening.tools, [])
   live title = if existing is some(item) {
@@ -72,9 +75,10 @@ pub view ItemForm(existing: Item?, kind: Kind, on.close) {
       }
       <WorkFields verb="replace" work={edit @swapping} known_tools={@known_tools}/>
       <small>"No site has a new tool until you tick it under Sites."</small>
+      if @is_stale { <StaleWarning/> }
       <footer>
         <button type="button" on.click={on.close()}>"Cancel"</button>
-        <button class="primary" disabled={@name.is_blank()}>"Save"</button>
+        <SaveButton is_stale={@is_stale} disabled={@name.is_blank()}/>
       </footer>
     </form>
   </dialog.AlertDialog>
