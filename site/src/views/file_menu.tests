@@ -1,5 +1,5 @@
 import json
-import test_tabs { BrowserTab, becomes_true, css, open_blank_tab, open_tab }
+import test_tabs { BrowserTab, becomes_true, css, in_row, open_blank_tab, open_tab }
 import ../rules/fixtures { small_design }
 import ./helpers { open_small }
 
@@ -55,6 +55,14 @@ test "an empty design shows on every tab, and can be undone" {
   expect tab.texts(css(".amount")) == ["0", "$0", "$0"]
   tab.click("Undo")
   expect tab.count(css(".item-row")) == 6
+}
+
+test "an empty design shows the tools that its workshop keeps from the example" {
+  tab = open_small()
+  pick(tab, "Start an empty design")
+  tab.click("Start over")
+  tab.click("Sites")
+  expect tab.is_checked(in_row("District workshop", "Brazing kit"))
 }
 
 test "the packing list has every kit" {
