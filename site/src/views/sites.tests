@@ -1,5 +1,6 @@
 import test_tabs { BrowserTab, css, in_row }
-import ./helpers { clinic_remedies, open_small }
+import ../rules/fixtures { small_design }
+import ./helpers { clinic_remedies, open_small, open_with }
 
 with test_tabs
 
@@ -49,4 +50,28 @@ test "a figure that makes no sense is not taken" {
   for text in ["0", "-3", "lots", ""] { enter(tab, in_row("Clinic", "How many"), text) }
   tab.press("tab")
   expect tab.value(in_row("Clinic", "How many")) == "10" and tab.is_disabled("Undo")
+}
+
+test "every tool that a site has is shown and keeps its spelling, even if nothing needs it" {
+  // The bits of a tool's number say which sites have it, and no item needs any of these.
+  var design = small_design()
+  names = List.filled_by(7, at => "Tool {at + 1}")
+  for at, name in names {
+    for tier in Tier.all {
+      design.site(tier).equip(name, ((at + 1) >> Int(tier)) % 2 == 1)
+    }
+  }
+
+  tab = open_with(design)
+  tab.click("Sites")
+  for tool in names + ["Iron", "Screwdriver", "Torch", "Trolley"] {
+    for tier in Tier.all {
+      expect tab.is_checked(in_row(tier.label, tool)) == design.site(tier).tools.has(tool)
+    }
+  }
+
+  tab.click("Edit item")
+  tab.type("Tools to open", names.join(",").lower_ascii() + ",")
+  tab.click("Save")
+  expect tab.texts(css(".item-card dd"))[1] == "10 min · {names.join(", ")}"
 }
