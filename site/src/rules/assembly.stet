@@ -189,11 +189,14 @@ pub fn Assembly.children_of(self, row: Size) -> List<Size> {
 
 // Every tool that the work on some item needs, in alphabetical order.
 pub fn Assembly.tools(self) -> List<Text> {
+  tool_list(@items.flat_map(item => item.swapping.tools + item.opening.tools))
+}
+
+// Returns each of these once, in alphabetical order.
+pub fn tool_list(names: [Text]) -> List<Text> {
   var tools = List<Text>()
-  for item in @items {
-    for tool in item.swapping.tools + item.opening.tools {
-      if not tools.has(tool) { tools.push(tool) }
-    }
+  for name in names {
+    if not tools.has(name) { tools.push(name) }
   }
 
   tools.sorted_by(tool => tool.lower_ascii())

@@ -1,6 +1,6 @@
 // All that the engineer describes: the refrigerator, how it fails and who repairs it.
 import json { Json }
-import ./assembly { Assembly, Work }
+import ./assembly { Assembly, Work, tool_list }
 import ./units { Count, Days, Id, Months, Name, Price, Rate }
 
 // These go from the nearest to the farthest.
@@ -80,6 +80,16 @@ pub fn Design.site(self, tier: Tier) -> edit Site {
     :workshop => @workshop
     :factory => @factory
   }
+}
+
+// Every tool that some work needs or some site has.
+pub fn Design.tools(self) -> List<Text> {
+  var names = @assembly.tools()
+  for tier in Tier.all {
+    for tool in @site(tier).tools { names.push(tool) }
+  }
+
+  tool_list(names)
 }
 
 // Returns the lowest id that no item or fault has. A file may hold the highest that there is.

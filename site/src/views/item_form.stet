@@ -20,8 +20,7 @@ pub view ItemForm(existing: Item?, kind: Kind, on.close) {
   var rate: Rate? = none
   var as_opened = existing
   live is_stale = existing != @as_opened
-  live known_tools =
-    respelled(workspace.design.assembly.tools() + @swapping.tools + @opening.tools, [])
+  live known_tools = respelled(workspace.design.tools() + @swapping.tools + @opening.tools, [])
   live title = if existing is some(item) {
     "Edit {item.name}"
   } else {

@@ -1,19 +1,24 @@
 // The tools, distances and costs of each site, and the size of the fleet.
+import ../rules/assembly { tool_list }
 import ../rules/design { Fleet, Site, Tier }
 import ../workspace
 import ./field { Field }
 import ./tier_heading { TierHeading }
 
 pub view Sites() {
+  // A tool that nothing needs would otherwise vanish as its last tick is taken off.
+  var first_tools = workspace.design.tools()
+  live tools = tool_list(@first_tools + workspace.design.tools())
+
   <div class="sites">
     for tier in Tier.all {
-      <SiteCard tier={tier} site={workspace.design.site(tier)}/>
+      <SiteCard tier={tier} site={workspace.design.site(tier)} tools={@tools}/>
     }
   </div>
   <FleetCard fleet={workspace.design.fleet}/>
 }
 
-view SiteCard(tier: Tier, site: Site) {
+view SiteCard(tier: Tier, site: Site, tools: [Text]) {
   fn change(make_change: fn(edit Site)) {
     workspace.change(design => make_change(edit design.site(tier)))
   }
@@ -55,8 +60,7 @@ view SiteCard(tier: Tier, site: Site) {
     </div>
     <fieldset class="tools">
       <legend>"Tools on hand"</legend>
-      needed = workspace.design.assembly.tools()
-      for tool in needed {
+      for tool in tools {
         <label>
           <input
             type="checkbox"
@@ -66,7 +70,7 @@ view SiteCard(tier: Tier, site: Site) {
           {tool}
         </label>
       }
-      if needed.is_empty() { <small>"Nothing needs a tool yet."</small> }
+      if tools.is_empty() { <small>"Nothing needs a tool yet."</small> }
     </fieldset>
   </section>
 }
