@@ -1,5 +1,5 @@
 import test_tabs { css, in_row, open_tab, wait }
-import ../rules/fixtures { small_design }
+import ../rules/fixtures { fuse, small_design }
 import ./helpers { clinic_remedies, item_row, open_small, open_with }
 
 with test_tabs
@@ -91,4 +91,21 @@ test "a form that's open warns that it would undo a tool that another tab added"
   other.click("Save")
   wait(1s)
   expect tab.has_text(css("dialog"), "Another tab has changed this")
+}
+
+test "adding a tool doesn't respell one that the item already needs" {
+  // A file can spell a tool in two ways, and Sites then lists both.
+  var design = small_design()
+  edits.update_item(edit design, Item {
+    id: fuse,
+    name: "Fuse",
+    swapping: Work { tools: ["screwdriver"] },
+  })
+
+  tab = open_with(design)
+  tab.click(item_row("Fuse"))
+  tab.click("Edit item")
+  tab.type("Tools to replace", "Iron,")
+  tab.click("Save")
+  expect tab.texts(css(".item-card dd"))[0] == "0 min · screwdriver, Iron"
 }
