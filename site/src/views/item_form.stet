@@ -1,6 +1,6 @@
 // The dialog that adds a part or a module, or edits one.
 import widgets/dialog
-import ../rules/assembly { Item, Kind, Work }
+import ../rules/assembly { Item, Kind, Work, tool_list }
 import ../rules/design { Fault }
 import ../rules/edits
 import ../rules/units { Name, Price, Rate }
@@ -8,7 +8,7 @@ import ../selection
 import ../workspace
 import ./field { Field }
 import ./form_save { SaveButton, StaleWarning }
-import ./work_fields { WorkFields, respelled }
+import ./work_fields { WorkFields }
 
 // With no `existing` item, this adds one to the selected module, or beside the selected part.
 pub view ItemForm(existing: Item?, kind: Kind, on.close) {
@@ -20,7 +20,7 @@ pub view ItemForm(existing: Item?, kind: Kind, on.close) {
   var rate: Rate? = none
   var as_opened = existing
   live is_stale = existing != @as_opened
-  live known_tools = respelled(workspace.design.tools() + @swapping.tools + @opening.tools, [])
+  live known_tools = tool_list(workspace.design.tools() + @swapping.tools + @opening.tools)
   live title = if existing is some(item) {
     "Edit {item.name}"
   } else {

@@ -36,12 +36,16 @@ fn options_for(tools: [Text]) -> List<Option> {
 }
 
 // Sites' tools are matched by name, so "wrench" has to become the "Wrench" that they already have.
+// A known spelling is left alone, even if there's another, since other sites may have that one.
 pub fn respelled(typed: [Text], known: [Text]) -> List<Text> {
   var tools = List<Text>()
   for name in typed {
     wanted = unicode.name_key(name)
-    if wanted.is_empty() or tools.any(tool => unicode.name_key(tool) == wanted) { continue }
-    tools.push(known.first_where(tool => unicode.name_key(tool) == wanted) else unicode.trim(name))
+    if wanted.is_empty() { continue }
+    spelled = known.first_where(tool => tool == name)
+      else (known + tools).first_where(tool => unicode.name_key(tool) == wanted)
+      else unicode.trim(name)
+    if not tools.has(spelled) { tools.push(spelled) }
   }
 
   tools
