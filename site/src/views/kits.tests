@@ -1,5 +1,6 @@
 import test_tabs { BrowserTab, css }
-import ./helpers { item_row, open_small }
+import ../rules/fixtures { small_design }
+import ./helpers { item_row, open_small, open_with }
 
 with test_tabs
 
@@ -26,4 +27,15 @@ test "a regrouping shows what joins a kit and what leaves one" {
   expect packed(tab, "clinic")[2] == "Compressor new 2 $200.00 4.0 Seized"
   expect packed(tab, "workshop") == ["Circuit was 3 0 $300.00 0 No longer needed"]
   expect tab.texts(css(".worth")) == ["+$400 $1,028 a kit", "−$900 $0 a kit", "$0 a kit"]
+}
+
+test "a kit that shrinks because its faults can't be repaired isn't shown as a saving" {
+  var design = small_design()
+  design.factory.tools = Set()
+  tab = open_with(design)
+  tab.click("Seal")
+  tab.click("Spares")
+  expect tab.texts(css(".worth"))
+    == ["Can’t compare $0 a kit", "Can’t compare $0 a kit", "$0 a kit"]
+  expect packed(tab, "workshop") == ["Circuit was 3 0 $300.00 0 No repair here uses it now"]
 }
