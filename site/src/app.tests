@@ -23,6 +23,24 @@ test "moving the example's fan into its cabinet gains 121 of its 322 days" {
   expect tab.texts(css(".amount"))[0] == "201 −121"
 }
 
+test "no tab shows a gain or a loss when all that changed is whether a fault can be repaired" {
+  // The workshop's torch is the only way to mend a seized compressor, and is no use otherwise.
+  for has_torch in [true, false] {
+    var design = small_design()
+    design.factory.tools = Set()
+    design.workshop.equip("Torch", has_torch)
+    tab = open_with(design)
+    tab.click("Sites")
+    tab.click(in_row("District workshop", "Torch"))
+
+    // Ideas is left out, since it doesn't compare with the baseline.
+    for topic in ["Repairs", "Spares", "Compare", "Sites"] {
+      tab.click(topic)
+      expect tab.texts(css(".better, .worse")) == []
+    }
+  }
+}
+
 test "every tab fits a phone" {
   tab = open_tab("/")
   tab.resize(390, 800)
