@@ -26,6 +26,7 @@ pub live analysis = Analysis.of(@design)
 pub live baseline = @saved.value.baseline
 pub live baseline_analysis = Analysis.of(@baseline)
 pub live is_changed = @design != @baseline
+pub live is_comparable = @analysis.is_comparable_with(@baseline_analysis)
 pub live is_example = @baseline == example.solar_refrigerator()
 pub live is_unreadable = @saved.is_unreadable
 pub live can_undo = @history.can_undo()

@@ -1,5 +1,6 @@
 // How far a figure has moved. Less is better for every figure on this page.
 import ../wording
+import ../workspace
 
 pub type Unit = days | dollars
 
@@ -25,5 +26,18 @@ pub view Difference(amount: F64, unit: Unit) {
     <span class="better">"−{unit.text(-amount)}"</span>
   } else {
     <span class="worse">"+{unit.text(amount)}"</span>
+  }
+}
+
+// For a figure that's summed over faults, and so leaves out those that no site can repair.
+pub view SinceBaseline(now: F64, before: F64, unit: Unit) {
+  if workspace.is_comparable {
+    <span data-tip="The baseline has {unit.text(before)}.">
+      <Difference amount={now - before} unit={unit}/>
+    </span>
+  } else {
+    <span class="muted" data-tip="This design and the baseline leave out different faults.">
+      "Can’t compare"
+    </span>
   }
 }

@@ -6,7 +6,7 @@ import ../exchange
 import ../rules/kit { Kit }
 import ../wording
 import ../workspace
-import ./difference { Difference }
+import ./difference { SinceBaseline }
 import ./tier_heading { TierHeading }
 
 pub view Kits() {
@@ -44,7 +44,7 @@ fn lines_of(kit: Kit, before: Kit) -> List<Line> {
     lines.push(Line {
       id: spare.item_id,
       name: spare.name,
-      faults: "No longer needed",
+      faults: "No repair here uses it now",
       used: 0.0,
       quantity: 0,
       was: spare.quantity,
@@ -75,7 +75,7 @@ view KitCard(kit: Kit, before: Kit) {
       </TierHeading>
       <p class="worth">
         if kit.dollars() != before.dollars() {
-          <Difference amount={kit.dollars() - before.dollars()} unit={:dollars}/>
+          <SinceBaseline now={kit.dollars()} before={before.dollars()} unit={:dollars}/>
         }
         <b>" {wording.dollars(kit.dollars())} "</b>
         <small>"a kit"</small>

@@ -25,7 +25,7 @@ test "a regrouping shows what joins a kit and what leaves one" {
   tab.click(item_row("Compressor"))
   tab.type("Inside", "Fridge")
   expect packed(tab, "clinic")[2] == "Compressor new 2 $200.00 4.0 Seized"
-  expect packed(tab, "workshop") == ["Circuit was 3 0 $300.00 0 No longer needed"]
+  expect packed(tab, "workshop") == ["Circuit was 3 0 $300.00 0 No repair here uses it now"]
   expect tab.texts(css(".worth")) == ["+$400 $1,028 a kit", "−$900 $0 a kit", "$0 a kit"]
 }
 

@@ -3,7 +3,7 @@ import ../rules/design { Fault, Tier }
 import ../rules/outcome { Year }
 import ../wording
 import ../workspace
-import ./difference { Difference, Unit }
+import ./difference { SinceBaseline, Unit }
 
 pub view Totals() {
   (now, before) = (workspace.analysis, workspace.baseline_analysis)
@@ -60,15 +60,7 @@ view Total(label: Str, unit: Unit, now: F64, before: F64, children: view()) {
     <dt>{label}</dt>
     <dd class="amount">
       <b>"{unit.text(now)} "</b>
-      if not workspace.analysis.is_comparable_with(workspace.baseline_analysis) {
-        <span class="muted" data-tip="This design and the baseline leave out different faults.">
-          "Can’t compare"
-        </span>
-      } else if workspace.is_changed {
-        <span data-tip="The baseline has {unit.text(before)}.">
-          <Difference amount={now - before} unit={unit}/>
-        </span>
-      }
+      if workspace.is_changed { <SinceBaseline now={now} before={before} unit={unit}/> }
     </dd>
     <dd class="note">children()</dd>
   </div>
