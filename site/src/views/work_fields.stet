@@ -43,7 +43,8 @@ pub fn respelled(typed: [Text], known: [Text]) -> List<Text> {
     wanted = unicode.name_key(name)
     if wanted.is_empty() { continue }
     spelled = known.first_where(tool => tool == name)
-      else (known + tools).first_where(tool => unicode.name_key(tool) == wanted)
+      else known.first_where(tool => unicode.name_key(tool) == wanted)
+      else tools.first_where(tool => unicode.name_key(tool) == wanted)
       else unicode.trim(name)
     if not tools.has(spelled) { tools.push(spelled) }
   }
