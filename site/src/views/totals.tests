@@ -1,4 +1,4 @@
-import test_tabs { css }
+import test_tabs { css, role, wait }
 import ../rules/fixtures
 import ./helpers { item_row, open_small }
 
@@ -30,4 +30,12 @@ test "a change that leaves a fault with no repair isn't shown as a saving" {
     css(".totals .alert"),
     "No site can repair “Fuse blows”, “Lightning”, “Seized” and “Display dims”",
   )
+}
+
+test "the keyboard alone can show the baseline's figure" {
+  tab = open_small()
+  tab.click("Seal")
+  tab.press_in("File", "tab")
+  wait(1s)
+  expect tab.texts(role(:tooltip)) == ["The baseline has 42.5."]
 }
