@@ -41,6 +41,21 @@ test "no tab shows a gain or a loss when all that changed is whether a fault can
   }
 }
 
+test "every tip on every tab is on something that the keyboard can reach" {
+  // With no tools at the factory, sealing the unit leaves its faults with no repair.
+  for tools in [small_design().factory.tools, Set<Text>()] {
+    var design = small_design()
+    design.factory.tools = tools
+    tab = open_with(design)
+    tab.click("Seal")
+    for topic in ["Repairs", "Spares", "Compare", "Ideas", "Sites"] {
+      tab.click(topic)
+      expect tab.count(css(".amount [data-tip]")) == 3
+      expect tab.texts(css(`[data-tip]:not(button):not([tabindex="0"])`)) == []
+    }
+  }
+}
+
 test "every tab fits a phone" {
   tab = open_tab("/")
   tab.resize(390, 800)
