@@ -32,11 +32,11 @@ pub view Difference(amount: F64, unit: Unit) {
 // For a figure that's summed over faults, and so leaves out those that no site can repair.
 pub view SinceBaseline(now: F64, before: F64, unit: Unit) {
   if workspace.is_comparable {
-    <span data-tip="The baseline has {unit.text(before)}.">
+    <span tabindex="0" data-tip="The baseline has {unit.text(before)}.">
       <Difference amount={now - before} unit={unit}/>
     </span>
   } else {
-    <span class="muted" data-tip="This design and the baseline leave out different faults.">
+    <span class="muted" tabindex="0" data-tip="This design and the baseline leave out different faults.">
       "Can’t compare"
     </span>
   }
