@@ -1,5 +1,7 @@
 import test_tabs { BrowserTab, css }
-import ../rules/fixtures { small_design }
+import ../rules/assembly { Item }
+import ../rules/edits
+import ../rules/fixtures { compressor, small_design }
 import ./helpers { item_row, open_small, open_with }
 
 with test_tabs
@@ -38,4 +40,16 @@ test "a kit that shrinks because its faults can't be repaired isn't shown as a s
   expect tab.texts(css(".worth"))
     == ["Can’t compare $0 a kit", "Can’t compare $0 a kit", "$0 a kit"]
   expect packed(tab, "workshop") == ["Circuit was 3 0 $300.00 0 No repair here uses it now"]
+}
+
+test "the packing list tells two spares of one name apart" {
+  var design = small_design()
+  edits.update_item(edit design, Item { id: compressor, name: "Fuse", price: 2 })
+  tab = open_with(design)
+  tab.click(item_row("Circuit"))
+  tab.click("Unseal")
+  tab.click("Spares")
+  tab.click("Packing list")
+  expect tab.downloads()[0].text().lines()[2..]
+    == ["Clinic,Fuse in Box,8,10,80,2.00", "Clinic,Fuse in Circuit,2,10,20,2.00"]
 }
