@@ -1,5 +1,6 @@
 import test_tabs { css, in_row, open_tab }
 import ./rules/assembly { Assembly, Item }
+import ./rules/design { Design, Fault }
 import ./rules/fixtures { large_design, small_design }
 import ./views/helpers { item_row, open_with }
 
@@ -54,6 +55,40 @@ test "every tip on every tab is on something that the keyboard can reach" {
       expect tab.texts(css(`[data-tip]:not(button):not([tabindex="0"])`)) == []
     }
   }
+}
+
+test "wherever items are chosen or packed, no two look alike" {
+  // Two doors each have a hinge with two pins, and each of those items can fail.
+  var items: List<Item> = [Item { id: 0, name: "Fridge", kind: :module }]
+  for _ in 0..2 {
+    for (level, name) in [(1, "Door"), (2, "Hinge"), (3, "Pin"), (3, "Pin")] {
+      items.push(Item {
+        id: items.size,
+        name,
+        level,
+        kind: if level < 3 { :module } else { :part },
+        price: 1,
+      })
+    }
+  }
+
+  faults = items[1..].map(item => Fault { id: item.id, name: "Worn", breaks: [item.id], rate: 1 })
+  items.push(Item { id: items.size, name: "Lamp", level: 1 })
+  assembly = Assembly.of(items) else panic("it's an outline")
+  tab = open_with(Design { ..small_design(), assembly, faults })
+
+  tab.click(item_row("Lamp"))
+  holders = tab.texts(css(".holder option"))
+  tab.click("Add fault")
+  tab.type("What it breaks", "Pin")
+  pins = tab.texts(css("dialog [role=option]"))
+  tab.press("escape")
+  tab.click("Cancel")
+  tab.click("Spares")
+  spares = tab.texts(css(".kit tbody tr > :first-child"))
+  tab.click("Packing list")
+  packed = tab.downloads()[0].text().lines()[1..].map(line => "{line}")
+  expect [holders, pins, spares, packed].map(names => Set.of(names).size) == [5, 4, 8, 8]
 }
 
 test "every tab fits a phone" {
