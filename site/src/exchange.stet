@@ -29,7 +29,7 @@ pub fn save_packing_list() {
     for spare in kit.spares {
       counts = [spare.quantity, kit.site_count, spare.quantity * kit.site_count]
       sheet.write_cell(kit.tier.label)
-      sheet.write_cell(spare.name)
+      sheet.write_cell(workspace.design.assembly.label_of(spare.item_id))
       for count in counts { sheet.write_cell("{count}") }
       sheet.write_cell("{Usd.units(spare.cents_each)}")
       sheet.end_row()

@@ -159,6 +159,25 @@ pub fn Assembly.parent_of(self, id: Int) -> Item? {
   if row == 0 { none } else { @items[@parents[row]] }
 }
 
+// An item's name. If others have that too, its modules tell it apart, as in "Pin in Left door".
+pub fn Assembly.label_of(self, id: Int) -> Text {
+  var row = @row_of(id) else panic("the id is one of this assembly's")
+  var label = @name_among_siblings(row)
+  while row > 0 and @items.count(item => item.name == @items[row].name) > 1 {
+    row = @parents[row]
+    label.add(" in {@name_among_siblings(row)}")
+  }
+
+  label
+}
+
+// Items of one name in one module are numbered from the top.
+fn Assembly.name_among_siblings(self, row: Size) -> Text {
+  name = @items[row].name
+  twins = @children_of(@parents[row]).filter(other => @items[other].name == name)
+  if twins.size > 1 and twins.find(row) is some(at) { "{name} #{at + 1}" } else { name }
+}
+
 pub spec fn ends_at(items: [Item], row: Int, end: Int) -> Bool {
   0 <= row < end <= items.size
     and (end == items.size or items[end].level <= items[row].level)

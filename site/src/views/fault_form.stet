@@ -88,15 +88,6 @@ view BrokenItems(edit ids: List<Id>) {
   </div>
 }
 
-// Items that have the same name are told apart by their modules.
 fn option_for(item: Item) -> Option {
-  assembly = workspace.design.assembly
-  has_twin = assembly.items.count(other => other.name == item.name) > 1
-  place = if has_twin and assembly.parent_of(item.id) is some(parent) {
-    " in {parent.name}"
-  } else {
-    ""
-  }
-
-  Option { value: "{item.id}", label: "{item.name}{place}" }
+  Option { value: "{item.id}", label: workspace.design.assembly.label_of(item.id) }
 }

@@ -31,7 +31,7 @@ Line is fields.Fields
 fn lines_of(kit: Kit, before: Kit) -> List<Line> {
   var lines = kit.spares.map(spare => Line {
     id: spare.item_id,
-    name: spare.name,
+    name: workspace.design.assembly.label_of(spare.item_id),
     faults: spare.faults.join(", "),
     used: spare.used_a_year,
     quantity: spare.quantity,
@@ -43,7 +43,7 @@ fn lines_of(kit: Kit, before: Kit) -> List<Line> {
     if kit.quantity_of(spare.item_id) > 0 { continue }
     lines.push(Line {
       id: spare.item_id,
-      name: spare.name,
+      name: workspace.baseline.assembly.label_of(spare.item_id),
       faults: "No repair here uses it now",
       used: 0.0,
       quantity: 0,

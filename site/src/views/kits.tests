@@ -53,3 +53,13 @@ test "the packing list tells two spares of one name apart" {
   expect tab.downloads()[0].text().lines()[2..]
     == ["Clinic,Fuse in Box,8,10,80,2.00", "Clinic,Fuse in Circuit,2,10,20,2.00"]
 }
+
+test "a deleted spare is listed by its name in the baseline, until that goes too" {
+  tab = open_small()
+  tab.click("Spares")
+  tab.click(item_row("Circuit"))
+  tab.click("Delete item")
+  expect packed(tab, "workshop") == ["Circuit was 3 0 $300.00 0 No repair here uses it now"]
+  for control in ["File", "Start an empty design", "Start over"] { tab.click(control) }
+  expect tab.texts(css(".worth")) == List.filled(3, "$0 a kit") and tab.count(css(".kit del")) == 0
+}
