@@ -36,7 +36,11 @@ pub view SinceBaseline(now: F64, before: F64, unit: Unit) {
       <Difference amount={now - before} unit={unit}/>
     </span>
   } else {
-    <span class="muted" tabindex="0" data-tip="This design and the baseline leave out different faults.">
+    <span
+      class="muted"
+      tabindex="0"
+      data-tip="This design and the baseline leave out different faults."
+    >
       "Can’t compare"
     </span>
   }

@@ -6,5 +6,7 @@ pub view StaleWarning() {
 }
 
 pub view SaveButton(is_stale: Bool, ...button) {
-  <button class="primary" ...>if is_stale { "Save anyway" } else { "Save" }</button>
+  <button class="primary" ...>
+    if is_stale { "Save anyway" } else { "Save" }
+  </button>
 }

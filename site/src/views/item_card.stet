@@ -80,7 +80,9 @@ view Holder(item: Item, row: Size) {
     on.change={workspace.change(design => edits.move_item(edit design, item.id, value))}
   >
     for other in others {
-      if other.kind != :part { <option value={other.id}>{assembly.label_of(other.id)}</option> }
+      if other.kind != :part {
+        <option value={other.id}>{assembly.label_of(other.id)}</option>
+      }
     }
   </select>
 }
