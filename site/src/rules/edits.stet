@@ -3,8 +3,8 @@ import ./assembly { Assembly, Item, ends_at, has_own_ids, is_nested, is_parent }
 import ./design { Design, Fault }
 import ./edits_proof { Move }
 import ./edits_spec {
-  is_handed_down, is_moved, is_removed, is_added, is_parent_without, is_ungrouped, holds, may_move,
-  may_ungroup, keeps_sites, unplaced,
+  is_handed_down, is_listed, is_moved, is_removed, is_added, is_parent_without, is_ungrouped, holds,
+  may_move, may_ungroup, may_update, keeps_faults_of, keeps_sites, unplaced,
 }
 
 pub table Refusal | message: Str {
@@ -83,6 +83,7 @@ pub fn add_item(edit design: Design, item: Item, into: Int) {
 
 // The item stays where it is, whatever its `level` says.
 pub fn update_item(edit design: Design, item: Item) {
+  claim succeeds == may_update(old design.assembly.items, item)
   claim if fails {
     identical(design, old design)
   } else {
@@ -107,10 +108,15 @@ pub fn update_item(edit design: Design, item: Item) {
 // Removes an item and all that's in it. A fault goes along with the last of the items that it
 // breaks.
 pub fn remove_item(edit design: Design, id: Int) {
+  claim succeeds == any row, item in old design.assembly.items { row > 0 and item.id == id }
   claim if fails {
     identical(design, old design)
   } else {
     is_removed(old design.assembly.items, design.assembly.items, id)
+  }
+
+  claim if succeeds {
+    keeps_faults_of(design.assembly.items, old design.faults, design.faults)
   }
 
   claim keeps_sites(old design, design)
@@ -118,13 +124,20 @@ pub fn remove_item(edit design: Design, id: Int) {
   (items, row) = (design.assembly.items, inner_row(design.assembly, id))
   end = design.assembly.end_of(row)
   assembly = outline_of(items[..row] + items[end..])
-  var faults = design.faults
-  for edit fault in faults {
-    fault.breaks.retain(broken => assembly.row_of(broken) is not none)
+  faults = faults_within(assembly, design.faults)
+  design = Design { ..design, assembly, faults }
+}
+
+fn faults_within(assembly: Assembly, faults: [Fault]) -> List<Fault> {
+  claim keeps_faults_of(assembly.items, faults, result)
+
+  var kept = List<Fault>()
+  for fault in faults {
+    breaks = fault.breaks.filter(id => assembly.row_of(id) is not none)
+    if not breaks.is_empty() { kept.push(Fault { ..fault, breaks }) }
   }
 
-  faults.retain(fault => not fault.breaks.is_empty())
-  design = Design { ..design, assembly, faults }
+  kept
 }
 
 // Removes a module's housing, and leaves its contents in its place. A fault that broke the module
@@ -189,6 +202,11 @@ fn handed_down(fault: Fault, assembly: Assembly, row: Size) -> Fault {
 
 // Adds the fault, or replaces the one that has its id.
 pub fn put_fault(edit design: Design, fault: Fault) {
+  claim succeeds == every id in fault.breaks { is_listed(old design.assembly.items, id) }
+  claim if fails { identical(design, old design) } else { design.faults.has(fault) }
+  claim every other in old design.faults { other.id == fault.id or design.faults.has(other) }
+  claim identical(design.assembly, old design.assembly) and keeps_sites(old design, design)
+
   if fault.breaks.any(id => design.assembly.row_of(id) is none) { fail Refusal.gone }
   if design.faults.find_where(other => other.id == fault.id) is some(at) {
     design.faults[at] = fault
@@ -197,7 +215,12 @@ pub fn put_fault(edit design: Design, fault: Fault) {
   }
 }
 
-pub fn remove_fault(edit design: Design, id: Int) { design.faults.retain(fault => fault.id != id) }
+pub fn remove_fault(edit design: Design, id: Int) {
+  claim every fault in old design.faults { design.faults.has(fault) == (fault.id != id) }
+  claim identical(design.assembly, old design.assembly) and keeps_sites(old design, design)
+
+  design.faults.retain(fault => fault.id != id)
+}
 
 fn outline_of(take items: List<Item>) -> Assembly {
   proved require is_nested(items) and has_own_ids(items)

@@ -100,3 +100,23 @@ pub spec fn is_removed(before: [Item], after: [Item], id: Int) -> Bool {
     }
   }
 }
+
+// Any item can be edited, but the whole unit or a module with contents can't become a part.
+pub spec fn may_update(items: [Item], item: Item) -> Bool {
+  any row in 0..items.size {
+    items[row].id == item.id
+      and (item.kind != :part or (row > 0 and not is_parent(items, row, row + 1)))
+  }
+}
+
+pub spec fn is_listed(items: [Item], id: Int) -> Bool {
+  any item in items { item.id == id }
+}
+
+// A fault that breaks any of these items is kept, with its name and figures, and breaks just those.
+pub spec fn keeps_faults_of(items: [Item], before: [Fault], after: [Fault]) -> Bool {
+  every fault in before {
+    left = fault.breaks.filter(id => is_listed(items, id))
+    left.is_empty() or after.has(Fault { ..fault, breaks: left })
+  }
+}

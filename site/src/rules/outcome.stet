@@ -48,7 +48,11 @@ pub fn Outcome.best(self) -> (Tier, Repair)? {
   best
 }
 
-pub fn Outcome.best_tier(self) -> Tier? { (try @best()).0 }
+pub fn Outcome.best_tier(self) -> Tier? {
+  claim every tier: Tier { is_sent_to(self, tier) == (result == tier) }
+
+  (try @best()).0
+}
 
 // An average year for the whole fleet. Faults that no site can repair are `stranded`. They have no
 // cost or end, so they count only there and in `failures`.

@@ -44,10 +44,12 @@ pub fn Repair.cost(self) -> Int {
 }
 
 pub fn Repair.bill(self) -> Bill {
+  claim total_of(result) == total_of(@journey) + @steps.sum(charge_for)
+
   Bill {
-    parts: @steps.sum(step => step.bill.parts),
-    labor: @steps.sum(step => step.bill.labor),
-    travel: @journey.travel,
+    parts: @journey.parts + @steps.sum(step => step.bill.parts),
+    labor: @journey.labor + @steps.sum(step => step.bill.labor),
+    travel: @journey.travel + @steps.sum(step => step.bill.travel),
     downtime: @journey.downtime + @steps.sum(step => step.bill.downtime),
   }
 }
