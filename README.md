@@ -10,6 +10,29 @@ It runs in the browser with no server, and is written in Stet, whose pages are e
     stet test           # the page's tests need Chromium
     stet prove
 
+## Open questions for the owner
+
+The brief doesn't settle these, and the proofs allow each one. The first five can give a misleading
+figure, so please decide them before a release.
+
+1. **Should a part that leaves a module take the module's faults with it?** Today it doesn't, unless
+   the module is ungrouped. Move everything out of the Cooling unit, and the flood's remedy replaces
+   its empty housing and leaves the compressor. Otherwise no move could ever protect a part.
+2. **Should a fixed price follow a move?** Today a $200 part that's moved into a module whose price
+   includes its contents adds nothing to it, so the whole unit gets $200 cheaper. The move could
+   adjust that price, or ask for a new one.
+3. **Should the cost of stock affect where a fault goes?** Today it doesn't, so Ideas offers a hoist
+   for the clinics, which saves $2,020 a year and puts $181,297 more on their shelves.
+4. **Should a kit be sized for the busiest site?** Today it's for the average one, such as 2.5
+   refrigerators, or less than one if there are more sites than refrigerators. A site with more can
+   fall short of the chosen confidence. That's also for each spare, and not for the whole kit.
+5. **Should a hand-written design be read more strictly?** Today a missing "tools" or "price" means
+   none or $0, and a tool may be blank, repeated or spelled in two ways. The browser's own save also
+   skips unknown keys. Refusing these would lock out some designs that open now.
+6. **Should saving do more?** A browser that's killed can lose its last minute of edits, and a figure
+   under Sites isn't saved until its field is left or Enter is pressed. A saved file has no baseline.
+   A save that can't be read is kept in the browser, but the page has no way to download it.
+
 ## Using it
 
 The page opens on an example with made-up figures. Try dragging its Fan into the Cabinet: the clinic
@@ -25,9 +48,15 @@ can now reach it, and the fleet gains 121 days of cooling a year.
 - **Ideas** tries single changes for you, and lists those that help most.
 - **Sites** has the tools, travel and labor of each site, and the size of the fleet.
 
+In the kits, and in lists to choose from, items of one name are told apart by their modules, as in
+"Pin #2 in Left door".
+
 Your work is kept in the browser, and each change can be undone until you leave the page or another
-tab changes the design. The File menu saves and opens designs. A file with an unknown or repeated key
-is refused, and the page says where it is. A key that's left out takes its default, if it has one.
+tab changes the design. A tab that has missed another's change refuses its next step, and shows the
+newer design. An open form warns if another tab changes its item or fault.
+
+The File menu saves and opens designs. A file with an unknown or repeated key is refused, and the
+page says where it is. A key that's left out takes its default, if it has one.
 
 ## The rules
 
@@ -39,7 +68,8 @@ the files in site/src/rules/ that state its rules.
 - A repair never reaches inside a sealed module, and never needs a tool that the site lacks.
 - A repair renews everything that the fault breaks, by itself or with a module that holds it, and
   opens every cover on the way. It does no work inside a module that it replaces.
-- A cover is charged once in a repair, however many broken parts are behind it.
+- A cover is charged once in a repair, however many broken parts are behind it. A bill's four
+  charges add up to the repair's cost.
 - Every listed fault gets one remedy at each site, or is marked unrepairable there. It's marked so
   only if no permitted repair exists.
 - No permitted repair at that site costs less, counting parts, labor, travel and downtime. Each
@@ -69,8 +99,11 @@ the files in site/src/rules/ that state its rules.
   Every fault is kept, and one that broke the module breaks those contents instead. It's refused
   only for the whole unit, or for an empty module that a fault breaks.
 - Adding or editing an item changes no other row and no fault. Deleting one removes just its own
-  row and those inside it.
+  row and those inside it, and keeps every fault that still breaks something.
+- Any item but the whole unit can be deleted. Any can be edited, except to make the whole unit or a
+  module with contents into a part.
 - Those five edits leave one outline, and change no site. One that's refused changes nothing.
+- Saving or deleting a fault keeps every other fault, and changes no item or site.
 - The id that's found for a new item or fault isn't used in the design or its baseline.
 
 These are **checked as the page runs**: a design that's loaded has rows that form one outline, and
@@ -82,7 +115,8 @@ These are **only tested**:
 - The counts of repairs a year, the list of faults that no site can repair, and a bill's split into
   its four charges.
 - The order within a module after a move, and which module a new item goes into.
-- What deleting an item does to the faults, and editing the faults, the sites and the fleet.
+- The order of the faults after an edit, and editing the sites and the fleet.
+- Which tools are listed, how a typed one is matched, and how items of one name are told apart.
 - Reading and writing design files, the comparison, the ideas, and the reasons given for a remedy.
 - That nothing panics, as with the largest figures that can be typed, the highest id, or a design
   that's 300 levels deep.
@@ -104,7 +138,7 @@ The brief leaves these open, so they were decided here.
 - **The cost of holding stock doesn't affect where a fault is sent.** It's shown beside the other
   totals, since a cheap repair can put an expensive spare in every clinic.
 - A fault that no site can repair has no cost or end, so the totals leave it out and say so. They
-  aren't compared with a baseline that leaves out different faults.
+  and the kits' worth aren't compared with a baseline that leaves out different faults.
 - Deleting an item takes it out of its faults, and deletes any fault that then breaks nothing.
 - Ungrouping removes just a module's housing. A fault that broke the module then breaks each item
   that was directly in it. If a fault breaks an empty module, ungrouping that is refused.
@@ -112,7 +146,8 @@ The brief leaves these open, so they were decided here.
   unit also takes it out of the flood's reach, unless the fault lists that part too.
 
 Ideas works the design out again for each change that it tries. That's a moment for the example,
-and took about ten seconds for 200 parts and 200 faults.
+and took about ten seconds for 200 parts and 200 faults. With 2,000 of each, every edit is about
+that slow.
 
 ## The code
 
