@@ -63,7 +63,7 @@ page says where it is. A key that's left out takes its default, if it has one.
 These are **proved** for every design, of any calculation or edit that finishes. Each heading names
 the files in site/src/rules/ that state its rules.
 
-**Remedies** (repair_spec.stet, outcome_spec.stet and assembly.stet)
+**Remedies** (repair_spec.stet, repair.stet, outcome_spec.stet and assembly.stet)
 
 - A repair never reaches inside a sealed module, and never needs a tool that the site lacks.
 - A repair renews everything that the fault breaks, by itself or with a module that holds it, and
