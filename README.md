@@ -10,29 +10,6 @@ It runs in the browser with no server, and is written in Stet, whose pages are e
     stet test           # the page's tests need Chromium
     stet prove
 
-## Open questions for the owner
-
-The brief doesn't settle these, and the proofs allow each one. The first five can give a misleading
-figure, so please decide them before a release.
-
-1. **Should a part that leaves a module take the module's faults with it?** Today it doesn't, unless
-   the module is ungrouped. Move everything out of the Cooling unit, and the flood's remedy replaces
-   its empty housing and leaves the compressor. Otherwise no move could ever protect a part.
-2. **Should a fixed price follow a move?** Today a $200 part that's moved into a module whose price
-   includes its contents adds nothing to it, so the whole unit gets $200 cheaper. The move could
-   adjust that price, or ask for a new one.
-3. **Should the cost of stock affect where a fault goes?** Today it doesn't, so Ideas offers a hoist
-   for the clinics, which saves $2,020 a year and puts $181,297 more on their shelves.
-4. **Should a kit be sized for the busiest site?** Today it's for the average one, such as 2.5
-   refrigerators, or less than one if there are more sites than refrigerators. A site with more can
-   fall short of the chosen confidence. That's also for each spare, and not for the whole kit.
-5. **Should a hand-written design be read more strictly?** Today a missing "tools" or "price" means
-   none or $0, and a tool may be blank, repeated or spelled in two ways. The browser's own save also
-   skips unknown keys. Refusing these would lock out some designs that open now.
-6. **Should saving do more?** A browser that's killed can lose its last minute of edits, and a figure
-   under Sites isn't saved until its field is left or Enter is pressed. A saved file has no baseline.
-   A save that can't be read is kept in the browser, but the page has no way to download it.
-
 ## Using it
 
 The page opens on an example with made-up figures. Try dragging its Fan into the Cabinet: the clinic
@@ -56,7 +33,7 @@ tab changes the design. A tab that has missed another's change refuses its next 
 newer design. An open form warns if another tab changes its item or fault.
 
 The File menu saves and opens designs. A file with an unknown or repeated key is refused, and the
-page says where it is. A key that's left out takes its default, if it has one.
+page says where it is.
 
 ## The rules
 
@@ -123,6 +100,19 @@ These are **only tested**:
 - Saving, undo, which edit each control makes, and all that the page draws, which the tests read
   back in Chromium.
 
+## Rules and limits that the owner has settled
+
+- Where opening a module costs the same as replacing it, it's opened.
+- **The cost of stock doesn't affect where a fault goes,** for now. It's shown beside the other
+  totals, since a cheap repair can put an expensive spare in every clinic.
+- Kits are sized for the average site, and the confidence is for each spare. So a busier site, or a
+  kit as a whole, can fall short of it.
+- A key that's left out of a file takes its default, so a missing "tools" or "price" means none or
+  $0. A key that has no default, such as a name, has to be there.
+- Saving in the browser has these limits. A browser that's killed can lose its last minute of edits.
+  A figure under Sites isn't saved until its field is left or Enter is pressed. Unknown keys in the
+  browser's own save are skipped. A save that can't be read is kept, but can't be downloaded.
+
 ## What the figures assume
 
 The brief leaves these open, so they were decided here.
@@ -135,8 +125,6 @@ The brief leaves these open, so they were decided here.
 - Failures come at random, and the sites of one kind share the fleet evenly. A kit has enough of
   each spare to last until the next delivery at the chosen confidence, and always at least one.
   The days without cooling don't allow for running out.
-- **The cost of holding stock doesn't affect where a fault is sent.** It's shown beside the other
-  totals, since a cheap repair can put an expensive spare in every clinic.
 - A fault that no site can repair has no cost or end, so the totals leave it out and say so. They
   and the kits' worth aren't compared with a baseline that leaves out different faults.
 - Deleting an item takes it out of its faults, and deletes any fault that then breaks nothing.
