@@ -18,3 +18,17 @@ pub fn item_row(name: Str) -> Text { css(".item-row .name", text: name) }
 pub fn clinic_remedies(tab: BrowserTab) -> List<Text> {
   tab.texts(css(".remedy[data-tier=clinic] > span"))
 }
+
+// Gives a module a price that includes its contents.
+pub fn fix_price(tab: BrowserTab, module: Str, price: Str) {
+  tab.click(item_row(module))
+  tab.click("Edit item")
+  tab.type("Price", price)
+  tab.click("The price includes the contents")
+  tab.click("Save")
+}
+
+pub fn move_into(tab: BrowserTab, item: Str, module: Str) {
+  tab.click(item_row(item))
+  tab.type("Inside", module)
+}
