@@ -26,6 +26,9 @@ pub fn move_item(edit design: Design, id: Int, into: Int, before: Int? = none) {
 
   claim design.faults == old design.faults and keeps_sites(old design, design)
 
+  // The same parts never make a cheaper or a dearer refrigerator.
+  claim design.assembly.spare_prices[0] == old design.assembly.spare_prices[0]
+
   assembly = design.assembly
   (row, target) = (inner_row(assembly, id), module_row(assembly, into))
   end = assembly.end_of(row)

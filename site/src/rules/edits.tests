@@ -47,6 +47,25 @@ test "a move changes one item's parent, or nothing" (
   }
 }
 
+test "a move changes a spare's price by just what went into it or came out" (
+  unit: RowSeed,
+  rest: List<RowSeed>,
+) {
+  earlier = design_from(unit, rest)
+  for id, amount in earlier.assembly.spare_prices {
+    for into in 0..earlier.assembly.items.size {
+      var design = copy earlier
+      move_item(edit design, id, into) catch _ { continue }
+      for row, item in design.assembly.items {
+        var price = earlier.assembly.spare_prices[item.id]
+        if with_contents(earlier.assembly, outer => outer == item.id).has(id) { price -= amount }
+        if with_contents(design.assembly, outer => outer == row).has(id) { price += amount }
+        expect design.assembly.spare_prices[row] == price
+      }
+    }
+  }
+}
+
 test "an item is added at the end of its module, and edited in place" {
   var design = small_design()
   add_item(edit design, Item { id: 7, name: "Lamp" }, control_box)

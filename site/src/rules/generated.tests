@@ -11,6 +11,7 @@ pub data RowSeed {
   climb: u8,
   kind: Kind,
   price: u8,
+  is_price_fixed: Bool,
   to_swap: (u8, Need),
   to_open: (u8, Need),
   is_broken: Bool,
@@ -38,6 +39,7 @@ pub fn design_from(unit: RowSeed, rest: [RowSeed]) -> Design {
       level: deepest.map(level => max(1, level - seed.climb % 3)) else 0,
       kind: if row == 0 { :module } else { seed.kind },
       price: units.Usd.units(Int(seed.price) * 10),
+      price_includes_contents: seed.is_price_fixed,
       swapping: work_from(seed.to_swap),
       opening: work_from(seed.to_open),
     })
