@@ -36,7 +36,7 @@ pub live can_redo = @history.can_redo()
 pub fn change(make_change: fn(edit Design) fails Refusal) -> ignorable Bool {
   var changed = @design
   make_change(edit changed) catch refusal {
-    toasts.show(refusal.message, kind: :warning)
+    toasts.show(refusal.message(), kind: :warning)
     return false
   }
 

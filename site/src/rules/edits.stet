@@ -4,30 +4,50 @@ import ./design { Design, Fault }
 import ./edits_proof { Move }
 import ./edits_spec {
   is_handed_down, is_listed, is_moved, is_removed, is_added, is_parent_without, is_ungrouped, holds,
-  may_move, may_ungroup, may_update, keeps_faults_of, keeps_sites, unplaced,
+  may_move, may_ungroup, may_update, keeps_faults_of, keeps_sites, unplaced, kept_by_move,
+  prices_follow,
 }
+import ./units { Price }
 
-pub table Refusal | message: Str {
-  gone            | "That’s no longer in the design."
-  whole_unit      | "The whole unit has to stay at the top."
-  into_part       | "Only a module can hold other items."
-  into_itself     | "A module can’t go inside itself."
-  nothing_inside  | "A fault breaks this module, and it has no contents to take that over. Delete it instead."
+pub type Refusal =
+  | gone
+  | whole_unit
+  | into_part
+  | into_itself
+  | nothing_inside
+  | price_too_low(module: Text)
+  | price_too_high(module: Text)
+
+pub table Refusal.message(self) -> Text {
+  :gone                   => "That’s no longer in the design."
+  :whole_unit             => "The whole unit has to stay at the top."
+  :into_part              => "Only a module can hold other items."
+  :into_itself            => "A module can’t go inside itself."
+  :nothing_inside         => "A fault breaks this module, and it has no contents to take that over. Delete it instead."
+  :price_too_low(module)  => "That move would take the fixed price of {module} below $0."
+  :price_too_high(module) => "That move would take the fixed price of {module} above $1,000,000."
 }
 
 // Moves an item, with all that's in it, to just before one of a module's items or else to its end.
+// Its price goes along, out of the modules that lose it and into those that gain it.
 pub fn move_item(edit design: Design, id: Int, into: Int, before: Int? = none) {
-  claim succeeds == may_move(old design.assembly.items, id, into)
+  spec earlier = old design.assembly
+  claim succeeds == may_move(earlier, id, into)
   claim if fails { identical(design, old design) }
-  claim is_permutation(unplaced(design.assembly.items), unplaced(old design.assembly.items))
-  claim if succeeds {
-    is_moved(old design.assembly.items, design.assembly.items, id, into)
+  claim is_permutation(kept_by_move(design.assembly.items), kept_by_move(earlier.items))
+  claim if succeeds { is_moved(earlier.items, design.assembly.items, id, into) }
+  claim every row, item in earlier.items {
+    every target, module in earlier.items {
+      if succeeds and item.id == id and module.id == into {
+        prices_follow(earlier, design.assembly, row, target)
+      }
+    }
   }
 
   claim design.faults == old design.faults and keeps_sites(old design, design)
 
   // The same parts never make a cheaper or a dearer refrigerator.
-  claim design.assembly.spare_prices[0] == old design.assembly.spare_prices[0]
+  claim design.assembly.spare_prices[0] == earlier.spare_prices[0]
 
   assembly = design.assembly
   (row, target) = (inner_row(assembly, id), module_row(assembly, into))
@@ -36,7 +56,28 @@ pub fn move_item(edit design: Design, id: Int, into: Int, before: Int? = none) {
 
   next = assembly.children_of(target).first_where(child => assembly.items[child].id == before)
   place = next else assembly.end_of(target)
-  design.assembly = outline_of(moved_rows(assembly.items, row, end, target, place))
+  items = repriced_rows(assembly, row, target)
+  design.assembly = outline_of(moved_rows(items, row, end, target, place))
+}
+
+// Only the fixed prices are changed here, since the others are worked out from the contents.
+fn repriced_rows(assembly: Assembly, row: Size, target: Size) -> List<Item> {
+  amount = assembly.spare_prices[row]
+  var items = assembly.items
+  for outer, module in assembly.items {
+    if not module.price_includes_contents { continue }
+    end = assembly.end_of(outer)
+    (held, will_hold) = (outer < row < end, outer <= target < end)
+    if held and not will_hold {
+      items[outer].price = Price.of(module.price - amount)
+        else fail Refusal.price_too_low(assembly.label_of(module.id))
+    } else if will_hold and not held {
+      items[outer].price = Price.of(module.price + amount)
+        else fail Refusal.price_too_high(assembly.label_of(module.id))
+    }
+  }
+
+  items
 }
 
 fn moved_rows(items: [Item], row: Size, end: Size, target: Size, place: Size) -> List<Item> {

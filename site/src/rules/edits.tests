@@ -26,6 +26,15 @@ test "an impossible move is refused" {
   expect move_item(edit design, 77, circuit) fails :gone
 }
 
+test "a move can take a fixed price up to the limit, but not past it" {
+  var design = small_design()
+  module = Item { ..design.assembly.items[4], price: 999_920, price_includes_contents: true }
+  update_item(edit design, module)
+  move_item(edit design, board, circuit)
+  expect design.assembly.item(circuit)?.price == 1_000_000
+  expect move_item(edit design, fuse, circuit) fails :price_too_high("Circuit")
+}
+
 test "a move changes one item's parent, or nothing" (
   unit: RowSeed,
   rest: List<RowSeed>,

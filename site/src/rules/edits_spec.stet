@@ -1,5 +1,5 @@
 // What an edit has to leave as it was.
-import ./assembly { Item, ends_at, is_parent }
+import ./assembly { Assembly, Item, ends_at, is_parent }
 import ./design { Design, Fault }
 import ./repair_spec { is_inside }
 
@@ -13,6 +13,12 @@ pub spec fn keeps_sites(before: Design, after: Design) -> Bool {
 // All that's known of each item, apart from how deep it lies.
 pub spec fn unplaced(items: [Item]) -> [Item] { items.map(item => Item { ..item, level: 0 }) }
 
+// All that's known of each item, apart from how deep it lies and a price that's fixed.
+pub spec fn kept_by_move(items: [Item]) -> [Item] {
+  unplaced(items)
+    .map(item => if item.price_includes_contents { Item { ..item, price: 0 } } else { item })
+}
+
 // One item is directly inside the other.
 pub spec fn holds(items: [Item], outer_id: Int, inner_id: Int) -> Bool {
   any row in 0..items.size {
@@ -22,8 +28,10 @@ pub spec fn holds(items: [Item], outer_id: Int, inner_id: Int) -> Bool {
   }
 }
 
-// Anything but the whole unit can go into any module, other than itself or one that it holds.
-pub spec fn may_move(items: [Item], id: Int, into: Int) -> Bool {
+// Anything but the whole unit can go into any module, other than itself or one that it holds, so
+// long as every fixed price stays within its limits.
+pub spec fn may_move(assembly: Assembly, id: Int, into: Int) -> Bool {
+  items = assembly.items
   any row in 1..items.size {
     any target in 0..items.size {
       items[row].id == id
@@ -31,6 +39,33 @@ pub spec fn may_move(items: [Item], id: Int, into: Int) -> Bool {
         and items[target].kind != :part
         and target != row
         and not is_inside(items, target, row)
+        and has_room_in_prices(assembly, row, target)
+    }
+  }
+}
+
+pub spec fn has_room_in_prices(assembly: Assembly, row: Int, target: Int) -> Bool {
+  every outer, module in assembly.items {
+    cents = module.price.units + cents_gained(assembly, outer, row, target)
+    not module.price_includes_contents or 0 <= cents <= 100_000_000
+  }
+}
+
+// When the item at `row` goes into `target`, each module that then holds it gains its price as a
+// spare, and each that held it loses that.
+pub spec fn cents_gained(assembly: Assembly, outer: Int, row: Int, target: Int) -> Int {
+  cents = assembly.spare_prices.get(row)?.units else 0
+  (if outer == target or is_inside(assembly.items, target, outer) { cents } else { 0 })
+    - (if is_inside(assembly.items, row, outer) { cents } else { 0 })
+}
+
+// That's all that happens to the price of any spare, whether it's fixed or not.
+pub spec fn prices_follow(before: Assembly, after: Assembly, row: Int, target: Int) -> Bool {
+  every was, item in before.items {
+    every now, same in after.items {
+      same.id != item.id
+        or after.spare_prices[now].units
+          == before.spare_prices[was].units + cents_gained(before, was, row, target)
     }
   }
 }

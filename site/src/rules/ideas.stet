@@ -46,9 +46,14 @@ pub data Trial {
   stranded: Int,
 }
 
-pub fn Trial.of(idea: Idea, design: Design, before: Analysis) -> Trial {
+// Returns none for a move that a fixed price rules out.
+pub fn Trial.of(idea: Idea, design: Design, before: Analysis) -> Trial? {
   var changed = copy design
-  idea.apply(edit changed) catch _ { panic("the idea came from this design") }
+  idea.apply(edit changed) catch refusal {
+    if refusal is :price_too_low(_) | :price_too_high(_) { return none }
+    panic("the idea came from this design")
+  }
+
   after = Analysis.of(changed)
   (was_stranded, is_stranded) = (before.stranded(), after.stranded())
   Trial {

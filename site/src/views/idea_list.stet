@@ -35,7 +35,7 @@ pub view IdeaList() {
     @trials = none
     var tried = List<Trial>()
     for idea in ideas_for(workspace.design) {
-      tried.push(Trial.of(idea, workspace.design, workspace.analysis))
+      if Trial.of(idea, workspace.design, workspace.analysis) is some(trial) { tried.push(trial) }
       await sleep(1ms)
     }
 

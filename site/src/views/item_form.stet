@@ -85,7 +85,7 @@ pub view ItemForm(existing: Item?, kind: Kind, on.close) {
 
 table price_hint(kind: Kind, includes_contents: Bool) -> Str {
   :part | _     => "What one spare costs."
-  _     | true  => "What a whole spare costs, whatever is moved in or out."
+  _     | true  => "What a whole spare costs. It goes up or down by whatever is moved in or out."
   _     | false => "The housing alone. The price of whatever is inside is added."
 }
 

@@ -1,6 +1,6 @@
 // What a move does to the example's figures, and what the page says of it.
-import test_tabs { BrowserTab, css, open_tab }
-import ./helpers { fix_price, move_into }
+import test_tabs { BrowserTab, css, open_tab, wait }
+import ./helpers { fix_price, item_row, move_into }
 
 with test_tabs
 
@@ -18,4 +18,59 @@ test "a fixed price gains what's moved in, and one Undo puts both back" {
   tab.click("Undo")
   expect prices(tab, ["Cabinet", "Cooling unit"]) == ["$600.00", "$600.00"]
   expect tab.texts(css(".holder option:checked")) == ["Cooling unit"]
+}
+
+test "a fixed price changes only if its module gains or loses the item, at any depth" {
+  tab = open_tab("/")
+  fix_price(tab, "Gas circuit", "400")
+  fix_price(tab, "Cooling unit", "550")
+  names: List<Text> = ["Gas circuit", "Cooling unit", "Cabinet", "Solar refrigerator"]
+  expect prices(tab, names) == ["$400.00", "$550.00", "$582.00", "$1,473.50"]
+  move_into(tab, "Compressor", "Cooling unit")
+  expect prices(tab, names) == ["$140.00", "$550.00", "$582.00", "$1,473.50"]
+  move_into(tab, "Compressor", "Cabinet")
+  expect prices(tab, names) == ["$140.00", "$290.00", "$842.00", "$1,473.50"]
+  tab.click(item_row("Cabinet"))
+  tab.click("Edit item")
+  expect tab.value("Price") == "40.00"
+}
+
+test "a fixed-price module moves at that price" {
+  tab = open_tab("/")
+  fix_price(tab, "Gas circuit", "400")
+  fix_price(tab, "Cabinet", "600")
+  move_into(tab, "Gas circuit", "Cabinet")
+  expect prices(tab, ["Cabinet", "Gas circuit", "Cooling unit"])
+    == ["$1,000.00", "$400.00", "$186.00"]
+}
+
+test "a move that would take a fixed price over the limit is refused" {
+  tab = open_tab("/")
+  fix_price(tab, "Gas circuit", "400")
+  fix_price(tab, "Cabinet", "999600.01")
+  saved = tab.stored(:local, "study")
+  tab.drag(item_row("Gas circuit"), item_row("Cabinet"))
+  expect tab.is_visible("That move would take the fixed price of Cabinet above $1,000,000.")
+  expect tab.stored(:local, "study") == saved
+}
+
+test "a move that would take a fixed price below $0 is refused, and isn't an idea" {
+  tab = open_tab("/")
+  fix_price(tab, "Controller", "80")
+  saved = tab.stored(:local, "study")
+  move_into(tab, "Logic board", "Control box")
+  expect tab.is_visible("That move would take the fixed price of Controller below $0.")
+  expect tab.stored(:local, "study") == saved
+  expect tab.texts(css(".holder option:checked")) == ["Controller"]
+  tab.click("Ideas")
+  wait(1s)
+  ideas = tab.texts(css("tbody b"))
+  expect ideas.has("Move Fan out of Cooling unit") and not ideas.any(idea => idea.contains("Logic"))
+}
+
+test "a move can leave a fixed price at $0" {
+  tab = open_tab("/")
+  fix_price(tab, "Controller", "85")
+  move_into(tab, "Logic board", "Control box")
+  expect prices(tab, ["Controller", "Control box"]) == ["$0.00", "$123.50"]
 }
