@@ -73,6 +73,10 @@ spec fn added_for_contents(prices: [Usd], items: [Item], outer: Int, from: Int) 
     + added_for_contents(prices, items, outer, from + 1)
 }
 
+pub spec fn added(assembly: Assembly, outer: Int, from: Int) -> Int {
+  added_for_contents(assembly.spare_prices, assembly.items, outer, from)
+}
+
 // Buying a module is never a cheap way to get what's in it, unless the engineer fixed its price.
 pub proof fn module_is_no_bargain(assembly: Assembly, outer: Int, inner: Int) {
   spec (items, prices) = (assembly.items, assembly.spare_prices)

@@ -7,6 +7,7 @@ import ./edits_spec {
   may_move, may_ungroup, may_update, keeps_faults_of, keeps_sites, unplaced, kept_by_move,
   prices_follow,
 }
+import ./price_proof { is_repriced }
 import ./units { Price }
 
 pub type Refusal =
@@ -58,13 +59,37 @@ pub fn move_item(edit design: Design, id: Int, into: Int, before: Int? = none) {
   place = next else assembly.end_of(target)
   items = repriced_rows(assembly, row, target)
   design.assembly = outline_of(moved_rows(items, row, end, target, place))
+
+  spec move = Move { row, end, target, place }
+  proof edits_proof.move_is_sound(earlier.items, design.assembly.items, move)
+  proof price_proof.prices_are_sound(earlier, design.assembly, move)
+  prove kept_by_move(items) == kept_by_move(earlier.items)
+  prove is_permutation(unplaced(design.assembly.items), unplaced(items))
+  prove is_permutation(kept_by_move(design.assembly.items), kept_by_move(items))
 }
 
 // Only the fixed prices are changed here, since the others are worked out from the contents.
 fn repriced_rows(assembly: Assembly, row: Size, target: Size) -> List<Item> {
+  proved require row < assembly.items.size and target < assembly.items.size
+  claim succeeds == edits_spec.has_room_in_prices(assembly, row, target)
+  claim if succeeds {
+    result.size == assembly.items.size and every at, item in result {
+      item.level == assembly.items[at].level and is_repriced(item, assembly, at, row, target)
+    }
+  }
+
   amount = assembly.spare_prices[row]
   var items = assembly.items
   for outer, module in assembly.items {
+    invariant items.size == assembly.items.size
+    invariant every at, item in items {
+      if at < outer {
+        item.level == assembly.items[at].level and is_repriced(item, assembly, at, row, target)
+      } else {
+        item == assembly.items[at]
+      }
+    }
+
     if not module.price_includes_contents { continue }
     end = assembly.end_of(outer)
     (held, will_hold) = (outer < row < end, outer <= target < end)
@@ -84,8 +109,11 @@ fn moved_rows(items: [Item], row: Size, end: Size, target: Size, place: Size) ->
   spec move = Move { row, end, target, place }
   proved require is_nested(items) and has_own_ids(items) and edits_proof.fits(items, move)
   claim is_nested(result) and has_own_ids(result)
-  claim is_moved(items, result, items[row].id, items[target].id)
   claim is_permutation(unplaced(result), unplaced(items))
+  claim edits_proof.is_made_by(items, result, move)
+  claim every now, item in result {
+    item == Item { ..items[edits_proof.row_before(move, now)], level: item.level }
+  }
 
   moved = shifted(items[row..end], items[target].level + 1 - items[row].level)
   rows = if place <= row {

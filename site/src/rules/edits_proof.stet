@@ -16,7 +16,7 @@ pub spec fn fits(items: [Item], move: Move) -> Bool {
     and every inner in move.target + 1..move.place { items[inner].level > items[move.target].level }
 }
 
-spec fn row_before(move: Move, now: Int) -> Int {
+pub spec fn row_before(move: Move, now: Int) -> Int {
   size = move.end - move.row
   start = if move.place <= move.row { move.place } else { move.place - size }
   if start <= now < start + size { return move.row + now - start }
@@ -24,7 +24,7 @@ spec fn row_before(move: Move, now: Int) -> Int {
   if move.row <= now < start { now + size } else { now }
 }
 
-spec fn row_after(move: Move, was: Int) -> Int {
+pub spec fn row_after(move: Move, was: Int) -> Int {
   size = move.end - move.row
   start = if move.place <= move.row { move.place } else { move.place - size }
   if move.row <= was < move.end { return start + was - move.row }
@@ -55,12 +55,19 @@ pub spec fn is_made_by(before: [Item], after: [Item], move: Move) -> Bool {
     and every now in 0..after.size { comes_from(after[now], before, row_before(move, now), move) }
 }
 
-proof fn moved_row_has_parent(before: [Item], after: [Item], move: Move, parent: Int, row: Int) {
+pub proof fn moved_row_has_parent(
+  before: [Item],
+  after: [Item],
+  move: Move,
+  parent: Int,
+  row: Int,
+) {
   require is_nested(before) and fits(before, move) and is_made_by(before, after, move)
   require is_parent(before, parent, row)
 
   spec holder = if row == move.row { move.target } else { parent }
   claim holds(after, before[holder].id, before[row].id)
+  claim is_parent(after, row_after(move, holder), row_after(move, row))
 
   prove row_before(move, row_after(move, row)) == row
   prove is_parent(after, row_after(move, holder), row_after(move, row))
