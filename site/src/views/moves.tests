@@ -74,3 +74,28 @@ test "a move can leave a fixed price at $0" {
   move_into(tab, "Logic board", "Control box")
   expect prices(tab, ["Controller", "Control box"]) == ["$0.00", "$123.50"]
 }
+
+// Returns the notices that name a fault, and waits for them to go.
+fn notices(tab: BrowserTab) -> List<Text> {
+  shown = tab.texts(css(".toast")).filter(text => text.contains("reach"))
+  wait(1m)
+  shown
+}
+
+test "the page and Compare name the fault that a move escapes, or walks into" {
+  tab = open_tab("/")
+  tab.click("Compare")
+  move_into(tab, "Gas circuit", "Solar refrigerator")
+  expect notices(tab) == ["“Flood damage” no longer reaches Gas circuit."]
+  expect tab.texts(css(".edits li")) == [
+    "Moved Gas circuit from Cooling unit to Solar refrigerator. “Flood damage” no longer reaches it.",
+  ]
+
+  move_into(tab, "Gas circuit", "Cooling unit")
+  expect notices(tab) == ["“Flood damage” now reaches Gas circuit."]
+
+  // The flood breaks both modules.
+  move_into(tab, "Fan", "Control box")
+  expect notices(tab) == []
+  expect tab.texts(css(".edits li")) == ["Moved Fan from Cooling unit to Control box"]
+}
