@@ -1,5 +1,6 @@
 import ./edits
 import ./fixtures { board, circuit, compressor, control_box, fridge, small_design }
+import ./generated { FleetSeed, covers_of, fleet_from }
 
 test "each kind of change is named, but not a module's contents when it moves" {
   var design = small_design()
@@ -33,4 +34,36 @@ test "a new order alone is still a change" {
   var design = small_design()
   edits.move_item(edit design, control_box, fridge)
   expect between(small_design(), design) == ["Changed the order of the rows"]
+}
+
+fn is_reached(design: Design, fault: Fault, id: Int) -> Bool {
+  row = design.assembly.row_of(id) else panic("a move keeps every item")
+  (covers_of(design.assembly, row) + [row]).any(
+    outer => fault.breaks.has(design.assembly.items[outer].id)
+  )
+}
+
+test "each move is listed with just the faults that it escaped or met" (
+  seed: FleetSeed,
+  moves: [(u8, u8); 4],
+) {
+  baseline = fleet_from(seed)
+  size = baseline.assembly.items.size
+  var design = copy baseline
+  for (id, into) in moves {
+    edits.move_item(edit design, id % size, into % size) catch _ { continue }
+  }
+
+  for item in baseline.assembly.items {
+    line = between(baseline, design).first_where(each => each.starts_with("Moved {item.name} "))
+      else continue
+    for fault in baseline.faults {
+      (was, now) = (is_reached(baseline, fault, item.id), is_reached(design, fault, item.id))
+      mentions = line.split('.').list().filter(sentence => sentence.contains("“{fault.name}”"))
+      expect mentions.size == (if was == now { 0 } else { 1 })
+      expect mentions.all(
+        sentence => sentence.contains(if now { "now reach" } else { "no longer" })
+      )
+    }
+  }
 }

@@ -99,3 +99,29 @@ test "the page and Compare name the fault that a move escapes, or walks into" {
   expect notices(tab) == []
   expect tab.texts(css(".edits li")) == ["Moved Fan from Cooling unit to Control box"]
 }
+
+test "a move names the fault however it's made" {
+  (escapes, meets) = ("“Flood damage” no longer reaches Fan.", "“Flood damage” now reaches Fan.")
+  tab = open_tab("/")
+  tab.drag(item_row("Fan"), item_row("Cabinet"))
+  expect notices(tab) == [escapes]
+  tab.click("Undo")
+  expect notices(tab) == [meets]
+  tab.click("Redo")
+  expect notices(tab) == [escapes]
+  move_into(tab, "Fan", "Cooling unit")
+  expect notices(tab) == [meets]
+  tab.press_in(css("[role=treeitem][aria-selected=true]"), "alt+shift+left")
+  expect notices(tab) == [escapes]
+}
+
+test "an idea names the fault that it escapes, before and after it's tried" {
+  tab = open_tab("/")
+  tab.click("Ideas")
+  wait(1s)
+  ideas = tab.texts(css("tbody tr > :first-child"))
+  expect ideas.has("Move Fan out of Cooling unit “Flood damage” no longer reaches it.")
+  expect ideas.has("Move Relay out of Controller")
+  tab.click("Try it: Move Fan out of Cooling unit")
+  expect notices(tab) == ["“Flood damage” no longer reaches Fan."]
+}
