@@ -2,6 +2,7 @@
 import ./rules/assembly { Assembly, Work }
 import ./rules/design { Fault }
 import ./rules/obstacles { Obstacle }
+import ./rules/reach { Shift }
 import ./rules/repair { Repair }
 
 pub fn cents(amount: Int) -> Text {
@@ -43,6 +44,21 @@ pub fn obstacle(found: Obstacle) -> Text {
     :cannot_replace(name, missing) => "Replacing {name} needs {listed(missing)}."
   }
 }
+
+// Gives a sentence for the faults that have stopped reaching the item, and one for those that have
+// begun to, if there are any.
+pub fn shift(found: Shift, item: Str) -> List<Text> {
+  var sentences = List<Text>()
+  for (faults, adverb) in [(found.stopped, "no longer"), (found.begun, "now")] {
+    if faults.is_empty() { continue }
+    verb = if faults.size == 1 { "reaches" } else { "reach" }
+    sentences.push("{fault_names(faults)} {adverb} {verb} {item}.")
+  }
+
+  sentences
+}
+
+pub fn fault_names(faults: [Fault]) -> Text { listed(faults.map(fault => "“{fault.name}”")) }
 
 // Gives "a", "a and b" or "a, b and c".
 pub fn listed(names: [Text]) -> Text {

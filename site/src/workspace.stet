@@ -5,6 +5,7 @@ import extra/undo { History }
 import widgets/toasts
 import ./example
 import ./rules/analysis { Analysis }
+import ./rules/changes
 import ./rules/design { Design }
 import ./rules/edits { Refusal }
 import ./rules/units { Id }
@@ -40,7 +41,18 @@ pub fn change(make_change: fn(edit Design) fails Refusal) -> ignorable Bool {
     return false
   }
 
-  replace_study(Study { ..@saved.value, design: changed })
+  earlier = copy @saved.value
+  if not replace_study(Study { ..earlier, design: changed }) { return false }
+  tell_of_moves(earlier)
+  true
+}
+
+// A move can protect an item from a fault or expose it to one, which would be easy to miss.
+fn tell_of_moves(earlier: Study) {
+  // With another baseline it's another study, whose items may only share ids with these.
+  if earlier.baseline != @baseline { return }
+  sentences = changes.of_reach(earlier.design, @design)
+  if not sentences.is_empty() { toasts.show(sentences.join(" "), duration: 10s) }
 }
 
 // Makes this both the design and the baseline. If it's refused, this says why and returns false.
@@ -55,17 +67,19 @@ fn replace_study(next: Study) -> Bool {
 }
 
 pub fn step_back() {
-  var restored = copy @saved.value
-  if @history.undo(edit restored) { save(restored) }
+  earlier = copy @saved.value
+  var restored = copy earlier
+  if @history.undo(edit restored) and save(restored) { tell_of_moves(earlier) }
 }
 
 pub fn step_forward() {
-  var restored = copy @saved.value
-  if @history.redo(edit restored) { save(restored) }
+  earlier = copy @saved.value
+  var restored = copy earlier
+  if @history.redo(edit restored) and save(restored) { tell_of_moves(earlier) }
 }
 
 // A tab that's frozen doesn't hear what the others save, so this looks before it writes.
-fn save(next: Study) -> ignorable Bool {
+fn save(next: Study) -> Bool {
   shown = copy @saved.value
   @saved.read_again()
   if @saved.value != shown {

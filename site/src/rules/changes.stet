@@ -1,9 +1,11 @@
 // Says how a design differs from its baseline, with a sentence for each change.
+import ../wording
 import ./assembly { Assembly, Item }
 import ./design { Design, Fault, Site, Tier }
+import ./reach { Shift }
 
 pub fn between(before: Design, after: Design) -> List<Text> {
-  var found = of_items(before.assembly, after.assembly) + of_faults(before.faults, after.faults)
+  var found = of_items(before, after) + of_faults(before.faults, after.faults)
   for tier in Tier.all {
     found += of_site(before.site(tier), after.site(tier), tier.name)
   }
@@ -13,7 +15,23 @@ pub fn between(before: Design, after: Design) -> List<Text> {
   found
 }
 
-fn of_items(before: Assembly, after: Assembly) -> List<Text> {
+// Says which faults have stopped or begun reaching each item that has moved.
+pub fn of_reach(before: Design, after: Design) -> List<Text> {
+  moved =
+    after.assembly.items.filter(item => route(before.assembly, after.assembly, item.id) is not none)
+  moved.flat_map(
+    item => wording.shift(Shift.of(before, after, item.id), after.assembly.label_of(item.id))
+  )
+}
+
+// Returns the modules that an item has moved from and to, or none if it hasn't.
+fn route(before: Assembly, after: Assembly, id: Int) -> (Item, Item)? {
+  (from, to) = (try before.parent_of(id), try after.parent_of(id))
+  if from.id == to.id { none } else { (from, to) }
+}
+
+fn of_items(baseline: Design, design: Design) -> List<Text> {
+  (before, after) = (baseline.assembly, design.assembly)
   var found = List<Text>()
   for item in after.items {
     earlier = before.item(item.id) else {
@@ -21,10 +39,10 @@ fn of_items(before: Assembly, after: Assembly) -> List<Text> {
       continue
     }
 
-    if before.parent_of(item.id) is some(from) and after.parent_of(item.id) is some(to) {
-      if from.id != to.id {
-        found.push("Moved {item.name} from {from.name} to {to.name}")
-      }
+    if route(before, after, item.id) is some((from, to)) {
+      moved = "Moved {item.name} from {from.name} to {to.name}"
+      effects = wording.shift(Shift.of(baseline, design, item.id), "it")
+      found.push(if effects.is_empty() { moved } else { "{moved}. {effects.join(" ")}" })
     }
 
     if earlier.kind != item.kind {

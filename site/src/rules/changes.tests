@@ -67,3 +67,32 @@ test "each move is listed with just the faults that it escaped or met" (
     }
   }
 }
+
+test "a move can escape some faults and meet others" {
+  var baseline = small_design()
+  (baseline.faults[0].breaks, baseline.faults[1].breaks) = ([control_box], [control_box])
+  baseline.faults[2].breaks = [circuit]
+  var design = copy baseline
+  edits.move_item(edit design, board, circuit)
+  expect of_reach(baseline, design)
+    == ["“Fuse blows” and “Lightning” no longer reach Board.", "“Seized” now reaches Board."]
+}
+
+test "a fault that still reaches a moved item, by another way, isn't named" {
+  var baseline = small_design()
+  baseline.faults[2].breaks = [circuit]
+  var design = copy baseline
+  edits.ungroup(edit design, circuit)
+  expect between(baseline, design)[0] == "Moved Compressor from Circuit to Fridge"
+  expect of_reach(baseline, design) == []
+}
+
+test "a fault that's added or deleted is named only if the move matters to it" {
+  var design = small_design()
+  edits.move_item(edit design, board, circuit)
+  edits.remove_fault(edit design, 14)
+  edits.put_fault(edit design, Fault { id: 21, name: "Cracks", breaks: [board], rate: 1 })
+  edits.put_fault(edit design, Fault { id: 22, name: "Leaks", breaks: [circuit], rate: 1 })
+  expect between(small_design(), design)[0]
+    == "Moved Board from Box to Circuit. “Leaks” now reaches it."
+}

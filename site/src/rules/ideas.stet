@@ -3,6 +3,7 @@ import ./analysis { Analysis }
 import ./assembly { Item }
 import ./design { Design, Tier }
 import ./edits
+import ./reach { Shift }
 
 pub type Idea =
   | move_out(item: Item, from: Item, to: Item)
@@ -36,7 +37,7 @@ pub fn Idea.apply(self, edit design: Design) {
 }
 
 // How an idea would move the totals. `rescued` counts the faults that would gain their first
-// repair, and `stranded` those that would lose their last.
+// repair, and `stranded` those that would lose their last. `shift` is for the item that would move.
 pub data Trial {
   idea: Idea,
   days: F64,
@@ -44,6 +45,7 @@ pub data Trial {
   stock_dollars: F64,
   rescued: Int,
   stranded: Int,
+  shift: Shift,
 }
 
 // Returns none for a move that a fixed price rules out.
@@ -63,6 +65,11 @@ pub fn Trial.of(idea: Idea, design: Design, before: Analysis) -> Trial? {
     stock_dollars: after.stock_dollars() - before.stock_dollars(),
     rescued: was_stranded.count(fault => not is_stranded.has(fault)),
     stranded: is_stranded.count(fault => not was_stranded.has(fault)),
+    shift: if idea is :move_out(item, _, _) {
+      Shift.of(design, changed, item.id)
+    } else {
+      Shift {}
+    },
   }
 }
 

@@ -4,6 +4,7 @@ import extra/data_table
 import widgets/toasts
 import ../rules/ideas { Idea, Trial, ideas_for, shortlist }
 import ../selection
+import ../wording
 import ../workspace
 import ./difference { Difference }
 
@@ -66,7 +67,10 @@ view Cell(trial: Trial, field: Str) {
   title = title_of(trial.idea)
 
   match field {
-    "title" => <b>{title}</b>
+    "title" => <div>
+      <b>"{title} "</b>
+      for sentence in wording.shift(trial.shift, "it") { <small>{sentence}</small> }
+    </div>
     "actions" => <button class="small" aria-label="Try it: {title}" on.click={try_out(trial.idea)}>
       "Try it"
     </button>

@@ -79,7 +79,7 @@ test "a move can leave a fixed price at $0" {
 fn notices(tab: BrowserTab) -> List<Text> {
   shown = tab.texts(css(".toast")).filter(text => text.contains("reach"))
   wait(1m)
-  shown
+  shown.map(text => text.replace(" ×", ""))
 }
 
 test "the page and Compare name the fault that a move escapes, or walks into" {
@@ -111,7 +111,8 @@ test "a move names the fault however it's made" {
   expect notices(tab) == [escapes]
   move_into(tab, "Fan", "Cooling unit")
   expect notices(tab) == [meets]
-  tab.press_in(css("[role=treeitem][aria-selected=true]"), "alt+shift+left")
+  tab.click(item_row("Fan"))
+  tab.press("alt+shift+left")
   expect notices(tab) == [escapes]
 }
 

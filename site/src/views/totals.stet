@@ -52,7 +52,7 @@ pub view Totals() {
 
 fn named(faults: [Fault]) -> Text {
   if faults.size > 4 { return "{faults.size} of the faults" }
-  wording.listed(faults.map(fault => "“{fault.name}”"))
+  wording.fault_names(faults)
 }
 
 view Total(label: Str, unit: Unit, now: F64, before: F64, children: view()) {
