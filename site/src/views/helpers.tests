@@ -32,3 +32,10 @@ pub fn move_into(tab: BrowserTab, item: Str, module: Str) {
   tab.click(item_row(item))
   tab.type("Inside", module)
 }
+
+pub fn rename(tab: BrowserTab, item: Str, name: Str) {
+  tab.click(item_row(item))
+  tab.click("Edit item")
+  tab.type("Name", name)
+  tab.click("Save")
+}

@@ -1,6 +1,6 @@
-import test_tabs { css, in_row }
+import test_tabs { css, in_row, open_tab }
 import ../rules/fixtures { small_design }
-import ./helpers { open_small, open_with }
+import ./helpers { open_small, open_with, rename }
 
 with test_tabs
 
@@ -94,4 +94,13 @@ test "the bill's bar is divided as the bill is" {
   whole = tab.bounding_boxes(css(".shares"))[0].width
   shares = tab.bounding_boxes(css(".shares i")).map(part => (part.width / whole).to_fixed(2))
   expect shares == ["0.31", "0.03", "0.05", "0.61"]
+}
+
+test "two parts of one name are told apart in their remedies" {
+  tab = open_tab("/")
+  rename(tab, "Sensor", "Fan")
+  remedies = tab.texts(css(".remedy[data-tier=workshop]"))
+  expect remedies[4].starts_with("Fan in Cooling unit $529 ")
+  expect remedies[8].starts_with("Fan in Cabinet $518 ")
+  expect remedies[1].starts_with("Fuse $")
 }
