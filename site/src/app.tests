@@ -1,8 +1,10 @@
-import test_tabs { css, in_row, open_tab }
+import test_tabs { BrowserTab, css, in_row, open_tab, wait }
 import ./rules/assembly { Assembly, Item }
 import ./rules/design { Design, Fault }
-import ./rules/fixtures { large_design, small_design }
-import ./views/helpers { item_row, open_with }
+import ./rules/edits
+import ./rules/fixtures { board, circuit, fridge, large_design, small_design }
+import ./views/helpers { item_row, open_study, open_with }
+import ./workspace { Study }
 
 with test_tabs
 
@@ -89,6 +91,53 @@ test "wherever items are chosen or packed, no two look alike" {
   tab.click("Packing list")
   packed = tab.downloads()[0].text().lines()[1..].map(line => "{line}")
   expect [holders, pins, spares, packed].map(names => Set.of(names).size) == [5, 4, 8, 8]
+}
+
+// Returns what follows each "Twin" that has no number or module after it. The cutaway is left out,
+// since it draws each item inside its module.
+fn bare_twins(tab: BrowserTab) -> List<Text> {
+  var shown = (tab.texts(css(".topic")) + tab.texts(css(".toast"))).join(" ")
+  for drawing in tab.texts(css(".cutaway")) { shown = shown.replace(drawing, "") }
+  endings = shown.split_text("Twin").list()[1..].map(rest => "{rest}")
+  expect not endings.is_empty()
+  endings.filter(rest => not rest.starts_with(" #") and not rest.starts_with(" in "))
+}
+
+test "no tab names an item without telling it from others of that name" {
+  set_time_limit(120s)
+  var baseline = small_design()
+  edits.add_item(edit baseline, Item { id: 7, name: "Twin" }, fridge)
+  for item in copy baseline.assembly.items[1..] {
+    edits.update_item(edit baseline, Item { ..item, name: "Twin" })
+  }
+
+  // Each kind of change is made to one of them.
+  var design = copy baseline
+  edits.update_item(edit design, Item {
+    ..baseline.assembly.items[1],
+    kind: :sealed_module,
+    price: 9,
+  })
+
+  edits.move_item(edit design, board, circuit)
+  edits.add_item(edit design, Item { id: 8, name: "Twin" }, circuit)
+  edits.remove_item(edit design, 7)
+  tab = open_study(Study { design, baseline })
+  for fault in design.faults {
+    for tier in ["clinic", "workshop", "factory"] {
+      tab.click(in_row(fault.name, css(".remedy[data-tier={tier}]")))
+      expect bare_twins(tab) == []
+    }
+  }
+
+  for topic in ["Spares", "Compare", "Ideas"] {
+    tab.click(topic)
+    wait(1s)
+    expect bare_twins(tab) == []
+  }
+
+  tab.click(css("tbody tr:first-child button"))
+  expect bare_twins(tab) == []
 }
 
 test "every tab fits a phone" {

@@ -4,9 +4,11 @@ import ../rules/design { Design }
 import ../rules/fixtures { small_design }
 import ../workspace { Study }
 
-pub fn open_with(design: Design) -> BrowserTab {
+pub fn open_with(design: Design) -> BrowserTab { open_study(Study.of(design)) }
+
+pub fn open_study(study: Study) -> BrowserTab {
   tab = open_blank_tab()
-  tab.store(:local, "study", json.encode(Study.of(design)))
+  tab.store(:local, "study", json.encode(study))
   tab.visit("/")
   tab
 }
