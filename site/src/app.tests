@@ -136,7 +136,9 @@ test "no tab names an item without telling it from others of that name" {
     expect bare_twins(tab) == []
   }
 
-  tab.click(css("tbody tr:first-child button"))
+  idea =
+    tab.texts(css("tbody b")).first_where(title => title.contains("Twin")) else panic("one helps")
+  tab.click("Try it: {idea}")
   expect bare_twins(tab) == []
 }
 

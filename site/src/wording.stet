@@ -67,7 +67,7 @@ pub fn listed(names: [Text]) -> Text {
 }
 
 pub fn spares_of(repair: Repair, assembly: Assembly) -> Text {
-  repair.replaced_rows().map(row => assembly.items[row].name).join(" + ")
+  repair.replaced_rows().map(row => assembly.label_of(assembly.items[row].id)).join(" + ")
 }
 
 // The largest thing that a repair replaces.

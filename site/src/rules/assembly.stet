@@ -175,6 +175,12 @@ pub fn Assembly.label_of(self, id: Int) -> Text {
   label
 }
 
+// Labels an item of an earlier outline as it's labeled now, unless it has been renamed or removed.
+// Otherwise one item could look like two, when all that changed was another's name or place.
+pub fn Assembly.label_from(self, earlier: Assembly, id: Int) -> Text {
+  if @item(id)?.name == earlier.item(id)?.name { @label_of(id) } else { earlier.label_of(id) }
+}
+
 // Items of one name in one module are numbered from the top.
 fn Assembly.name_among_siblings(self, row: Size) -> Text {
   name = @items[row].name

@@ -35,27 +35,28 @@ fn of_items(baseline: Design, design: Design) -> List<Text> {
   var found = List<Text>()
   for item in after.items {
     earlier = before.item(item.id) else {
-      found.push("Added {item.name}")
+      found.push("Added {after.label_of(item.id)}")
       continue
     }
 
     if route(before, after, item.id) is some((from, to)) {
-      moved = "Moved {item.name} from {from.name} to {to.name}"
+      (source, destination) = (after.label_from(before, from.id), after.label_of(to.id))
+      moved = "Moved {after.label_of(item.id)} from {source} to {destination}"
       effects = wording.shift(Shift.of(baseline, design, item.id), "it")
       found.push(if effects.is_empty() { moved } else { "{moved}. {effects.join(" ")}" })
     }
 
     if earlier.kind != item.kind {
       verb = if item.kind == :sealed_module { "Sealed" } else { "Unsealed" }
-      found.push("{verb} {item.name}")
+      found.push("{verb} {after.label_of(item.id)}")
     }
 
     unedited = Item { ..earlier, level: item.level, kind: item.kind }
-    if item != unedited { found.push("Edited {item.name}") }
+    if item != unedited { found.push("Edited {after.label_of(item.id)}") }
   }
 
   removed = before.items.filter(item => after.row_of(item.id) is none)
-  found + removed.map(item => "Removed {item.name}")
+  found + removed.map(item => "Removed {before.label_of(item.id)}")
 }
 
 fn of_faults(before: [Fault], after: [Fault]) -> List<Text> {

@@ -1,6 +1,6 @@
 // Single changes that might help a design, and what each one would do.
 import ./analysis { Analysis }
-import ./assembly { Item }
+import ./assembly { Assembly, Item }
 import ./design { Design, Tier }
 import ./edits
 import ./reach { Shift }
@@ -36,10 +36,20 @@ pub fn Idea.apply(self, edit design: Design) {
   }
 }
 
+fn Idea.title(self, assembly: Assembly) -> Text {
+  match self {
+    :move_out(item, from, _) =>
+      "Move {assembly.label_of(item.id)} out of {assembly.label_of(from.id)}"
+    :unseal(item) => "Unseal {assembly.label_of(item.id)}"
+    :equip(tier, tool) => "Add {tool} to the {tier.name}’s tools"
+  }
+}
+
 // How an idea would move the totals. `rescued` counts the faults that would gain their first
 // repair, and `stranded` those that would lose their last. `shift` is for the item that would move.
 pub data Trial {
   idea: Idea,
+  title: Text,
   days: F64,
   dollars: F64,
   stock_dollars: F64,
@@ -60,6 +70,7 @@ pub fn Trial.of(idea: Idea, design: Design, before: Analysis) -> Trial? {
   (was_stranded, is_stranded) = (before.stranded(), after.stranded())
   Trial {
     idea,
+    title: idea.title(design.assembly),
     days: after.year.days_without_cooling - before.year.days_without_cooling,
     dollars: after.year.dollars - before.year.dollars,
     stock_dollars: after.stock_dollars() - before.stock_dollars(),

@@ -34,7 +34,7 @@ fn along(job: Job, path: [Size]) -> List<Obstacle> {
   for row in path {
     item = job.assembly.items[row]
     if job.site.can_do(item.swapping) { return [] }
-    found.push(:cannot_replace(item.name, missing_for(job, item.swapping)))
+    found.push(:cannot_replace(job.assembly.label_of(item.id), missing_for(job, item.swapping)))
     if row != path.last() and to_opening(job, row) is some(obstacle) { return found + [obstacle] }
   }
 
@@ -43,9 +43,9 @@ fn along(job: Job, path: [Size]) -> List<Obstacle> {
 
 fn to_opening(job: Job, row: Size) -> Obstacle? {
   item = job.assembly.items[row]
-  if item.kind == :sealed_module { return :is_sealed(item.name) }
+  if item.kind == :sealed_module { return :is_sealed(job.assembly.label_of(item.id)) }
   if job.site.can_do(item.opening) { return none }
-  :cannot_open(item.name, missing_for(job, item.opening))
+  :cannot_open(job.assembly.label_of(item.id), missing_for(job, item.opening))
 }
 
 fn missing_for(job: Job, work: Work) -> List<Text> {

@@ -1,6 +1,6 @@
 import test_tabs { BrowserTab, css }
 import ../rules/fixtures { small_design }
-import ./helpers { item_row, open_small, open_with }
+import ./helpers { item_row, open_small, open_with, rename }
 
 with test_tabs
 
@@ -55,4 +55,13 @@ test "a new item isn't taken for a deleted one" {
   tab.click("Save")
   tab.click("Compare")
   expect tab.texts(css(".edits li")) == ["Added Lamp", "Removed Compressor"]
+}
+
+test "a remedy doesn't seem to change when another item takes its name" {
+  tab = open_small()
+  rename(tab, "Circuit", "Fuse")
+  tab.click("Compare")
+  expect tab.texts(css(".edits li")) == ["Edited Fuse in Fridge"]
+  expect tab.texts(css(".losses .words small"))[..2]
+    == ["Fuse in Box at the clinic", "Circuit at the workshop → Fuse in Fridge at the workshop"]
 }

@@ -2,7 +2,7 @@
 import fields
 import extra/data_table
 import widgets/toasts
-import ../rules/ideas { Idea, Trial, ideas_for, shortlist }
+import ../rules/ideas { Trial, ideas_for, shortlist }
 import ../selection
 import ../wording
 import ../workspace
@@ -24,7 +24,7 @@ pub view IdeaList() {
   var trials: List<Trial>? = none
   live rows = @trials.map(found => List.filled_by(found.size, rank => IdeaRow {
     rank,
-    title: title_of(found[rank].idea),
+    title: found[rank].title,
   }))
 
   live table = data_table.table(@rows, row => "{row.rank} {row.title}", columns, is_paged: false)
@@ -64,14 +64,12 @@ pub view IdeaList() {
 }
 
 view Cell(trial: Trial, field: Str) {
-  title = title_of(trial.idea)
-
   match field {
     "title" => <div>
-      <b>"{title} "</b>
+      <b>"{trial.title} "</b>
       for sentence in wording.shift(trial.shift, "it") { <small>{sentence}</small> }
     </div>
-    "actions" => <button class="small" aria-label="Try it: {title}" on.click={try_out(trial.idea)}>
+    "actions" => <button class="small" aria-label="Try it: {trial.title}" on.click={try_out(trial)}>
       "Try it"
     </button>
     "days" if trial.rescued > 0 => <span class="better">
@@ -84,16 +82,8 @@ view Cell(trial: Trial, field: Str) {
   }
 }
 
-fn title_of(idea: Idea) -> Text {
-  match idea {
-    :move_out(item, from, _) => "Move {item.name} out of {from.name}"
-    :unseal(item) => "Unseal {item.name}"
-    :equip(tier, tool) => "Add {tool} to the {tier.name}’s tools"
-  }
-}
-
-fn try_out(idea: Idea) {
-  if not workspace.change(design => idea.apply(edit design)) { return }
-  if idea is :move_out(item, _, _) | :unseal(item) { selection.show_item(item.id) }
-  toasts.show("Done: {title_of(idea)}.")
+fn try_out(take trial: Trial) {
+  if not workspace.change(design => trial.idea.apply(edit design)) { return }
+  if trial.idea is :move_out(item, _, _) | :unseal(item) { selection.show_item(item.id) }
+  toasts.show("Done: {trial.title}.")
 }

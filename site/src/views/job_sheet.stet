@@ -105,7 +105,7 @@ view StepLine(fault: Fault, step: Step) {
     <Icon name={if is_opening { icons.package_open } else { icons.refresh_cw }}/>
     <div>
       if is_opening { "Open " } else { "Replace " }
-      <b>"{item.name} "</b>
+      <b>"{workspace.design.assembly.label_of(item.id)} "</b>
       <small>{wording.effort(work)}</small>
       if not is_opening and not fault.breaks.has(item.id) {
         <small class="why">{why_whole(fault, step.row)}</small>

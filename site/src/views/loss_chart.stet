@@ -16,8 +16,11 @@ fn Pair.most_days(self) -> F64 { max(@before.days else 0.0, @now.days else 0.0) 
 fn loss_in(design: Design, analysis: Analysis, fault_id: Int) -> Loss {
   outcome = analysis.outcome_of(fault_id) else return Loss { remedy: "Not listed" }
   (tier, repair) = outcome.best() else return Loss { remedy: "No site can repair it" }
+  spares = repair.replaced_rows().map(
+    row => workspace.design.assembly.label_from(design.assembly, design.assembly.items[row].id)
+  )
   Loss {
-    remedy: "{wording.spares_of(repair, design.assembly)} at the {tier.name}",
+    remedy: "{spares.join(" + ")} at the {tier.name}",
     tier,
     days: repair.days_without_cooling * outcome.fault.times_a_year(design.fleet.units),
   }

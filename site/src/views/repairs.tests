@@ -103,4 +103,6 @@ test "two parts of one name are told apart in their remedies" {
   expect remedies[4].starts_with("Fan in Cooling unit $529 ")
   expect remedies[8].starts_with("Fan in Cabinet $518 ")
   expect remedies[1].starts_with("Fuse $")
+  tab.click(in_row("Fan seizes", css(".remedy[data-tier=workshop]")))
+  expect tab.texts(css(".steps b")) == ["Solar refrigerator", "Cooling unit", "Fan in Cooling unit"]
 }
