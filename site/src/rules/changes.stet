@@ -2,7 +2,7 @@
 import ../wording
 import ./assembly { Assembly, Item }
 import ./design { Design, Fault, Site, Tier }
-import ./reach { Shift }
+import ./reach { Shift, with_holders }
 
 pub fn between(before: Design, after: Design) -> List<Text> {
   var found = of_items(before, after) + of_faults(before.faults, after.faults)
@@ -30,8 +30,23 @@ fn route(before: Assembly, after: Assembly, id: Int) -> (Item, Item)? {
   if from.id == to.id { none } else { (from, to) }
 }
 
+// The ids of the modules that have gained or lost a moved item, at any depth.
+fn regrouped(before: Assembly, after: Assembly) -> Set<Int> {
+  var ids = Set<Int>()
+  for item in after.items {
+    if route(before, after, item.id) is none { continue }
+    (was, now) = (with_holders(before, item.id), with_holders(after, item.id))
+    for id in was + now {
+      if was.has(id) != now.has(id) { ids.add(id) }
+    }
+  }
+
+  ids
+}
+
 fn of_items(baseline: Design, design: Design) -> List<Text> {
   (before, after) = (baseline.assembly, design.assembly)
+  modules = regrouped(before, after)
   var found = List<Text>()
   for item in after.items {
     earlier = before.item(item.id) else {
@@ -51,7 +66,15 @@ fn of_items(baseline: Design, design: Design) -> List<Text> {
       found.push("{verb} {after.label_of(item.id)}")
     }
 
-    unedited = Item { ..earlier, level: item.level, kind: item.kind }
+    // A fixed price follows a move, so a new one needn't be an edit.
+    var unedited = Item { ..earlier, level: item.level, kind: item.kind }
+    is_fixed = earlier.price_includes_contents and item.price_includes_contents
+    if is_fixed and modules.has(item.id) and item.price != earlier.price {
+      (was, now) = (wording.cents(earlier.price.units), wording.cents(item.price.units))
+      found.push("The fixed price of {after.label_of(item.id)} went from {was} to {now}")
+      unedited.price = item.price
+    }
+
     if item != unedited { found.push("Edited {after.label_of(item.id)}") }
   }
 

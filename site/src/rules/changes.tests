@@ -30,6 +30,21 @@ test "each kind of change is named, but not a module's contents when it moves" {
   ]
 }
 
+test "a fixed price that follows a move isn't called an edit" {
+  var baseline = small_design()
+  module = Item { ..baseline.assembly.items[4], price_includes_contents: true }
+  edits.update_item(edit baseline, module)
+  var moved = copy baseline, edited = copy baseline
+  edits.move_item(edit moved, board, circuit)
+  expect between(baseline, moved) == [
+    "The fixed price of Circuit went from $100.00 to $180.00",
+    "Moved Board from Box to Circuit",
+  ]
+
+  edits.update_item(edit edited, Item { ..module, price: 180 })
+  expect between(baseline, edited) == ["Edited Circuit"]
+}
+
 test "a new order alone is still a change" {
   var design = small_design()
   edits.move_item(edit design, control_box, fridge)
