@@ -1,4 +1,4 @@
-import test_tabs { css, role, wait }
+import test_tabs { css, in_row, open_tab, role, wait }
 import ../rules/fixtures
 import ./helpers { item_row, open_small }
 
@@ -38,4 +38,21 @@ test "the keyboard alone can show the baseline's figure" {
   tab.press_in("File", "tab")
   wait(1s)
   expect tab.texts(role(:tooltip)) == ["The baseline has 42.5."]
+}
+
+test "a fault that never happens leaves the totals whole, though no site can repair it" {
+  tab = open_tab("/")
+  tab.click("Sites")
+  tab.click(in_row("Factory", "Hoist"))
+  expect tab.has_text(css(".totals .alert"), "incomplete")
+  expect tab.texts(css(".amount > span")) == List.filled(3, "Can’t compare")
+
+  tab.click("Repairs")
+  tab.click(in_row("Flood damage", css(".fault-name")))
+  tab.click("Edit fault")
+  tab.type("Times a year", "0")
+  tab.click("Save")
+  expect tab.texts(css(".remedy"))[30..] == List.filled(3, "Unrepairable")
+  expect tab.texts(css(".amount")) == ["298 −24.1", "$34,086 −$2,951", "$24,972 −$1,524"]
+  expect tab.count(css(".totals .alert")) == 0
 }
