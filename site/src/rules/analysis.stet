@@ -3,7 +3,7 @@ import ./design { Design, Fault, Tier }
 import ./kit { Kit }
 import ./kit_spec { is_kit_of }
 import ./outcome { Outcome, Year, outcomes_of }
-import ./outcome_spec { days_a_year, dollars_a_year, is_outcome_of }
+import ./outcome_spec { days_a_year, dollars_a_year, is_missed, is_outcome_of }
 
 pub data Analysis { outcomes: List<Outcome>, year: Year, kits: List<Kit> }
 
@@ -32,6 +32,10 @@ pub fn Analysis.outcome_of(self, fault_id: Int) -> Outcome? {
 
 // The faults that no site can repair.
 pub fn Analysis.stranded(self) -> List<Fault> {
+  claim every fault: Fault {
+    result.has(fault) == any outcome in @outcomes { outcome.fault == fault and is_missed(outcome) }
+  }
+
   @outcomes.filter(outcome => outcome.best() is none).map(outcome => outcome.fault)
 }
 

@@ -24,6 +24,15 @@ pub spec fn repair_at(outcome: Outcome, tier: Tier) -> Repair? {
   }
 }
 
+pub spec fn is_unrepairable(outcome: Outcome) -> Bool {
+  outcome.clinic is none and outcome.workshop is none and outcome.factory is none
+}
+
+// The fault happens, and yet the totals have nothing for it.
+pub spec fn is_missed(outcome: Outcome) -> Bool {
+  outcome.fault.rate > 0 and is_unrepairable(outcome)
+}
+
 // No other site's repair costs less, and no nearer site's costs the same.
 pub spec fn is_sent_to(outcome: Outcome, tier: Tier) -> Bool {
   repair = repair_at(outcome, tier) else return false
