@@ -3,7 +3,7 @@ import ./design { Design, Fault, Tier }
 import ./kit { Kit }
 import ./kit_spec { is_kit_of }
 import ./outcome { Outcome, Year, outcomes_of }
-import ./outcome_spec { days_a_year, dollars_a_year, is_missed, is_outcome_of }
+import ./outcome_spec { days_a_year, dollars_a_year, is_missed, is_outcome_of, misses_no_more }
 
 pub data Analysis { outcomes: List<Outcome>, year: Year, kits: List<Kit> }
 
@@ -30,16 +30,33 @@ pub fn Analysis.outcome_of(self, fault_id: Int) -> Outcome? {
   @outcomes.first_where(outcome => outcome.fault.id == fault_id)
 }
 
-// The faults that no site can repair.
+// The faults that happen, and that no site can repair.
 pub fn Analysis.stranded(self) -> List<Fault> {
   claim every fault: Fault {
     result.has(fault) == any outcome in @outcomes { outcome.fault == fault and is_missed(outcome) }
   }
 
-  @outcomes.filter(outcome => outcome.best() is none).map(outcome => outcome.fault)
+  @outcomes.filter(outcome => outcome.is_stranded()).map(outcome => outcome.fault)
 }
 
 // The totals leave out stranded faults, so a change that strands one would look like a saving.
 pub fn Analysis.is_comparable_with(self, other: Analysis) -> Bool {
-  @stranded().map(fault => fault.id) == other.stranded().map(fault => fault.id)
+  claim result
+    == (misses_no_more(@outcomes, other.outcomes) and misses_no_more(other.outcomes, @outcomes))
+
+  @strands_no_more_than(other) and other.strands_no_more_than(self)
+}
+
+// A fault that neither can repair is left out of both, whatever its rate is in each.
+fn Analysis.strands_no_more_than(self, other: Analysis) -> Bool {
+  claim result == misses_no_more(@outcomes, other.outcomes)
+
+  for outcome in @outcomes {
+    if not outcome.is_stranded() { continue }
+    if not other.outcomes.any(same => same.fault.id == outcome.fault.id and same.best() is none) {
+      return false
+    }
+  }
+
+  true
 }

@@ -1,3 +1,4 @@
+import ./fixtures { small_design }
 import ./generated { FleetSeed, fleet_from }
 import ./ideas { Trial, ideas_for, shortlist }
 
@@ -26,4 +27,16 @@ test "a fault that never happens changes no total, warning, comparison or idea" 
   expect now.stranded() == before.stranded()
   expect now.is_comparable_with(before) and before.is_comparable_with(now)
   expect ideas_offered(design) == ideas_offered(without)
+}
+
+test "a fault that neither design can repair doesn't stop a comparison, whatever its rates" {
+  var happens = small_design()
+  (happens.workshop.tools, happens.factory.tools) = (Set(), Set())
+  var stopped = copy happens
+  stopped.faults[2].rate = 0
+  expect Analysis.of(stopped).is_comparable_with(Analysis.of(happens))
+  expect Analysis.of(happens).is_comparable_with(Analysis.of(stopped))
+
+  // The baseline's totals are still incomplete, beside those of a design that can repair it.
+  expect not Analysis.of(small_design()).is_comparable_with(Analysis.of(happens))
 }

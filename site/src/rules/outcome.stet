@@ -54,6 +54,9 @@ pub fn Outcome.best_tier(self) -> Tier? {
   (try @best()).0
 }
 
+// The fault happens, and no site can repair it.
+pub fn Outcome.is_stranded(self) -> Bool { @fault.rate > 0 and @best() is none }
+
 // An average year for the whole fleet. Faults that no site can repair are `stranded`. They have no
 // cost or end, so they count only there and in `failures`.
 pub data Year {

@@ -33,6 +33,15 @@ pub spec fn is_missed(outcome: Outcome) -> Bool {
   outcome.fault.rate > 0 and is_unrepairable(outcome)
 }
 
+// Whatever these totals miss, the others have no repair for either.
+pub spec fn misses_no_more(outcomes: [Outcome], others: [Outcome]) -> Bool {
+  every outcome in outcomes {
+    not is_missed(outcome) or any other in others {
+      other.fault.id == outcome.fault.id and is_unrepairable(other)
+    }
+  }
+}
+
 // No other site's repair costs less, and no nearer site's costs the same.
 pub spec fn is_sent_to(outcome: Outcome, tier: Tier) -> Bool {
   repair = repair_at(outcome, tier) else return false

@@ -5,8 +5,8 @@ import ../wording
 import ../workspace
 import ./difference { Difference }
 
-// What one fault costs the fleet in a year. There's no tier, and there are no days, if it isn't
-// listed or no site can repair it.
+// What one fault costs the fleet in a year. There's no tier if it isn't listed or no site can
+// repair it, and then its days are unknown, unless it never happens.
 data Loss { remedy: Text, tier: Tier? = none, days: F64? = none }
 
 data Pair { key id: Int, name: Text, before: Loss, now: Loss }
@@ -15,7 +15,7 @@ fn Pair.most_days(self) -> F64 { max(@before.days else 0.0, @now.days else 0.0) 
 
 fn loss_in(design: Design, analysis: Analysis, fault_id: Int) -> Loss {
   outcome = analysis.outcome_of(fault_id) else return Loss { remedy: "Not listed" }
-  (tier, repair) = outcome.best() else return Loss { remedy: "No site can repair it" }
+  (tier, repair) = outcome.best() else return Loss { remedy: "No site can repair it", days: if outcome.is_stranded() { none } else { 0.0 } }
   spares = repair.replaced_rows().map(
     row => workspace.design.assembly.label_from(design.assembly, design.assembly.items[row].id)
   )

@@ -55,4 +55,7 @@ test "a fault that never happens leaves the totals whole, though no site can rep
   expect tab.texts(css(".remedy"))[30..] == List.filled(3, "Unrepairable")
   expect tab.texts(css(".amount")) == ["298 −24.1", "$34,086 −$2,951", "$24,972 −$1,524"]
   expect tab.count(css(".totals .alert")) == 0
+  tab.click("Compare")
+  expect tab.texts(css(".losses li"))
+    .has("Flood damage Solar refrigerator at the factory → No site can repair it 0 −24.1 was 24.1")
 }
