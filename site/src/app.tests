@@ -3,8 +3,8 @@ import ./rules/assembly { Assembly, Item }
 import ./rules/design { Design, Fault }
 import ./rules/edits
 import ./rules/fixtures { board, circuit, fridge, large_design, small_design }
+import ./rules/study { Study }
 import ./views/helpers { item_row, open_study, open_with }
-import ./workspace { Study }
 
 with test_tabs
 

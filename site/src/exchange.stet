@@ -2,12 +2,13 @@
 import browser
 import csv
 import widgets/toasts
-import ./rules/design { Design }
+import ./rules/study { Study }
 import ./rules/units { Usd }
 import ./workspace
 
 pub fn save_design() {
-  Files.download(File([workspace.design.to_file()], "design.json"))
+  current = Study { design: workspace.design, baseline: workspace.baseline }
+  Files.download(File([current.to_file()], "design.json"))
 }
 
 pub action open_design(file: File) {
@@ -15,11 +16,11 @@ pub action open_design(file: File) {
 
   text =
     (await Files.read_text(file)) else return toasts.show("That file isn’t text.", kind: :error)
-  opened = Design.from_file(text) catch problem {
+  opened = Study.from_file(text) catch problem {
     return toasts.show("That file isn’t a design: {problem}", kind: :error)
   }
 
-  if workspace.start_from(opened) { toasts.show("Opened {opened.assembly.items[0].name}.") }
+  if workspace.replace_study(opened) { toasts.show("Opened {opened.design.assembly.items[0].name}.") }
 }
 
 pub fn save_packing_list() {

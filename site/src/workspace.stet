@@ -1,5 +1,4 @@
 // The design that's being worked on, and all that follows from it. It's saved in the browser.
-import json { Json }
 import storage
 import extra/undo { History }
 import widgets/toasts
@@ -8,13 +7,8 @@ import ./rules/analysis { Analysis }
 import ./rules/changes
 import ./rules/design { Design }
 import ./rules/edits { Refusal }
+import ./rules/study { Study }
 import ./rules/units { Id }
-
-// `baseline` is the design that changes are measured against.
-pub data Study { design: Design, baseline: Design }
-pub Study is Json
-
-pub fn Study.of(design: Design) -> Study { Study { design, baseline: design } }
 
 var history = History<Study>.new()
 
@@ -58,7 +52,8 @@ fn tell_of_moves(earlier: Study) {
 // Makes this both the design and the baseline. If it's refused, this says why and returns false.
 pub fn start_from(start: Design) -> ignorable Bool { replace_study(Study.of(start)) }
 
-fn replace_study(next: Study) -> Bool {
+// Makes one step that can be undone. If it's refused, this says why and returns false.
+pub fn replace_study(next: Study) -> Bool {
   earlier = copy @saved.value
   if next == earlier { return true }
   if not save(next) { return false }

@@ -1,3 +1,4 @@
+import json
 import test_tabs { BrowserTab, css, wait }
 import ./rules/fixtures { small_design }
 import ./views/helpers { item_row, open_small }

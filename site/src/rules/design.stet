@@ -61,11 +61,6 @@ pub data Design {
 
 pub Design is Json
 
-// Most keys have a default, so skipping a misspelled one would quietly change the design.
-pub fn Design.from_file(text: Str) -> Design { json.decode_strict<Design>(text) }
-
-pub fn Design.to_file(self) -> Text { json.pretty(json.encode(self)) }
-
 fn are_faults_of(faults: [Fault], assembly: Assembly) -> Bool {
   item_ids = Set.of(assembly.items.map(item => item.id))
   Set.of(faults.map(fault => fault.id)).size == faults.size

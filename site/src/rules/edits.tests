@@ -2,6 +2,7 @@ import ./assembly { Kind }
 import ./fixtures { board, circuit, compressor, control_box, fridge, fuse, sketch, small_design }
 import ./generated { FleetSeed, RowSeed, covers_of, design_from, fleet_from }
 import ./repair { Job }
+import ./study { Study }
 
 test "a part that moves takes its price with it" {
   var design = small_design()
@@ -211,5 +212,6 @@ test "any run of edits leaves a design that can be opened again" (seed: FleetSee
     design = after_edit(design, step) catch _ { continue }
   }
 
-  expect Design.from_file(design.to_file()) == design
+  saved = Study { design, baseline: fleet_from(seed) }
+  expect Study.from_file(saved.to_file()) == saved
 }

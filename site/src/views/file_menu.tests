@@ -1,7 +1,7 @@
 import json
 import test_tabs { BrowserTab, becomes_true, css, in_row, open_blank_tab, open_tab }
 import ../rules/fixtures { small_design }
-import ./helpers { open_small }
+import ./helpers { move_into, open_small }
 
 with test_tabs
 
@@ -24,6 +24,35 @@ test "a saved design opens in another browser" {
   other = open_tab("/", browser: "other")
   open_file(other, saved)
   expect other.texts(css(".amount")) == ["42.5", "$10,980", "$8,080"]
+}
+
+// Returns the file of the example with its fan moved into its cabinet.
+fn saved_redesign() -> Text {
+  tab = open_tab("/", browser: "author")
+  move_into(tab, "Fan", "Cabinet")
+  pick(tab, "Save the design to a file")
+  tab.downloads()[0].text()
+}
+
+test "a file brings its baseline, in one step that can be undone" {
+  saved = saved_redesign()
+  tab = open_small()
+  open_file(tab, saved)
+  tab.click("Compare")
+  expect tab.texts(css(".edits li"))
+    == ["Moved Fan from Cooling unit to Cabinet. “Flood damage” no longer reaches it."]
+  expect tab.texts(css(".amount"))[0] == "201 −121"
+  tab.click("Undo")
+  expect tab.texts(css(".amount")) == ["42.5", "$10,980", "$8,080"] and tab.is_disabled("Undo")
+}
+
+test "a misspelled key in the baseline refuses the whole file" {
+  (design, some(baseline)) = saved_redesign().cut_text(`"baseline"`) else panic("it's saved")
+  tab = open_small()
+  open_file(tab, design + `"baseline"` + baseline.replace(`"hourly_rate"`, `"hourly_rat"`))
+  expect tab.has_text(css(".toast"), `"baseline.clinic": line`)
+  expect tab.has_text(css(".toast"), "hourly_rat isn't allowed here.")
+  expect tab.texts(css(".amount"))[0] == "42.5" and tab.is_disabled("Undo")
 }
 
 test "a file whose fault breaks an unlisted item is refused" {

@@ -2,7 +2,7 @@ import json
 import test_tabs { BrowserTab, css, open_blank_tab }
 import ../rules/design { Design }
 import ../rules/fixtures { small_design }
-import ../workspace { Study }
+import ../rules/study { Study }
 
 pub fn open_with(design: Design) -> BrowserTab { open_study(Study.of(design)) }
 

@@ -1,0 +1,73 @@
+import ./design { Tier }
+import ./fixtures { small_design }
+import ./generated { RowSeed, design_from }
+
+test "a design and its baseline read back from their file" (unit: RowSeed, rest: List<RowSeed>) {
+  (small, drawn) = (small_design(), design_from(unit, rest))
+  for (design, baseline) in [(small, drawn), (drawn, small), (drawn, drawn)] {
+    saved = Study { design, baseline }
+    expect Study.from_file(saved.to_file()) == saved
+  }
+}
+
+test "a file of just a design opens as its own baseline" (unit: RowSeed, rest: List<RowSeed>) {
+  for design in [small_design(), design_from(unit, rest)] {
+    expect Study.from_file(json.pretty(json.encode(design))) == Study { design, baseline: design }
+  }
+}
+
+test "a file is refused whichever key is misspelled" {
+  lines = Study.of(small_design()).to_file().lines().map(line => "{line}")
+  expect lines.count(line => line.contains(`":`)) > 200
+  for at, line in lines {
+    if not line.contains(`":`) { continue }
+    var damaged = copy lines
+    damaged[at] = line.replace(`":`, `x":`)
+    expect Study.from_file(damaged.join("\n")) fails json.Error { .. }
+  }
+}
+
+// Both are a design's JSON.
+fn file_of(design: Str, baseline: Str) -> Text {
+  design[..design.size - 1] + `,"baseline":` + baseline + "}"
+}
+
+test "a file is refused if its design or its baseline is unclear, or doesn't hold together" {
+  file = json.encode(small_design())
+  expect Study.from_file(file_of(file, file)) == Study.of(small_design())
+  expect Study.from_file(file_of(file, "null")) fails json.Error { .. }
+  expect Study.from_file(file_of(file_of(file, file), file)) fails json.Error { .. }
+  expect Study.from_file(file_of(file, file_of(file, file))) fails json.Error { .. }
+  for (right, wrong) in [
+    (`"tools":["Torch"]`, `"tools":["Torch"],"tools":[]`),
+    (`"tools":["Torch"]`, `"tools":null`),
+    (`"faults":`, `"faults":[],"faults":`),
+    (`"faults":`, `"notes":"","faults":`),
+    (`"sealed_module"`, `"sealed"`),
+    (`"minutes":120`, `"minutes":-120`),
+    (`"level":2`, `"level":3`),
+    (`"id":5,`, `"id":2,`),
+    (`"id":12,`, `"id":11,`),
+    (`"breaks":[6]`, `"breaks":[]`),
+    (`"breaks":[6]`, `"breaks":[6,66]`),
+  ] {
+    flawed = file.replace(right, wrong)
+    for text in [flawed, file_of(flawed, file), file_of(file, flawed)] {
+      expect Study.from_file(text) fails json.Error { .. }
+    }
+  }
+}
+
+test "a file that's written out by hand opens, with its modules' prices worked out" {
+  design = Study.from_file(
+    `{"assembly":[{"id":1,"name":"Fridge","kind":"module","price":500},`
+      + `{"id":2,"name":"Fuse","level":1,"price":2.50,"swapping":{"tools":["Pliers"]}}],`
+      + `"faults":[{"id":3,"name":"Fuse blows","breaks":[2],"rate":20}],`
+      + `"clinic":{"count":10},"workshop":{"count":2},"factory":{},`
+      + `"fleet":{"units":200,"downtime_cost":144}}`
+  ).design
+
+  expect design.assembly.spare_prices == [502.50, 2.50]
+  expect design.assembly.tools() == ["Pliers"]
+  expect Tier.all.map(tier => design.site(tier).count) == [10, 2, 1]
+}
