@@ -61,13 +61,14 @@ fn of_items(baseline: Design, design: Design) -> List<Text> {
       found.push(if effects.is_empty() { moved } else { "{moved}. {effects.join(" ")}" })
     }
 
-    if earlier.kind != item.kind {
+    var unedited = Item { ..earlier, level: item.level }
+    if earlier.kind != item.kind and earlier.kind != :part and item.kind != :part {
       verb = if item.kind == :sealed_module { "Sealed" } else { "Unsealed" }
       found.push("{verb} {after.label_of(item.id)}")
+      unedited.kind = item.kind
     }
 
     // A fixed price follows a move, so a new one needn't be an edit.
-    var unedited = Item { ..earlier, level: item.level, kind: item.kind }
     is_fixed = earlier.price_includes_contents and item.price_includes_contents
     if is_fixed and modules.has(item.id) and item.price != earlier.price {
       (was, now) = (wording.cents(earlier.price.units), wording.cents(item.price.units))

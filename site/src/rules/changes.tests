@@ -111,3 +111,15 @@ test "a fault that's added or deleted is named only if the move matters to it" {
   expect between(small_design(), design)[0]
     == "Moved Board from Box to Circuit. “Leaks” now reaches it."
 }
+
+// A file's baseline can be any design at all, and not just one that the page's edits lead from.
+test "any two designs can be compared" (first: FleetSeed, second: FleetSeed) {
+  (baseline, design) = (fleet_from(first), fleet_from(second))
+  expect between(baseline, design).is_empty() == (baseline == design)
+}
+
+test "a part that a file has made into a module isn't said to be unsealed" {
+  var design = small_design()
+  edits.update_item(edit design, Item { ..design.assembly.items[3], kind: :module })
+  expect between(small_design(), design) == ["Edited Board"]
+}
