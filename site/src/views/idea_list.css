@@ -1,1 +1,1 @@
-small { display: block; }
+small { display: block; font-weight: 400; }
