@@ -25,15 +25,22 @@ can now reach it, and the fleet gains 121 days of cooling a year.
 - **Ideas** tries single changes for you, and lists those that help most.
 - **Sites** has the tools, travel and labor of each site, and the size of the fleet.
 
-In the kits, and in lists to choose from, items of one name are told apart by their modules, as in
-"Pin #2 in Left door".
+A fault reaches an item if it lists that item or any module that holds it, so a move can protect a
+part or expose it. After a move, or an Undo or a Redo of one, a notice names each fault that has
+stopped or begun reaching the moved item. Ideas says the same beside each move, and so does Compare,
+against the baseline.
+
+Items of one name are told apart by their modules, as in "Pin #2 in Left door", in the remedies and
+their steps, the kits, Ideas, Compare and the lists to choose from. Compare labels an item as it is
+now, unless it has been renamed or removed.
 
 Your work is kept in the browser, and each change can be undone until you leave the page or another
 tab changes the design. A tab that has missed another's change refuses its next step, and shows the
 newer design. An open form warns if another tab changes its item or fault.
 
-The File menu saves and opens designs. A file with an unknown or repeated key is refused, and the
-page says where it is.
+The File menu saves a design with its baseline, and opens both as one step that can be undone. A
+file with no "baseline" opens as its own. A flaw in either, such as an unknown or repeated key,
+refuses the whole file, and the page says where it is.
 
 ## The rules
 
@@ -54,12 +61,15 @@ the files in site/src/rules/ that state its rules.
 - A module's price is its housing plus its contents, unless its price includes them.
 - A fault goes to the site where it's cheapest, and to the nearer one in a tie.
 
-**Days without cooling** (repair_spec.stet and outcome_spec.stet)
+**Days without cooling** (repair_spec.stet, outcome_spec.stet and analysis.stet)
 
 - A repair's days are its site's travel and wait, plus the minutes of each step. There are none if
   the fault leaves the cooling on.
 - The year's days and cost count each fault at the site that it goes to, as often as it happens in
   the fleet. These are sums of floats, and no limit is proved on their rounding.
+- A fault counts as missing from the totals just when no site can repair it and its rate is above 0.
+  Two designs can be compared unless a fault that's missing from one is repairable, or isn't listed,
+  in the other.
 
 **Kits** (kit_spec.stet)
 
@@ -68,10 +78,17 @@ the files in site/src/rules/ that state its rules.
 - Each spare is listed once, with its item's name and price, its yearly use, and a quantity of at
   least one. That the quantity is enough is only tested.
 
-**Editing** (edits_spec.stet, edits.stet and design.stet)
+**Editing** (edits_spec.stet, edits.stet, reach.stet and design.stet)
 
 - A move keeps every item and every fault. The item goes into the chosen module, and every other
-  stays in its own. Any item but the whole unit can go into any module that's not itself or in it.
+  stays in its own.
+- Each module that gains the item, at any depth, goes up by the item's price as a spare, and each
+  that loses it goes down by as much, whether its price is fixed or not. No other price changes, so
+  the whole unit, every part and every housing cost what they did.
+- Any item but the whole unit can go into any module that's not itself or in it, unless a fixed
+  price would go below $0 or above $1,000,000.
+- Given a moved item, the faults that are found are just those that have stopped or begun reaching
+  it. Finding which items have moved, and putting that into words, are only tested.
 - Ungrouping removes only the module's housing, and its contents go into the module that held it.
   Every fault is kept, and one that broke the module breaks those contents instead. It's refused
   only for the whole unit, or for an empty module that a fault breaks.
@@ -89,12 +106,13 @@ at every load and edit, each fault has its own id and breaks listed items.
 These are **only tested**:
 
 - How many of each spare a kit has, what it's worth, and which faults are named beside a spare.
-- The counts of repairs a year, the list of faults that no site can repair, and a bill's split into
-  its four charges.
-- The order within a module after a move, and which module a new item goes into.
+- The counts of repairs a year, a bill's split into its four charges, and that a tie opens a module.
+- The order within a module after a move, which module a refusal names, and which module a new item
+  goes into.
 - The order of the faults after an edit, and editing the sites and the fleet.
 - Which tools are listed, how a typed one is matched, and how items of one name are told apart.
-- Reading and writing design files, the comparison, the ideas, and the reasons given for a remedy.
+- That a file gives back the same design and baseline, and that a flawed one is refused.
+- The list of changes and the chart in Compare, the ideas, and the reasons given for a remedy.
 - That nothing panics, as with the largest figures that can be typed, the highest id, or a design
   that's 300 levels deep.
 - Saving, undo, which edit each control makes, and all that the page draws, which the tests read
@@ -119,19 +137,23 @@ The brief leaves these open, so they were decided here.
 
 - A fault can break several items at once. A broken module has to be replaced, not just opened.
 - A module's price is its housing plus its contents, so regrouping changes it. You can give a fixed
-  price instead.
+  price instead, which follows a move. Adding, editing, deleting or ungrouping another item leaves
+  it alone. Compare gives the old and new fixed price of a module that gained or lost an item.
 - Cooling is lost for the site's travel and wait, plus the minutes of work. A fault can be marked as
   leaving the cooling on. Each line of a bill is rounded to the cent.
 - Failures come at random, and the sites of one kind share the fleet evenly. A kit has enough of
   each spare to last until the next delivery at the chosen confidence, and always at least one.
   The days without cooling don't allow for running out.
 - A fault that no site can repair has no cost or end, so the totals leave it out and say so. They
-  and the kits' worth aren't compared with a baseline that leaves out different faults.
+  and the kits' worth aren't compared with a baseline that leaves out different faults. A fault that
+  neither can repair doesn't stop a comparison, whatever its rate is in each.
+- A fault whose rate is 0 is still marked where it's unrepairable, but nothing is missing for it.
+  Ideas doesn't count it as gaining or losing a repair.
 - Deleting an item takes it out of its faults, and deletes any fault that then breaks nothing.
 - Ungrouping removes just a module's housing. A fault that broke the module then breaks each item
   that was directly in it. If a fault breaks an empty module, ungrouping that is refused.
-- A fault that breaks a module breaks whatever is in it now. So moving a part out of the Cooling
-  unit also takes it out of the flood's reach, unless the fault lists that part too.
+- Beside a move, Compare goes by each fault as it was in the baseline and as it is now. One that has
+  been added or deleted since is named there only if the move makes a difference to it.
 
 Ideas works the design out again for each change that it tries. That's a moment for the example,
 and took about ten seconds for 200 parts and 200 faults. With 2,000 of each, every edit is about
