@@ -20,7 +20,9 @@ pub action open_design(file: File) {
     return toasts.show("That file isn’t a design: {problem}", kind: :error)
   }
 
-  if workspace.replace_study(opened) { toasts.show("Opened {opened.design.assembly.items[0].name}.") }
+  if workspace.replace_study(opened) {
+    toasts.show("Opened {opened.design.assembly.items[0].name}.")
+  }
 }
 
 pub fn save_packing_list() {

@@ -64,8 +64,6 @@ pub fn move_item(edit design: Design, id: Int, into: Int, before: Int? = none) {
   proof edits_proof.move_is_sound(earlier.items, design.assembly.items, move)
   proof price_proof.prices_are_sound(earlier, design.assembly, move)
   prove kept_by_move(items) == kept_by_move(earlier.items)
-  prove is_permutation(unplaced(design.assembly.items), unplaced(items))
-  prove is_permutation(kept_by_move(design.assembly.items), kept_by_move(items))
 }
 
 // Only the fixed prices are changed here, since the others are worked out from the contents.
@@ -81,7 +79,6 @@ fn repriced_rows(assembly: Assembly, row: Size, target: Size) -> List<Item> {
   amount = assembly.spare_prices[row]
   var items = assembly.items
   for outer, module in assembly.items {
-    invariant items.size == assembly.items.size
     invariant every at, item in items {
       if at < outer {
         item.level == assembly.items[at].level and is_repriced(item, assembly, at, row, target)

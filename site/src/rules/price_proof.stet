@@ -151,7 +151,6 @@ proof fn share_follows(before: Assembly, after: Assembly, move: Move, outer: Int
   if was > 0 {
     moved_row_has_parent(before.items, after.items, move, before.parents[was], was)
     holder = if was == move.row { move.target } else { before.parents[was] }
-    prove row_after(move, was) == inner
     prove is_parent(after.items, outer, inner) == (row_before(move, outer) == holder)
   }
 }

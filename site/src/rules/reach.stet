@@ -21,6 +21,8 @@ fn reaching_only(design: Design, other: Design, id: Int) -> List<Fault> {
   claim lists_lost(result, design, other, id)
 
   (here, there) = (with_holders(design.assembly, id), with_holders(other.assembly, id))
+
+  // Each list stands for the item's place in one of the designs.
   prove every fault: Fault { breaks_any(fault, here) == reaches(fault, design, id) }
   prove every fault: Fault { breaks_any(fault, there) == reaches(fault, other, id) }
   design.faults.filter(

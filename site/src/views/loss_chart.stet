@@ -15,7 +15,11 @@ fn Pair.most_days(self) -> F64 { max(@before.days else 0.0, @now.days else 0.0) 
 
 fn loss_in(design: Design, analysis: Analysis, fault_id: Int) -> Loss {
   outcome = analysis.outcome_of(fault_id) else return Loss { remedy: "Not listed" }
-  (tier, repair) = outcome.best() else return Loss { remedy: "No site can repair it", days: if outcome.is_stranded() { none } else { 0.0 } }
+  (tier, repair) = outcome.best() else return Loss {
+    remedy: "No site can repair it",
+    days: if outcome.is_stranded() { none } else { 0.0 },
+  }
+
   spares = repair.replaced_rows().map(
     row => workspace.design.assembly.label_from(design.assembly, design.assembly.items[row].id)
   )
