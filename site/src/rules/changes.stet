@@ -2,7 +2,7 @@
 import ../wording
 import ./assembly { Assembly, Item }
 import ./design { Design, Fault, Site, Tier }
-import ./reach { Shift, with_holders }
+import ./reach { Shift, as_in, with_holders }
 
 pub fn between(before: Design, after: Design) -> List<Text> {
   var found = of_items(before, after) + of_faults(before.faults, after.faults)
@@ -57,7 +57,9 @@ fn of_items(baseline: Design, design: Design) -> List<Text> {
     if route(before, after, item.id) is some((from, to)) {
       (source, destination) = (after.label_from(before, from.id), after.label_of(to.id))
       moved = "Moved {after.label_of(item.id)} from {source} to {destination}"
-      effects = wording.shift(Shift.of(baseline, design, item.id), "it")
+      var shift = Shift.of(baseline, design, item.id)
+      shift.stopped = shift.stopped.map(fault => as_in(design, fault))
+      effects = wording.shift(shift, "it")
       found.push(if effects.is_empty() { moved } else { "{moved}. {effects.join(" ")}" })
     }
 

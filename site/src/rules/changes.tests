@@ -102,6 +102,16 @@ test "a fault that still reaches a moved item, by another way, isn't named" {
   expect of_reach(baseline, design) == []
 }
 
+test "a fault that a move escaped goes by the name that it has now" {
+  var baseline = small_design()
+  baseline.faults[2].breaks = [circuit]
+  var design = copy baseline
+  edits.move_item(edit design, compressor, fridge)
+  design.faults[2].name = "Leaks"
+  expect between(baseline, design)[0]
+    == "Moved Compressor from Circuit to Fridge. “Leaks” no longer reaches it."
+}
+
 test "a fault that's added or deleted is named only if the move matters to it" {
   var design = small_design()
   edits.move_item(edit design, board, circuit)

@@ -30,7 +30,8 @@ fn reaching_only(design: Design, other: Design, id: Int) -> List<Fault> {
   )
 }
 
-fn as_in(design: Design, fault: Fault) -> Fault {
+// The fault as this design has it, or as it is if the design doesn't list it.
+pub fn as_in(design: Design, fault: Fault) -> Fault {
   claim result.id == fault.id
   claim if design.faults.any(each => each.id == fault.id) {
     design.faults.has(result)
