@@ -118,11 +118,35 @@ These are **only tested**:
 - Saving, undo, which edit each control makes, and all that the page draws, which the tests read
   back in Chromium.
 
+## Packs, empty shelves and holding
+
+- Any item's **pack** at a kind of site can be set to a whole number from 0 to 1,000,000. One that
+  isn't set is automatic: it's sized at the fleet's confidence.
+- A site never replaces an item whose pack there is 0. It may still open it, or replace a module that
+  holds it. Where that leaves a fault unrepairable, the reason names the item as not stocked.
+- A pack above 0 changes only the quantity, so raising one never changes a remedy or adds to the
+  days. While no repair that's sent there uses the spare, the pack stays listed under its site, but
+  nothing is stocked or put in the packing list.
+- A pack stays with its item through moves and edits, and goes when the item is deleted or ungrouped.
+- One site's calls for a spare between deliveries are Poisson, with the average that sizes its kit.
+  The share that **find the shelf empty** is the expected calls beyond the pack, over that average.
+- A repair waits for one **rush order**, of 0 to 1,000 days, if any of its spares is missing. They
+  run out independently. The wait adds days without cooling at the fleet's cost for a day, unless
+  the fault leaves the cooling on. Such a fault still uses up spares.
+- **Holding** costs a whole percentage a year, from 0 to 100, of the spares on shelves.
+- The days, and each fault's bar in Compare, include the waits. The yearly cost is repairs plus
+  waiting plus holding. A bill has neither, and a fault goes where its bill is lowest.
+- Ideas also tries one more, one fewer and none of each spare in a kit, and clearing each set pack.
+  It lists no change twice. They're ordered by faults rescued, then cost saved, then days saved.
+- Packs, rush orders and the holding cost are saved, undone and checked with the design, and Compare
+  gives their old and new values. An older file or save has no set packs and both figures at 0, and
+  so has the remedies, kits and totals that it had.
+
 ## Rules and limits that the owner has settled
 
 - Where opening a module costs the same as replacing it, it's opened.
-- **The cost of stock doesn't affect where a fault goes,** for now. It's shown beside the other
-  totals, since a cheap repair can put an expensive spare in every clinic.
+- **Holding and waiting don't affect where a fault goes.** A cheap repair can put an expensive spare
+  in every clinic, so they count in the totals, and a pack of 0 overrules it.
 - Kits are sized for the average site, and the confidence is for each spare. So a busier site, or a
   kit as a whole, can fall short of it.
 - A key that's left out of a file takes its default, so a missing "tools" or "price" means none or
@@ -141,9 +165,8 @@ The brief leaves these open, so they were decided here.
   it alone. Compare gives the old and new fixed price of a module that gained or lost an item.
 - Cooling is lost for the site's travel and wait, plus the minutes of work. A fault can be marked as
   leaving the cooling on. Each line of a bill is rounded to the cent.
-- Failures come at random, and the sites of one kind share the fleet evenly. A kit has enough of
-  each spare to last until the next delivery at the chosen confidence, and always at least one.
-  The days without cooling don't allow for running out.
+- Failures come at random, and the sites of one kind share the fleet evenly. An automatic pack is
+  enough to last until the next delivery at the chosen confidence, and always at least one.
 - A fault that no site can repair has no cost or end, so the totals leave it out and say so. They
   and the kits' worth aren't compared with a baseline that leaves out different faults. A fault that
   neither can repair doesn't stop a comparison, whatever its rate is in each.
