@@ -1,7 +1,7 @@
 // All that the engineer describes: the refrigerator, how it fails and who repairs it.
 import json { Json }
 import ./assembly { Assembly, Work, tool_list }
-import ./units { Count, Days, Id, Months, Name, Price, Rate }
+import ./units { Count, Days, Id, Months, Name, Pack, Price, Rate }
 
 // These go from the nearest to the farthest.
 pub table Tier | label: Str          | short_label: Str {
@@ -19,6 +19,8 @@ pub data Site {
   // How many such sites share the fleet, and how long each waits for new spares.
   count: Count = 1,
   restock_months: Months = 12,
+  // How many of an item each such site keeps, by the item's id, where the engineer has decided.
+  packs: Map<Id, Pack> = Map(),
 }
 
 pub Site is Json
@@ -57,7 +59,10 @@ pub data Design {
   fleet: Fleet,
 }
   where are_faults_of(faults, assembly),
-    "each fault needs its own id, and has to break listed items"
+    "each fault needs its own id, and has to break listed items",
+    are_packs_of(clinic, assembly)
+      and are_packs_of(workshop, assembly)
+      and are_packs_of(factory, assembly), "each pack has to be for a listed item"
 
 pub Design is Json
 
@@ -67,6 +72,10 @@ fn are_faults_of(faults: [Fault], assembly: Assembly) -> Bool {
     and faults.all(
       fault => not fault.breaks.is_empty() and fault.breaks.all(id => item_ids.has(id))
     )
+}
+
+fn are_packs_of(site: Site, assembly: Assembly) -> Bool {
+  site.packs.all((id, _) => assembly.row_of(id) is not none)
 }
 
 pub fn Design.site(self, tier: Tier) -> edit Site {

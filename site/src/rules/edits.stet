@@ -1,14 +1,14 @@
 // The changes that can be made to a design. One that's refused leaves the design as it was.
 import ./assembly { Assembly, Item, ends_at, has_own_ids, is_nested, is_parent }
-import ./design { Design, Fault }
+import ./design { Design, Fault, Site, Tier }
 import ./edits_proof { Move }
 import ./edits_spec {
   is_handed_down, is_listed, is_moved, is_removed, is_added, is_parent_without, is_ungrouped, holds,
   may_move, may_ungroup, may_update, keeps_faults_of, keeps_sites, unplaced, kept_by_move,
-  prices_follow,
+  prices_follow, keeps_packs_of, is_pack_set,
 }
 import ./price_proof { is_repriced }
-import ./units { Price }
+import ./units { Id, Pack, Price }
 
 pub type Refusal =
   | gone
@@ -175,7 +175,7 @@ pub fn update_item(edit design: Design, item: Item) {
 }
 
 // Removes an item and all that's in it. A fault goes along with the last of the items that it
-// breaks.
+// breaks, and a pack with its item.
 pub fn remove_item(edit design: Design, id: Int) {
   claim succeeds == any row, item in old design.assembly.items { row > 0 and item.id == id }
   claim if fails {
@@ -188,13 +188,29 @@ pub fn remove_item(edit design: Design, id: Int) {
     keeps_faults_of(design.assembly.items, old design.faults, design.faults)
   }
 
-  claim keeps_sites(old design, design)
+  claim if succeeds { keeps_packs_of(design.assembly.items, old design, design) }
 
   (items, row) = (design.assembly.items, inner_row(design.assembly, id))
   end = design.assembly.end_of(row)
   assembly = outline_of(items[..row] + items[end..])
   faults = faults_within(assembly, design.faults)
-  design = Design { ..design, assembly, faults }
+  design = cut_down(design, assembly, faults)
+}
+
+// The design with fewer items, and without the packs of those that have gone.
+fn cut_down(design: Design, take assembly: Assembly, take faults: List<Fault>) -> Design {
+  Design {
+    ..design,
+    clinic: site_within(assembly, design.clinic),
+    workshop: site_within(assembly, design.workshop),
+    factory: site_within(assembly, design.factory),
+    assembly,
+    faults,
+  }
+}
+
+fn site_within(assembly: Assembly, site: Site) -> Site {
+  Site { ..copy site, packs: site.packs.filter((id, _) => assembly.row_of(id) is not none) }
 }
 
 fn faults_within(assembly: Assembly, faults: [Fault]) -> List<Fault> {
@@ -215,7 +231,8 @@ pub fn ungroup(edit design: Design, id: Int) {
   spec earlier = old design.assembly.items
   claim succeeds == may_ungroup(old design, id)
   claim if fails { identical(design, old design) }
-  claim design.faults.size == old design.faults.size and keeps_sites(old design, design)
+  claim design.faults.size == old design.faults.size
+  claim if succeeds { keeps_packs_of(design.assembly.items, old design, design) }
   claim every gone, item in earlier {
     if succeeds and item.id == id {
       is_ungrouped(earlier, design.assembly.items, gone) and every at, fault in old design.faults {
@@ -232,7 +249,7 @@ pub fn ungroup(edit design: Design, id: Int) {
 
   assembly = outline_of(ungrouped_rows(items, row, end))
   faults = design.faults.map(fault => handed_down(fault, design.assembly, row))
-  design = Design { ..design, assembly, faults }
+  design = cut_down(design, assembly, faults)
 }
 
 fn ungrouped_rows(items: [Item], gone: Size, end: Size) -> List<Item> {
@@ -289,6 +306,25 @@ pub fn remove_fault(edit design: Design, id: Int) {
   claim identical(design.assembly, old design.assembly) and keeps_sites(old design, design)
 
   design.faults.retain(fault => fault.id != id)
+}
+
+// Sets how many of an item each site of this tier keeps. With none, it's sized automatically again.
+pub fn set_pack(edit design: Design, tier: Tier, id: Id, pack: Pack?) {
+  claim succeeds == is_listed(old design.assembly.items, id)
+  claim if fails {
+    identical(design, old design)
+  } else {
+    is_pack_set(old design, design, tier, id, pack)
+  }
+
+  claim identical(design.assembly, old design.assembly) and design.faults == old design.faults
+
+  if design.assembly.row_of(id) is none { fail Refusal.gone }
+  if pack is some(quantity) {
+    design.site(tier).packs[id] = quantity
+  } else {
+    design.site(tier).packs.swap_remove(id)
+  }
 }
 
 fn outline_of(take items: List<Item>) -> Assembly {

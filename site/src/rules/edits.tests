@@ -158,6 +158,7 @@ type Edit =
   | flatten(u8)
   | add_fault(u8)
   | delete_fault(u8)
+  | pack(Tier, u8, Pack?)
 
 type Edits = List<Edit> where it.size <= 12
 
@@ -201,6 +202,10 @@ fn after_edit(before: Design, step: Edit) -> Design {
       remove_fault(edit design, fault.id)
       expect design.faults == before.faults[..at] + before.faults[at + 1..]
     }
+    :pack(tier, item, pack) => {
+      set_pack(edit design, tier, picked(before, item).id, pack)
+      expect design.site(tier).packs.get(picked(before, item).id) == pack
+    }
   }
 
   design
@@ -214,4 +219,33 @@ test "any run of edits leaves a design that can be opened again" (seed: FleetSee
 
   saved = Study { design, baseline: fleet_from(seed) }
   expect Study.from_file(saved.to_file()) == saved
+}
+
+fn with_packs() -> Design {
+  var design = small_design()
+  for tier in Tier.all {
+    for id in [control_box, fuse, compressor] { design.site(tier).packs[id] = id + Int(tier) }
+  }
+
+  design
+}
+
+fn packed_ids(design: Design) -> List<List<Id>> {
+  Tier.all.map(tier => design.site(tier).packs.keys().sorted())
+}
+
+test "a pack stays with its item through a move and an edit" {
+  var design = with_packs()
+  move_item(edit design, fuse, circuit)
+  update_item(edit design, Item { id: fuse, name: "Link" })
+  expect Tier.all.all(tier => design.site(tier) == with_packs().site(tier))
+}
+
+test "deleting a module takes its contents' packs too, and ungrouping takes just its own" {
+  var deleted = with_packs(), ungrouped = with_packs()
+  remove_item(edit deleted, control_box)
+  expect packed_ids(deleted) == [[compressor], [compressor], [compressor]]
+  ungroup(edit ungrouped, control_box)
+  expect packed_ids(ungrouped) == [[fuse, compressor], [fuse, compressor], [fuse, compressor]]
+  expect set_pack(edit deleted, :clinic, fuse, 1) fails Refusal.gone
 }

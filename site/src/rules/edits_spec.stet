@@ -1,13 +1,44 @@
 // What an edit has to leave as it was.
 import ./assembly { Assembly, Item, ends_at, is_parent }
-import ./design { Design, Fault }
+import ./design { Design, Fault, Site, Tier }
+import ./kit_spec { site_of }
 import ./repair_spec { is_inside }
+import ./units { Id, Pack }
 
 pub spec fn keeps_sites(before: Design, after: Design) -> Bool {
   identical(after.clinic, before.clinic)
     and identical(after.workshop, before.workshop)
     and identical(after.factory, before.factory)
     and after.fleet == before.fleet
+}
+
+// The sites are as they were, but have packs only for these items.
+pub spec fn keeps_packs_of(items: [Item], before: Design, after: Design) -> Bool {
+  keeps_all_but_packs(before, after) and every tier: Tier {
+    every id: Id {
+      pack_at(after, tier, id)
+        == (if is_listed(items, id) { pack_at(before, tier, id) } else { none })
+    }
+  }
+}
+
+// The sites are as they were, but for this one pack.
+pub spec fn is_pack_set(before: Design, after: Design, tier: Tier, id: Id, pack: Pack?) -> Bool {
+  keeps_all_but_packs(before, after) and every each: Tier {
+    every other: Id {
+      pack_at(after, each, other)
+        == (if each == tier and other == id { pack } else { pack_at(before, each, other) })
+    }
+  }
+}
+
+spec fn pack_at(design: Design, tier: Tier, id: Id) -> Pack? { site_of(design, tier).packs.get(id) }
+
+spec fn keeps_all_but_packs(before: Design, after: Design) -> Bool {
+  after.fleet == before.fleet and every tier: Tier {
+    (was, now) = (site_of(before, tier), site_of(after, tier))
+    identical(now, Site { ..was, packs: now.packs })
+  }
 }
 
 // All that's known of each item, apart from how deep it lies.

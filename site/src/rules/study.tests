@@ -71,3 +71,18 @@ test "a file that's written out by hand opens, with its modules' prices worked o
   expect design.assembly.tools() == ["Pliers"]
   expect Tier.all.map(tier => design.site(tier).count) == [10, 2, 1]
 }
+
+test "a file is refused if a pack is out of range, repeated or for no item" {
+  for tier in Tier.all {
+    var design = small_design()
+    design.site(tier).packs[3] = 1_000_000
+    (file, plain) = (json.encode(design), json.encode(small_design()))
+    expect Study.from_file(file) == Study.of(design)
+    for wrong in ["[3,-1]", "[3,1.5]", "[3,1000001]", "[3,null]", "[3]", "[66,1]", "[3,1],[3,2]"] {
+      flawed = file.replace("[3,1000000]", wrong)
+      for text in [flawed, file_of(flawed, plain), file_of(plain, flawed)] {
+        expect Study.from_file(text) fails json.Error { .. }
+      }
+    }
+  }
+}
