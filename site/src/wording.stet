@@ -42,6 +42,7 @@ pub fn obstacle(found: Obstacle) -> Text {
     :is_sealed(name) => "{name} is sealed."
     :cannot_open(name, missing) => "Opening {name} needs {listed(missing)}."
     :cannot_replace(name, missing) => "Replacing {name} needs {listed(missing)}."
+    :not_stocked(name) => "{name} is not stocked here."
   }
 }
 

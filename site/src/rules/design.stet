@@ -27,6 +27,9 @@ pub Site is Json
 
 pub fn Site.can_do(self, work: Work) -> Bool { work.tools.all(tool => @tools.has(tool)) }
 
+// A site whose pack of an item is 0 never replaces it.
+pub fn Site.may_stock(self, id: Id) -> Bool { @packs.get(id) != 0 }
+
 pub fn Site.equip(edit self, tool: Str, has_it: Bool) {
   @tools.retain(other => other != tool)
   if has_it { @tools.add(tool) }

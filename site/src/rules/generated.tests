@@ -1,6 +1,6 @@
 // Tries the rules on small designs that are made up at random.
 import ./assembly { Assembly, Item, Kind, Work }
-import ./design { Confidence, Design, Fault, Fleet, Site }
+import ./design { Confidence, Design, Fault, Fleet, Site, Tier }
 import ./obstacles
 import ./repair { Job }
 import ./units
@@ -115,6 +115,17 @@ pub fn covers_of(assembly: Assembly, row: Size) -> List<Size> {
   }
 }
 
+pub type PackSeeds = List<(Tier, u8, u8)>
+
+// Sets packs of 0 to 3, for items whose ids are their rows.
+pub fn with_packs(take design: Design, packs: PackSeeds) -> Design {
+  for (tier, pick, pack) in packs {
+    design.site(tier).packs[pick % design.assembly.items.size] = pack % 4
+  }
+
+  design
+}
+
 // Returns the cost of replacing just the rows whose bits are set, if that's allowed and enough.
 fn cost_of_swapping(design: Design, bits: Int) -> Int? {
   assembly = design.assembly
@@ -123,7 +134,7 @@ fn cost_of_swapping(design: Design, bits: Int) -> Int? {
     is_new = (covers_of(assembly, row) + [row]).any(outer => (bits >> outer) % 2 == 1)
     if design.faults[0].breaks.has(row) and not is_new { return none }
     if (bits >> row) % 2 == 0 { continue }
-    if item.swapping.tools.has("Lathe") { return none }
+    if item.swapping.tools.has("Lathe") or design.clinic.packs.get(row) == 0 { return none }
     cents += assembly.spare_prices[row].units + 100 * item.swapping.minutes
     for cover in covers_of(assembly, row) { covers.add(cover) }
   }
@@ -137,16 +148,43 @@ fn cost_of_swapping(design: Design, bits: Int) -> Int? {
   cents
 }
 
-test "a repair costs the least of every set of spares" (unit: RowSeed, rest: List<RowSeed>) {
-  design = design_from(unit, rest)
-  costs = List.filled_by(1 << design.assembly.items.size, bits => cost_of_swapping(design, bits))
-  repair = Job(design, design.faults[0], :clinic).cheapest_repair()
-  expect repair?.cost() == costs.filter_map(cost => cost).min()
-  expect repair?.bill().total() == repair?.cost()
+test "a repair costs the least of every set of spares" (
+  unit: RowSeed,
+  rest: List<RowSeed>,
+  packs: PackSeeds,
+) {
+  for design in [design_from(unit, rest), with_packs(design_from(unit, rest), packs)] {
+    costs = List.filled_by(1 << design.assembly.items.size, bits => cost_of_swapping(design, bits))
+    repair = Job(design, design.faults[0], :clinic).cheapest_repair()
+    expect repair?.cost() == costs.filter_map(cost => cost).min()
+    expect repair?.bill().total() == repair?.cost()
+  }
 }
 
-test "there are obstacles just when there's no repair" (unit: RowSeed, rest: List<RowSeed>) {
-  design = design_from(unit, rest)
+test "there are obstacles just when there's no repair" (
+  unit: RowSeed,
+  rest: List<RowSeed>,
+  packs: PackSeeds,
+) {
+  for design in [design_from(unit, rest), with_packs(design_from(unit, rest), packs)] {
+    job = Job(design, design.faults[0], :clinic)
+    expect obstacles.to_any_repair(job).is_empty() == (job.cheapest_repair() is not none)
+  }
+}
+
+test "if packs are what stop a repair, a reason names one of 0" (
+  unit: RowSeed,
+  rest: List<RowSeed>,
+  packs: PackSeeds,
+) {
+  plain = design_from(unit, rest)
+  design = with_packs(plain, packs)
   job = Job(design, design.faults[0], :clinic)
-  expect obstacles.to_any_repair(job).is_empty() == (job.cheapest_repair() is not none)
+  named =
+    design.assembly.items.filter(item => obstacles.to_any_repair(job).has(:not_stocked(item.name)))
+  expect named.all(item => design.clinic.packs.get(item.id) == 0)
+  if job.cheapest_repair() is none
+      and Job(plain, plain.faults[0], :clinic).cheapest_repair() is not none {
+    expect not named.is_empty()
+  }
 }

@@ -2,13 +2,15 @@
 import ./design { Confidence, Design, Tier }
 import ./kit_spec {
   are_spares_of, is_kit_of, is_line_for, is_needed, is_spare_for, repeat_no_step, takes_spare,
+  need_only_stock,
 }
 import ./outcome_spec { failures_a_year }
 import ./outcome { Outcome }
+import ./units { Id }
 
 // `quantity` is for one site, and `used_a_year` for all the sites of its tier.
 pub data Spare {
-  key item_id: Int,
+  key item_id: Id,
   name: Text,
   cents_each: Int,
   used_a_year: F64 = 0.0,
@@ -29,7 +31,7 @@ pub fn Kit.quantity_of(self, item_id: Int) -> Int {
 }
 
 pub fn Kit.of(design: Design, outcomes: [Outcome], tier: Tier) -> Kit {
-  proved require repeat_no_step(outcomes, tier)
+  proved require repeat_no_step(outcomes, tier) and need_only_stock(design, outcomes, tier)
   claim is_kit_of(result, design, outcomes, tier)
 
   site = design.site(tier)
@@ -37,8 +39,12 @@ pub fn Kit.of(design: Design, outcomes: [Outcome], tier: Tier) -> Kit {
   for edit spare in spares {
     expected = spare.used_a_year * F64(site.restock_months) / 12.0 / F64(site.count)
 
-    // No repair's downtime allows for ordering a part, so even a rare one has to be on the shelf.
-    spare.quantity = max(1, enough_for(expected, design.fleet.confidence))
+    // A site that makes a repair keeps its spare, however rare the fault.
+    spare.quantity = if site.packs.get(spare.item_id) is some(pack) {
+      pack
+    } else {
+      max(1, enough_for(expected, design.fleet.confidence))
+    }
   }
 
   Kit { tier, site_count: site.count, spares }

@@ -1,7 +1,7 @@
 import ./analysis { Analysis }
 import ./assembly { Assembly }
 import ./design { Fleet, Site }
-import ./fixtures { small_design }
+import ./fixtures { circuit, control_box, fuse, small_design }
 import ./generated { FleetSeed, fleet_from }
 
 fn contents(design: Design) -> List<List<Text>> {
@@ -23,6 +23,21 @@ test "a rare fault still has a spare, and one that never happens doesn't" {
   expect contents(design)[1] == ["1 Circuit"]
   design.faults[2].rate = 0
   expect contents(design)[1].is_empty()
+}
+
+test "a set pack is the quantity, but stocks nothing that no repair there uses" {
+  var design = small_design()
+  (design.clinic.packs[fuse], design.clinic.packs[circuit]) = (2, 9)
+  expect contents(design) == [["6 Box", "2 Fuse"], ["3 Circuit"], []]
+}
+
+test "a site with none of a spare replaces its module, and still opens a module that it has none of" {
+  var design = small_design()
+  design.clinic.packs[fuse] = 0
+  expect contents(design) == [["12 Box"], ["3 Circuit"], []]
+  design.clinic.packs = Map()
+  design.clinic.packs[control_box] = 0
+  expect contents(design) == [["8 Fuse"], ["5 Fuse", "12 Board", "3 Circuit"], []]
 }
 
 test "quantities match the Poisson distribution, as summed term by term elsewhere" {

@@ -8,7 +8,10 @@ pub spec fn is_kit_of(kit: Kit, design: Design, outcomes: [Outcome], tier: Tier)
   kit.tier == tier
     and kit.site_count == site_of(design, tier).count
     and are_spares_of(kit.spares, design, outcomes, tier)
-    and every spare in kit.spares { spare.quantity >= 1 }
+    and every spare in kit.spares {
+      pack = site_of(design, tier).packs.get(spare.item_id)
+      spare.quantity >= 1 and (pack is none or pack == spare.quantity)
+    }
 }
 
 // Every item that's needed has one line, and nothing else has any.
@@ -79,5 +82,11 @@ pub spec fn site_of(design: Design, tier: Tier) -> Site {
 pub spec fn repeat_no_step(outcomes: [Outcome], tier: Tier) -> Bool {
   every outcome in outcomes {
     if repair_at(outcome, tier) is some(repair) { repair.steps.all_distinct(step => step.row) }
+  }
+}
+
+pub spec fn need_only_stock(design: Design, outcomes: [Outcome], tier: Tier) -> Bool {
+  every row, item in design.assembly.items {
+    if is_needed(outcomes, tier, row) { site_of(design, tier).packs.get(item.id) != 0 }
   }
 }

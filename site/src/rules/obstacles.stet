@@ -6,6 +6,7 @@ pub type Obstacle =
   | is_sealed(name: Text)
   | cannot_open(name: Text, missing: List<Text>)
   | cannot_replace(name: Text, missing: List<Text>)
+  | not_stocked(name: Text)
 
 // Returns all that stands in the way, beginning with what's nearest to each broken item. That's
 // nothing if the fault can be repaired.
@@ -33,8 +34,11 @@ fn along(job: Job, path: [Size]) -> List<Obstacle> {
   var found = List<Obstacle>()
   for row in path {
     item = job.assembly.items[row]
-    if job.site.can_do(item.swapping) { return [] }
-    found.push(:cannot_replace(job.assembly.label_of(item.id), missing_for(job, item.swapping)))
+    (has_tools, may_stock) = (job.site.can_do(item.swapping), job.site.may_stock(item.id))
+    if has_tools and may_stock { return [] }
+    label = job.assembly.label_of(item.id)
+    if not has_tools { found.push(:cannot_replace(label, missing_for(job, item.swapping))) }
+    if not may_stock { found.push(:not_stocked(label)) }
     if row != path.last() and to_opening(job, row) is some(obstacle) { return found + [obstacle] }
   }
 

@@ -4,7 +4,7 @@ import ./design { Design, Fault, Site, Tier }
 import ./repair_proof { agrees, is_tree_of, stands_for }
 import ./repair_spec {
   charge_for, total_of, does_no_harm, is_remedy, days_lost, minutes_for, lists_each_once, price,
-  price_of_row,
+  price_of_row, takes_only_stock,
 }
 import ./search { Action, Node }
 import ./units { Price, Usd }
@@ -68,6 +68,7 @@ pub fn Repair.replaced_rows(self) -> List<Size> {
 pub fn Job.cheapest_repair(self) -> Repair? {
   claim is_remedy(self, result)
   claim if result is some(repair) { does_no_harm(@assembly.items, repair.steps) }
+  claim if result is some(repair) { takes_only_stock(self, repair.steps) }
 
   nodes = @nodes()
   prove every other: List<Action> { agrees(self, nodes, other) } by {
@@ -86,11 +87,12 @@ fn Job.node(self, row: Size) -> Node {
 
   item = @assembly.items[row]
   can_open = item.kind == :module and @site.can_do(item.opening)
+  can_replace = @site.can_do(item.swapping) and @site.may_stock(item.id)
   Node {
     parent: @assembly.parents[row],
     is_broken: @fault.breaks.has(item.id),
     to_open: if can_open { @step(row, :open).bill.total() } else { none },
-    to_replace: if @site.can_do(item.swapping) { @step(row, :replace).bill.total() } else { none },
+    to_replace: if can_replace { @step(row, :replace).bill.total() } else { none },
   }
 }
 

@@ -59,7 +59,7 @@ pub spec fn may_do(job: Job, item: Item, action: Action) -> Bool {
   match action {
     :leave => true
     :open => item.kind == :module and has_tools(job, item.opening)
-    :replace => has_tools(job, item.swapping)
+    :replace => has_tools(job, item.swapping) and job.site.packs.get(item.id) != 0
   }
 }
 
@@ -93,6 +93,15 @@ pub spec fn does_no_harm(items: [Item], steps: [Step]) -> Bool {
         items[outer].kind != :sealed_module
           and every other in steps { other.row != outer or other.action != :replace }
       }
+    }
+  }
+}
+
+// Nobody is sent to fit a spare that the engineer has said the site won't have.
+pub spec fn takes_only_stock(job: Job, steps: [Step]) -> Bool {
+  every step in steps {
+    if step.action == :replace and job.assembly.items.get(step.row) is some(item) {
+      job.site.packs.get(item.id) != 0
     }
   }
 }
