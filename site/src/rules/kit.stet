@@ -26,9 +26,11 @@ pub fn Kit.dollars(self) -> F64 { @spares.sum(spare => spare.dollars()) }
 
 pub fn Kit.dollars_at_all_sites(self) -> F64 { @dollars() * F64(@site_count) }
 
-pub fn Kit.quantity_of(self, item_id: Int) -> Int {
-  @spares.first_where(spare => spare.item_id == item_id)?.quantity else 0
+pub fn Kit.spare(self, item_id: Int) -> Spare? {
+  @spares.first_where(spare => spare.item_id == item_id)
 }
+
+pub fn Kit.quantity_of(self, item_id: Int) -> Int { @spare(item_id)?.quantity else 0 }
 
 pub fn Kit.of(design: Design, outcomes: [Outcome], tier: Tier) -> Kit {
   proved require repeat_no_step(outcomes, tier) and need_only_stock(design, outcomes, tier)

@@ -35,6 +35,11 @@ pub fn move_into(tab: BrowserTab, item: Str, module: Str) {
   tab.type("Inside", module)
 }
 
+pub fn set_pack(tab: BrowserTab, item: Str, tier: Str, text: Str) {
+  tab.type("Pack of {item} at the {tier}", text)
+  tab.press("enter")
+}
+
 pub fn rename(tab: BrowserTab, item: Str, name: Str) {
   tab.click(item_row(item))
   tab.click("Edit item")

@@ -3,17 +3,21 @@ import fields
 import icons { Icon }
 import extra/data_table
 import ../exchange
+import ../rules/design { Tier }
 import ../rules/kit { Kit }
+import ../rules/units { Id, Pack }
 import ../wording
 import ../workspace
 import ./difference { SinceBaseline }
+import ./pack_fields { PackField, PackForm }
 import ./tier_heading { TierHeading }
 
 pub view Kits() {
   <div class="intro">
     <p>
-      "Each site stocks spares for the faults that it repairs most cheaply. Each quantity is at least "
-      "{workspace.design.fleet.confidence}% likely to last until the next delivery, and is never less than one."
+      "Each site stocks spares for the faults that it repairs most cheaply. An automatic pack is at least "
+      "{workspace.design.fleet.confidence}% likely to last until the next delivery, and is never less than one. "
+      "Set a pack to overrule that. With 0, the site never replaces that item."
     </p>
     <button class="small primary" on.click={exchange.save_packing_list()}>
       <Icon name={icons.download}/>"Packing list"
@@ -24,29 +28,49 @@ pub view Kits() {
   }
 }
 
-data Line { id: Int, name: Text, faults: Text, used: F64, quantity: Int, was: Int, cents: Int }
+// `quantity` is what's stocked, and `pack` is what the engineer has set, if anything.
+data Line {
+  id: Id,
+  name: Text,
+  faults: Text,
+  used: F64 = 0.0,
+  quantity: Int = 0,
+  pack: Pack? = none,
+  was: Int,
+  cents: Int,
+}
+
 Line is fields.Fields
 
-// A spare that only the baseline needs stays on the list, with a quantity of 0.
+const unused = "No repair here uses it now"
+
+// A spare that has a set pack, or that only the baseline needs, stays on the list when it's not in
+// the kit. Its quantity is then 0.
 fn lines_of(kit: Kit, before: Kit) -> List<Line> {
-  var lines = kit.spares.map(spare => Line {
-    id: spare.item_id,
-    name: workspace.design.assembly.label_of(spare.item_id),
-    faults: spare.faults.join(", "),
-    used: spare.used_a_year,
-    quantity: spare.quantity,
-    was: before.quantity_of(spare.item_id),
-    cents: spare.cents_each,
-  })
+  (assembly, packs) = (workspace.design.assembly, workspace.design.site(kit.tier).packs)
+  var lines = List<Line>()
+  for row, item in assembly.items {
+    (spare, pack) = (kit.spare(item.id), packs.get(item.id))
+    if spare is none and pack is none { continue }
+    lines.push(Line {
+      id: item.id,
+      name: assembly.label_of(item.id),
+      faults: spare?.faults.join(", ")
+        else (if pack == 0 { "Never replaced here" } else { unused }),
+      used: spare?.used_a_year else 0.0,
+      quantity: spare?.quantity else 0,
+      pack,
+      was: before.quantity_of(item.id),
+      cents: assembly.spare_prices[row].units,
+    })
+  }
 
   for spare in before.spares {
-    if kit.quantity_of(spare.item_id) > 0 { continue }
+    if kit.quantity_of(spare.item_id) > 0 or packs.has(spare.item_id) { continue }
     lines.push(Line {
       id: spare.item_id,
       name: workspace.baseline.assembly.label_of(spare.item_id),
-      faults: "No repair here uses it now",
-      used: 0.0,
-      quantity: 0,
+      faults: unused,
       was: spare.quantity,
       cents: spare.cents_each,
     })
@@ -56,14 +80,16 @@ fn lines_of(kit: Kit, before: Kit) -> List<Line> {
 }
 
 const columns = [
-  data_table.column("name", "Spare", width: 250, cell_class: "wrap"),
+  data_table.column("name", "Spare", width: 220, cell_class: "wrap"),
   data_table.column("quantity", "Pack", width: 80),
+  data_table.column("pack", "Set to", width: 150),
   data_table.column("cents", "Price each", width: 130),
   data_table.column("used", "Fleet uses a year", width: 160),
   data_table.column("faults", "For", sortable: false, cell_class: "wrap"),
 ]
 
 view KitCard(kit: Kit, before: Kit) {
+  var is_setting = false
   live lines = lines_of(kit, before)
   live table = data_table.table(@lines, line => "{line.id}", columns, is_paged: false)
   live months = workspace.design.site(kit.tier).restock_months
@@ -87,15 +113,28 @@ view KitCard(kit: Kit, before: Kit) {
       class="in-pane"
       empty="Nothing is repaired here, so there’s nothing to stock."
     >
-      view cell(line, field) { <Cell line={line} field={field}/> }
+      view cell(line, field) { <Cell tier={kit.tier} line={line} field={field}/> }
     </data_table.Table>
+    <footer>
+      <button
+        class="small"
+        aria-label="Set another pack at the {kit.tier.name}"
+        on.click={@is_setting = true}
+      >
+        <Icon name={icons.plus}/>"Set another pack"
+      </button>
+    </footer>
   </section>
+  if @is_setting {
+    <PackForm tier={kit.tier} on.close={@is_setting = false}/>
+  }
 }
 
-view Cell(line: Line, field: Str) {
+view Cell(tier: Tier, line: Line, field: Str) {
   match field {
     "name" => <SpareName line={line}/>
     "quantity" => <b>"{line.quantity}"</b>
+    "pack" => <PackField tier={tier} id={line.id} pack={line.pack}/>
     "cents" => "{wording.cents(line.cents)}"
     "used" => "{wording.figure(line.used)}"
     else => <span class="muted">{line.faults}</span>
@@ -105,7 +144,8 @@ view Cell(line: Line, field: Str) {
 view SpareName(line: Line) {
   if line.quantity == 0 { <del>{line.name}</del> } else { <b>{line.name}</b> }
   " "
-  if line.was == 0 {
+  if line.pack is not none { <span class="badge warning">"set"</span> " " }
+  if line.was == 0 and line.quantity > 0 {
     <span class="badge primary">"new"</span>
   } else if line.was != line.quantity {
     <span class="badge">"was {line.was}"</span>

@@ -1,8 +1,8 @@
-import test_tabs { BrowserTab, css }
+import test_tabs { BrowserTab, css, in_row }
 import ../rules/assembly { Item }
 import ../rules/edits
 import ../rules/fixtures { compressor, small_design }
-import ./helpers { item_row, open_small, open_with }
+import ./helpers { item_row, open_small, open_with, set_pack }
 
 with test_tabs
 
@@ -62,4 +62,73 @@ test "a deleted spare is listed by its name in the baseline, until that goes too
   expect packed(tab, "workshop") == ["Circuit was 3 0 $300.00 0 No repair here uses it now"]
   for control in ["File", "Start an empty design", "Start over"] { tab.click(control) }
   expect tab.texts(css(".worth")) == List.filled(3, "$0 a kit") and tab.count(css(".kit del")) == 0
+}
+
+test "a pack is set, marked, undone, kept and cleared" {
+  tab = open_small()
+  tab.click("Spares")
+  set_pack(tab, "Fuse", "clinic", "3")
+  expect packed(tab, "clinic")[1] == "Fuse set was 8 3 $2.00 40.0 Fuse blows"
+  expect tab.texts(css(".worth"))[0] == "−$10 $618 a kit"
+  tab.click("Undo")
+  expect tab.value("Pack of Fuse at the clinic") == "" and tab.is_disabled("Undo")
+  tab.click("Redo")
+  tab.reload()
+  tab.click("Spares")
+  expect tab.value("Pack of Fuse at the clinic") == "3"
+  set_pack(tab, "Fuse", "clinic", "")
+  expect packed(tab, "clinic")[1] == "Fuse 8 $2.00 40.0 Fuse blows"
+}
+
+test "a pack that makes no sense neither sets one nor clears one" {
+  tab = open_small()
+  tab.click("Spares")
+  set_pack(tab, "Fuse", "clinic", "1000000")
+  saved = tab.stored(:local, "study")
+  for item in ["Fuse", "Box"] {
+    for text in ["-1", "−1", "1.5", "1000001", "1,000,001", "lots"] {
+      set_pack(tab, item, "clinic", text)
+      tab.press("tab")
+      expect tab.stored(:local, "study") == saved
+    }
+  }
+
+  expect tab.value("Pack of Fuse at the clinic") == "1000000"
+  expect tab.value("Pack of Box at the clinic") == ""
+}
+
+test "a pack can be set for an item that's not in the kit, and is listed but not packed" {
+  tab = open_small()
+  tab.click("Spares")
+  for (item, text) in [("Board", "4"), ("Fridge", "0")] {
+    tab.click("Set another pack at the factory")
+    tab.type("Item", item)
+    tab.type("How many", text)
+    tab.click("Save")
+  }
+
+  expect packed(tab, "factory") == [
+    "Fridge set 0 $902.00 0 Never replaced here",
+    "Board set 0 $80.00 0 No repair here uses it now",
+  ]
+  expect tab.value("Pack of Board at the factory") == "4"
+  tab.click("Packing list")
+  expect not tab.downloads()[0].text().contains("Factory")
+  tab.click("Clear the pack of Fridge at the factory")
+  expect packed(tab, "factory").size == 1
+}
+
+test "the job sheet says when a pack of 0 is why a module goes whole, or nothing can" {
+  tab = open_small()
+  tab.click("Spares")
+  set_pack(tab, "Fuse", "clinic", "0")
+  expect packed(tab, "clinic")[1] == "Fuse set was 8 0 $2.00 0 Never replaced here"
+  tab.click("Repairs")
+  expect tab.texts(css(".why")) == ["Fuse is not stocked here."]
+  tab.click("Spares")
+  set_pack(tab, "Box", "clinic", "0")
+  tab.click("Repairs")
+  tab.click(in_row("Fuse blows", css(".remedy[data-tier=clinic]")))
+  expect tab.texts(css(".obstacles li"))
+    == ["Fuse is not stocked here.", "Box is not stocked here.", "Replacing Fridge needs Trolley."]
 }

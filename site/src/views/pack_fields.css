@@ -1,0 +1,1 @@
+.pack { width: 8rem; }

@@ -1,0 +1,67 @@
+// Setting and clearing a pack: beside a spare that's listed, or for any item.
+import icons { Icon }
+import widgets/dialog
+import ../rules/design { Tier }
+import ../rules/edits
+import ../rules/units { Id, Pack }
+import ../workspace
+
+fn set_pack(tier: Tier, id: Id, pack: Pack?) -> ignorable Bool {
+  workspace.change(design => edits.set_pack(edit design, tier, id, pack))
+}
+
+// The field is empty while the pack is automatic, and isn't drawn for an item that's been deleted.
+pub view PackField(tier: Tier, id: Id, pack: Pack?) {
+  if workspace.design.assembly.row_of(id) is none { return }
+  name = workspace.design.assembly.label_of(id)
+
+  <span class="input pack">
+    <input
+      aria-label="Pack of {name} at the {tier.name}"
+      inputmode="numeric"
+      placeholder="Automatic"
+      value={pack}
+      on.change={set_pack(tier, id, value)}
+    />
+    if pack is not none {
+      <button
+        class="small icon ghost"
+        aria-label="Clear the pack of {name} at the {tier.name}"
+        data-tip="Clear"
+        on.click={set_pack(tier, id, none)}
+      >
+        <Icon name={icons.x}/>
+      </button>
+    }
+  </span>
+}
+
+pub view PackForm(tier: Tier, on.close) {
+  var chosen: Id? = none
+  var pack: Pack? = none
+
+  fn save() {
+    if @chosen is some(id) and @pack is not none and set_pack(tier, id, @pack) { on.close() }
+  }
+
+  <dialog.Dialog aria-label="Set a pack" on.close={on.close()}>
+    <form on.submit={save()}>
+      <h2>"Set a pack at the {tier.name}"</h2>
+      <label>
+        "Item"
+        <select required value={edit @chosen}>
+          <option value="">"Choose one"</option>
+          for item in workspace.design.assembly.items {
+            <option value={item.id}>{workspace.design.assembly.label_of(item.id)}</option>
+          }
+        </select>
+      </label>
+      <label>"How many" <input required inputmode="numeric" value={edit @pack}/></label>
+      <small>"Nothing is stocked until a repair that’s sent here uses it."</small>
+      <footer>
+        <button type="button" on.click={on.close()}>"Cancel"</button>
+        <button class="primary">"Save"</button>
+      </footer>
+    </form>
+  </dialog.Dialog>
+}
