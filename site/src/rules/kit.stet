@@ -9,16 +9,20 @@ import ./outcome { Outcome }
 import ./units { Id }
 
 // `quantity` is for one site, and `used_a_year` for all the sites of its tier.
+// `empty_share` is the share of those calls that find the shelf empty.
 pub data Spare {
   key item_id: Id,
   name: Text,
   cents_each: Int,
   used_a_year: F64 = 0.0,
   quantity: Int = 0,
+  empty_share: F64 = 0.0,
   faults: List<Text> = [],
 }
 
 pub fn Spare.dollars(self) -> F64 { F64(@cents_each) * F64(@quantity) / 100.0 }
+
+pub fn Spare.empty_a_year(self) -> F64 { @used_a_year * @empty_share }
 
 pub data Kit { key tier: Tier, site_count: Int, spares: List<Spare> }
 
@@ -47,6 +51,8 @@ pub fn Kit.of(design: Design, outcomes: [Outcome], tier: Tier) -> Kit {
     } else {
       max(1, enough_for(expected, design.fleet.confidence))
     }
+
+    spare.empty_share = share_beyond(spare.quantity, expected)
   }
 
   Kit { tier, site_count: site.count, spares }
@@ -102,11 +108,11 @@ fn spares_used(design: Design, outcomes: [Outcome], tier: Tier) -> List<Spare> {
   spares.filter(spare => not spare.faults.is_empty())
 }
 
-// Returns the fewest spares that are enough, `confidence` times in 100, for failures that come at
-// random and average `expected`. That's a quantile of the Poisson distribution.
-fn enough_for(expected: F64, confidence: Confidence) -> Int {
-  // The chance of no failures is too small for a float once about 700 are expected. So this weighs
-  // only the counts near the average, each against the first of them.
+// How likely each number of failures is, from `fewest` on, if they come at random and average
+// `expected`. That's the Poisson distribution. The chance of no failures is too small for a float
+// once about 700 are expected. So this weighs only the counts near the average, each against the
+// first of them.
+fn likely_counts(expected: F64) -> (Int, List<F64>) {
   reach = 8.0 * expected.sqrt() + 20.0
   fewest = max(0.0, expected - reach).to_int() else panic("a fleet's size is limited")
   var weights: List<F64> = [1.0]
@@ -114,6 +120,13 @@ fn enough_for(expected: F64, confidence: Confidence) -> Int {
     weights.push(weights[weights.size - 1] * expected / F64(fewest + weights.size))
   }
 
+  (fewest, weights)
+}
+
+// Returns the fewest spares that are enough, `confidence` times in 100, for failures that come at
+// random and average `expected`.
+fn enough_for(expected: F64, confidence: Confidence) -> Int {
+  (fewest, weights) = likely_counts(expected)
   var uncovered = weights.sum() * F64(confidence) / 100.0
   for extra, weight in weights {
     uncovered -= weight
@@ -121,4 +134,17 @@ fn enough_for(expected: F64, confidence: Confidence) -> Int {
   }
 
   panic("the confidence is under 100%")
+}
+
+// Returns the expected calls beyond the pack, over all that are expected. Both are summed from the
+// same weights, so that rounding can't take the share outside 0 to 1, or raise it with the pack.
+fn share_beyond(pack: Int, expected: F64) -> F64 {
+  (fewest, weights) = likely_counts(expected)
+  var beyond = 0.0, all = 0.0
+  for extra, weight in weights {
+    beyond += F64(max(0, fewest + extra - pack)) * weight
+    all += F64(fewest + extra) * weight
+  }
+
+  beyond / all
 }

@@ -2,7 +2,7 @@ import ./analysis { Analysis }
 import ./assembly { Assembly }
 import ./design { Fleet, Site }
 import ./fixtures { circuit, control_box, fuse, small_design }
-import ./generated { FleetSeed, fleet_from }
+import ./generated { FleetSeed, PackSeeds, fleet_from, with_packs }
 
 fn contents(design: Design) -> List<List<Text>> {
   Analysis.of(design).kits.map(kit => kit.spares.map(spare => "{spare.quantity} {spare.name}"))
@@ -72,6 +72,42 @@ test "each kit has the fewest spares that last at the chosen confidence" (seed: 
 test "more failures never need fewer spares" (hundredths: u16, more: u8, confidence: Confidence) {
   expected = F64(hundredths) / 100.0
   expect enough_for(expected, confidence) <= enough_for(expected + F64(more) / 100.0, confidence)
+}
+
+// A pack's nth spare is used if there are at least n calls, and every other call finds none.
+fn textbook_empty_share(pack: Int, average: F64) -> F64 {
+  served = List.filled_by(pack, earlier => 1.0 - chance_of_at_most(earlier, average)).sum()
+  (average - served) / average
+}
+
+test "each spare's shelf is empty as often as the textbook says" (
+  seed: FleetSeed,
+  packs: PackSeeds,
+) {
+  design = with_packs(fleet_from(seed), packs)
+  kits = Analysis.of(design).kits
+  for at, site in [design.clinic, design.workshop, design.factory] {
+    for spare in kits[at].spares {
+      average = spare.used_a_year / F64(site.count) * (F64(site.restock_months) / 12.0)
+      wanted = spare.used_a_year * textbook_empty_share(spare.quantity, average)
+      expect (spare.empty_a_year() - wanted).abs() < 1e-9
+    }
+  }
+}
+
+test "the share that finds the shelf empty is right for the rarest spare and the busiest" {
+  // With one on the shelf, half of a tiny average is left. With the average, it's 1 / √(2π × that).
+  expect (share_beyond(1, 1e-11) / 5e-12 - 1.0).abs() < 1e-9
+  expect share_beyond(1_000_000, 1e6).to_fixed(9) == "0.000398942"
+  expect share_beyond(1_000_000, 1e8).to_fixed(9) == "0.990000000"
+  expect share_beyond(1_000_000, 0.3) == 0.0
+}
+
+test "a larger pack is never empty more often" (hundredths: u16, pack: u16, more: u8) {
+  expected = (F64(hundredths) + 1.0) / 100.0
+  for size in [Int(pack), Int(pack % 800)] {
+    expect 0.0 <= share_beyond(size + more, expected) <= share_beyond(size, expected) <= 1.0
+  }
 }
 
 test "the largest figures that can be typed don't overflow" {

@@ -34,6 +34,7 @@ data Line {
   name: Text,
   faults: Text,
   used: F64 = 0.0,
+  empty: F64 = 0.0,
   quantity: Int = 0,
   pack: Pack? = none,
   was: Int,
@@ -58,6 +59,7 @@ fn lines_of(kit: Kit, before: Kit) -> List<Line> {
       faults: spare?.faults.join(", ")
         else (if pack == 0 { "Never replaced here" } else { unused }),
       used: spare?.used_a_year else 0.0,
+      empty: spare?.empty_a_year() else 0.0,
       quantity: spare?.quantity else 0,
       pack,
       was: before.quantity_of(item.id),
@@ -85,6 +87,7 @@ const columns = [
   data_table.column("pack", "Set to", width: 150),
   data_table.column("cents", "Price each", width: 130),
   data_table.column("used", "Fleet uses a year", width: 160),
+  data_table.column("empty", "Shelf empty a year", width: 160),
   data_table.column("faults", "For", sortable: false, cell_class: "wrap"),
 ]
 
@@ -137,6 +140,7 @@ view Cell(tier: Tier, line: Line, field: Str) {
     "pack" => <PackField tier={tier} id={line.id} pack={line.pack}/>
     "cents" => "{wording.cents(line.cents)}"
     "used" => "{wording.figure(line.used)}"
+    "empty" => "{wording.figure(line.empty)}"
     else => <span class="muted">{line.faults}</span>
   }
 }

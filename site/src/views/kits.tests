@@ -14,8 +14,8 @@ test "each kit lists its spares and what it's worth" {
   tab = open_small()
   tab.click("Spares")
   expect packed(tab, "clinic")
-    == ["Box 6 $102.00 30.0 Lightning, Display dims", "Fuse 8 $2.00 40.0 Fuse blows"]
-  expect packed(tab, "workshop") == ["Circuit 3 $300.00 4.0 Seized"]
+    == ["Box 6 $102.00 30.0 0.5 Lightning, Display dims", "Fuse 8 $2.00 40.0 0.3 Fuse blows"]
+  expect packed(tab, "workshop") == ["Circuit 3 $300.00 4.0 0.1 Seized"]
   expect tab.is_visible("Nothing is repaired here, so there’s nothing to stock.")
   expect tab.texts(css(".worth")) == ["$628 a kit", "$900 a kit", "$0 a kit"]
   expect tab.is_visible("2 kits, to last 6 months")
@@ -26,8 +26,8 @@ test "a regrouping shows what joins a kit and what leaves one" {
   tab.click("Spares")
   tab.click(item_row("Compressor"))
   tab.type("Inside", "Fridge")
-  expect packed(tab, "clinic")[2] == "Compressor new 2 $200.00 4.0 Seized"
-  expect packed(tab, "workshop") == ["Circuit was 3 0 $300.00 0 No repair here uses it now"]
+  expect packed(tab, "clinic")[2] == "Compressor new 2 $200.00 4.0 0.1 Seized"
+  expect packed(tab, "workshop") == ["Circuit was 3 0 $300.00 0 0 No repair here uses it now"]
   expect tab.texts(css(".worth")) == ["+$400 $1,028 a kit", "−$900 $0 a kit", "$0 a kit"]
 }
 
@@ -39,7 +39,7 @@ test "a kit that shrinks because its faults can't be repaired isn't shown as a s
   tab.click("Spares")
   expect tab.texts(css(".worth"))
     == ["Can’t compare $0 a kit", "Can’t compare $0 a kit", "$0 a kit"]
-  expect packed(tab, "workshop") == ["Circuit was 3 0 $300.00 0 No repair here uses it now"]
+  expect packed(tab, "workshop") == ["Circuit was 3 0 $300.00 0 0 No repair here uses it now"]
 }
 
 test "the packing list tells two spares of one name apart" {
@@ -59,7 +59,7 @@ test "a deleted spare is listed by its name in the baseline, until that goes too
   tab.click("Spares")
   tab.click(item_row("Circuit"))
   tab.click("Delete item")
-  expect packed(tab, "workshop") == ["Circuit was 3 0 $300.00 0 No repair here uses it now"]
+  expect packed(tab, "workshop") == ["Circuit was 3 0 $300.00 0 0 No repair here uses it now"]
   for control in ["File", "Start an empty design", "Start over"] { tab.click(control) }
   expect tab.texts(css(".worth")) == List.filled(3, "$0 a kit") and tab.count(css(".kit del")) == 0
 }
@@ -68,7 +68,7 @@ test "a pack is set, marked, undone, kept and cleared" {
   tab = open_small()
   tab.click("Spares")
   set_pack(tab, "Fuse", "clinic", "3")
-  expect packed(tab, "clinic")[1] == "Fuse set was 8 3 $2.00 40.0 Fuse blows"
+  expect packed(tab, "clinic")[1] == "Fuse set was 8 3 $2.00 40.0 13.5 Fuse blows"
   expect tab.texts(css(".worth"))[0] == "−$10 $618 a kit"
   tab.click("Undo")
   expect tab.value("Pack of Fuse at the clinic") == "" and tab.is_disabled("Undo")
@@ -77,7 +77,7 @@ test "a pack is set, marked, undone, kept and cleared" {
   tab.click("Spares")
   expect tab.value("Pack of Fuse at the clinic") == "3"
   set_pack(tab, "Fuse", "clinic", "")
-  expect packed(tab, "clinic")[1] == "Fuse 8 $2.00 40.0 Fuse blows"
+  expect packed(tab, "clinic")[1] == "Fuse 8 $2.00 40.0 0.3 Fuse blows"
 }
 
 test "a pack that makes no sense neither sets one nor clears one" {
@@ -108,8 +108,8 @@ test "a pack can be set for an item that's not in the kit, and is listed but not
   }
 
   expect packed(tab, "factory") == [
-    "Fridge set 0 $902.00 0 Never replaced here",
-    "Board set 0 $80.00 0 No repair here uses it now",
+    "Fridge set 0 $902.00 0 0 Never replaced here",
+    "Board set 0 $80.00 0 0 No repair here uses it now",
   ]
   expect tab.value("Pack of Board at the factory") == "4"
   tab.click("Packing list")
@@ -122,7 +122,7 @@ test "the job sheet says when a pack of 0 is why a module goes whole, or nothing
   tab = open_small()
   tab.click("Spares")
   set_pack(tab, "Fuse", "clinic", "0")
-  expect packed(tab, "clinic")[1] == "Fuse set was 8 0 $2.00 0 Never replaced here"
+  expect packed(tab, "clinic")[1] == "Fuse set was 8 0 $2.00 0 0 Never replaced here"
   tab.click("Repairs")
   expect tab.texts(css(".why")) == ["Fuse is not stocked here."]
   tab.click("Spares")
