@@ -1,33 +1,72 @@
 // All that's worked out from a design.
-import ./design { Design, Fault, Tier }
+import ./design { Design, Fault, Fleet, Tier }
 import ./kit { Kit }
 import ./kit_spec { is_kit_of }
 import ./outcome { Outcome, Year, outcomes_of }
 import ./outcome_spec { days_a_year, dollars_a_year, is_missed, is_outcome_of, misses_no_more }
+import ./waiting
+import ./waiting_spec { is_wait_of }
 
-pub data Analysis { outcomes: List<Outcome>, year: Year, kits: List<Kit> }
+// `waits` has the days a year that each outcome's repairs spend waiting for spares.
+pub data Analysis {
+  outcomes: List<Outcome>,
+  year: Year,
+  kits: List<Kit>,
+  waits: List<F64>,
+  fleet: Fleet,
+}
 
 pub fn Analysis.of(design: Design) -> Analysis {
   claim result.outcomes.size == design.faults.size
   claim every at, fault in design.faults { is_outcome_of(result.outcomes[at], design, fault) }
-  claim identical(
-    result.year.days_without_cooling,
-    days_a_year(result.outcomes, design.fleet.units),
-  )
-  claim identical(result.year.dollars, dollars_a_year(result.outcomes, design.fleet.units))
+  claim identical(result.year.repair_days, days_a_year(result.outcomes, design.fleet.units))
+  claim identical(result.year.repair_dollars, dollars_a_year(result.outcomes, design.fleet.units))
   claim result.kits.size == 3 and every tier: Tier {
     is_kit_of(result.kits[Int(tier)], design, result.outcomes, tier)
   }
 
+  claim result.fleet == design.fleet and result.waits.size == design.faults.size
+  claim every at, outcome in result.outcomes {
+    is_wait_of(result.waits[at], design, outcome, result.kits)
+  }
+
   outcomes = outcomes_of(design)
   kits = Tier.all.map(tier => Kit.of(design, outcomes, tier))
-  Analysis { year: Year.of(outcomes, design.fleet.units), kits, outcomes }
+  waits = outcomes.map(outcome => waiting.days_waiting(design, outcome, kits))
+  Analysis {
+    year: Year.of(outcomes, design.fleet.units),
+    kits,
+    outcomes,
+    waits,
+    fleet: design.fleet,
+  }
+}
+
+pub fn Analysis.days_without_cooling(self) -> F64 { @year.repair_days + @waiting_days() }
+
+pub fn Analysis.waiting_days(self) -> F64 { @waits.sum() }
+
+// The whole year's cost.
+pub fn Analysis.dollars(self) -> F64 {
+  @year.repair_dollars + @waiting_dollars() + @holding_dollars()
+}
+
+pub fn Analysis.waiting_dollars(self) -> F64 {
+  @waiting_days() * F64(@fleet.downtime_cost.units) / 100.0
+}
+
+pub fn Analysis.holding_dollars(self) -> F64 {
+  @stock_dollars() * F64(@fleet.holding_percent) / 100.0
 }
 
 pub fn Analysis.stock_dollars(self) -> F64 { @kits.sum(kit => kit.dollars_at_all_sites()) }
 
 pub fn Analysis.outcome_of(self, fault_id: Int) -> Outcome? {
   @outcomes.first_where(outcome => outcome.fault.id == fault_id)
+}
+
+pub fn Analysis.waiting_days_of(self, fault_id: Int) -> F64? {
+  @waits[try @outcomes.find_where(outcome => outcome.fault.id == fault_id)]
 }
 
 // The faults that happen, and that no site can repair.

@@ -19,6 +19,8 @@ pub data Site {
   // How many such sites share the fleet, and how long each waits for new spares.
   count: Count = 1,
   restock_months: Months = 12,
+  // How long a repair waits when one of its spares has run out.
+  rush_days: Days = 0,
   // How many of an item each such site keeps, by the item's id, where the engineer has decided.
   packs: Map<Id, Pack> = Map(),
 }
@@ -42,6 +44,7 @@ pub Fault is Json
 pub fn Fault.times_a_year(self, units: Int) -> F64 { F64(@rate.units * units) / 10_000.0 }
 
 pub type Confidence = Int where 50 <= it <= 99, "Enter a whole percentage, from 50 to 99."
+pub type HoldingRate = Int where 0 <= it <= 100, "Enter a whole percentage, from 0 to 100."
 
 pub data Fleet {
   units: Count,
@@ -49,6 +52,8 @@ pub data Fleet {
   downtime_cost: Price,
   // How sure a site wants to be, in percent, that a spare lasts until it's restocked.
   confidence: Confidence = 95,
+  // What a year of keeping spares on shelves costs, in percent of their price.
+  holding_percent: HoldingRate = 0,
 }
 
 pub Fleet is Json

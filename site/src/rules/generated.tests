@@ -1,6 +1,6 @@
 // Tries the rules on small designs that are made up at random.
 import ./assembly { Assembly, Item, Kind, Work }
-import ./design { Confidence, Design, Fault, Fleet, Site, Tier }
+import ./design { Confidence, Design, Fault, Fleet, HoldingRate, Site, Tier }
 import ./obstacles
 import ./repair { Job }
 import ./units
@@ -123,6 +123,18 @@ pub fn with_packs(take design: Design, packs: PackSeeds) -> Design {
     design.site(tier).packs[pick % design.assembly.items.size] = pack % 4
   }
 
+  design
+}
+
+pub data StockSeed { packs: PackSeeds, rush_days: (u8, u8, u8), holding_percent: HoldingRate }
+
+// This design has packs, rush orders and a holding cost too.
+pub fn stocked_from(seed: FleetSeed, stock: StockSeed) -> Design {
+  var design = with_packs(fleet_from(seed), stock.packs)
+  design.clinic.rush_days = units.Hundredths.units(Int(stock.rush_days.0) * 10)
+  design.workshop.rush_days = units.Hundredths.units(Int(stock.rush_days.1) * 10)
+  design.factory.rush_days = units.Hundredths.units(Int(stock.rush_days.2) * 10)
+  design.fleet.holding_percent = stock.holding_percent
   design
 }
 

@@ -71,8 +71,8 @@ pub fn Trial.of(idea: Idea, design: Design, before: Analysis) -> Trial? {
   Trial {
     idea,
     title: idea.title(design.assembly),
-    days: after.year.days_without_cooling - before.year.days_without_cooling,
-    dollars: after.year.dollars - before.year.dollars,
+    days: after.days_without_cooling() - before.days_without_cooling(),
+    dollars: after.dollars() - before.dollars(),
     stock_dollars: after.stock_dollars() - before.stock_dollars(),
     rescued: was_stranded.count(fault => not is_stranded.has(fault)),
     stranded: is_stranded.count(fault => not was_stranded.has(fault)),
@@ -94,8 +94,8 @@ pub fn shortlist(trials: [Trial], before: Analysis) -> List<Trial> {
 
 fn Trial.helps(self, before: Analysis) -> Bool {
   @rescued > 0
-    or -@days > before.year.days_without_cooling / 100.0
-    or -@dollars > before.year.dollars / 100.0
+    or -@days > before.days_without_cooling() / 100.0
+    or -@dollars > before.dollars() / 100.0
 }
 
 fn Trial.beats(self, other: Trial) -> Bool {

@@ -1,7 +1,7 @@
 import ./analysis { Analysis }
 import ./assembly { Assembly }
 import ./design { Fleet, Site }
-import ./fixtures { circuit, control_box, fuse, small_design }
+import ./fixtures { circuit, control_box, fridge, fuse, small_design }
 import ./generated { FleetSeed, PackSeeds, fleet_from, with_packs }
 
 fn contents(design: Design) -> List<List<Text>> {
@@ -118,7 +118,13 @@ test "the largest figures that can be typed don't overflow" {
 
   design.assembly = Assembly.of(items) else panic("only figures changed")
   design.faults[0].rate = 1000
-  design.fleet = Fleet { units: 1_000_000, downtime_cost: 1_000_000, confidence: 50 }
+  design.fleet = Fleet {
+    units: 1_000_000,
+    downtime_cost: 1_000_000,
+    confidence: 50,
+    holding_percent: 100,
+  }
+
   for tier in Tier.all {
     design.site(tier) = Site {
       tools: small_design().factory.tools,
@@ -126,9 +132,15 @@ test "the largest figures that can be typed don't overflow" {
       travel_days: 1000,
       hourly_rate: 1_000_000,
       restock_months: 120,
+      rush_days: 1000,
     }
   }
 
   // Labor is so dear that every fault takes a whole unit: 10.17 a year for each of a million.
   expect contents(design)[0] == ["101700000 Fridge"]
+
+  // With one in each kit, nearly all of the 10,070,000 repairs that stop the cooling wait 1,000
+  // days.
+  design.clinic.packs[fridge] = 1
+  expect (Analysis.of(design).waiting_days() / 1e6).to_fixed(1) == "10070.0"
 }

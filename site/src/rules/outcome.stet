@@ -57,32 +57,32 @@ pub fn Outcome.best_tier(self) -> Tier? {
 // The fault happens, and no site can repair it.
 pub fn Outcome.is_stranded(self) -> Bool { @fault.rate > 0 and @best() is none }
 
-// An average year for the whole fleet. Faults that no site can repair are `stranded`. They have no
-// cost or end, so they count only there and in `failures`.
+// An average year's repairs for the whole fleet, as they're billed. Faults that no site can repair
+// are `stranded`. They have no cost or end, so they count only there and in `failures`.
 pub data Year {
   failures: F64 = 0.0,
   stranded: F64 = 0.0,
   repairs_by_tier: List<F64> = [0.0, 0.0, 0.0],
-  dollars: F64 = 0.0,
-  days_without_cooling: F64 = 0.0,
+  repair_dollars: F64 = 0.0,
+  repair_days: F64 = 0.0,
 }
 
 pub fn Year.of(outcomes: [Outcome], units: Int) -> Year {
-  claim identical(result.days_without_cooling, days_a_year(outcomes, units))
-  claim identical(result.dollars, dollars_a_year(outcomes, units))
+  claim identical(result.repair_days, days_a_year(outcomes, units))
+  claim identical(result.repair_dollars, dollars_a_year(outcomes, units))
 
   var year = Year {}
   for at, outcome in outcomes {
     // Both totals are right for the faults so far.
-    invariant identical(year.days_without_cooling, days_a_year(outcomes[..at], units))
-    invariant identical(year.dollars, dollars_a_year(outcomes[..at], units))
+    invariant identical(year.repair_days, days_a_year(outcomes[..at], units))
+    invariant identical(year.repair_dollars, dollars_a_year(outcomes[..at], units))
 
     times = outcome.fault.times_a_year(units)
     year.failures += times
     if outcome.best() is some((tier, repair)) {
       year.repairs_by_tier[Int(tier)] += times
-      year.dollars += times * F64(repair.cost()) / 100.0
-      year.days_without_cooling += times * repair.days_without_cooling
+      year.repair_dollars += times * F64(repair.cost()) / 100.0
+      year.repair_days += times * repair.days_without_cooling
     } else {
       year.stranded += times
     }

@@ -24,10 +24,10 @@ test "a year weighs each repair by how often it's needed" {
   expect year.failures == 74.0 and year.repairs_by_tier == [70.0, 4.0, 0.0]
 
   // That's 40 × $81, 10 × $179, 4 × $965 and 20 × $104.50.
-  expect year.dollars == 10_980.0
+  expect year.repair_dollars == 10_980.0
 
   // The waits come to 41 days, and the work to 2,170 minutes.
-  expect year.days_without_cooling.to_fixed(3) == "42.507"
+  expect year.repair_days.to_fixed(3) == "42.507"
 }
 
 test "a fault that no site can repair is counted apart" {
@@ -35,5 +35,5 @@ test "a fault that no site can repair is counted apart" {
   (design.workshop.tools, design.factory.tools) = (Set(), Set())
   year = Year.of(outcomes_of(design), 200)
   expect best_tiers(design)[2] is none
-  expect year.stranded == 4.0 and year.failures == 74.0 and year.dollars == 7120.0
+  expect year.stranded == 4.0 and year.failures == 74.0 and year.repair_dollars == 7120.0
 }

@@ -45,6 +45,11 @@ test "a file is refused if its design or its baseline is unclear, or doesn't hol
     (`"faults":`, `"notes":"","faults":`),
     (`"sealed_module"`, `"sealed"`),
     (`"minutes":120`, `"minutes":-120`),
+    (`"rush_days":0.00`, `"rush_days":-1`),
+    (`"rush_days":0.00`, `"rush_days":1000.01`),
+    (`"holding_percent":0`, `"holding_percent":-1`),
+    (`"holding_percent":0`, `"holding_percent":0.5`),
+    (`"holding_percent":0`, `"holding_percent":101`),
     (`"level":2`, `"level":3`),
     (`"id":5,`, `"id":2,`),
     (`"id":12,`, `"id":11,`),
@@ -70,6 +75,10 @@ test "a file that's written out by hand opens, with its modules' prices worked o
   expect design.assembly.spare_prices == [502.50, 2.50]
   expect design.assembly.tools() == ["Pliers"]
   expect Tier.all.map(tier => design.site(tier).count) == [10, 2, 1]
+  expect Tier.all.all(
+    tier => design.site(tier).packs.is_empty() and design.site(tier).rush_days == 0
+  )
+  expect design.fleet.holding_percent == 0
 }
 
 test "a file is refused if a pack is out of range, repeated or for no item" {

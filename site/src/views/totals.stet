@@ -19,16 +19,16 @@ pub view Totals() {
       <Total
         label="Days without cooling"
         unit={:days}
-        now={now.year.days_without_cooling}
-        before={before.year.days_without_cooling}
+        now={now.days_without_cooling()}
+        before={before.days_without_cooling()}
       >
         "a year, over {workspace.design.fleet.units.with_noun("refrigerator", "refrigerators")}"
       </Total>
       <Total
         label="Cost of faults"
         unit={:dollars}
-        now={now.year.dollars}
-        before={before.year.dollars}
+        now={now.dollars()}
+        before={before.dollars()}
       >
         "a year, with travel and downtime"
       </Total>
