@@ -15,7 +15,7 @@ IdeaRow is fields.Fields
 const columns = [
   data_table.column("title", "Change", sortable: false, cell_class: "wrap"),
   data_table.column("days", "Days without cooling", width: 150, numeric: true, has_data: false),
-  data_table.column("cost", "Cost of faults", width: 150, numeric: true, has_data: false),
+  data_table.column("cost", "Yearly cost", width: 150, numeric: true, has_data: false),
   data_table.column("stock", "Spares on shelves", width: 150, numeric: true, has_data: false),
   data_table.actions_column("Try it", width: 96),
 ]

@@ -23,10 +23,11 @@ fn loss_in(design: Design, analysis: Analysis, fault_id: Int) -> Loss {
   spares = repair.replaced_rows().map(
     row => workspace.design.assembly.label_from(design.assembly, design.assembly.items[row].id)
   )
+  waiting = analysis.waiting_days_of(fault_id) else panic("the fault is listed")
   Loss {
     remedy: "{spares.join(" + ")} at the {tier.name}",
     tier,
-    days: repair.days_without_cooling * outcome.fault.times_a_year(design.fleet.units),
+    days: repair.days_without_cooling * outcome.fault.times_a_year(design.fleet.units) + waiting,
   }
 }
 

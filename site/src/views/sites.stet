@@ -54,6 +54,13 @@ view SiteCard(tier: Tier, site: Site, tools: [Text]) {
           on.change={change(it => it.restock_months = value)}
         />
       </Field>
+      <Field label="A rush order takes" unit="days">
+        <input
+          inputmode="decimal"
+          value={site.rush_days}
+          on.change={change(it => it.rush_days = value)}
+        />
+      </Field>
       <Field label="How many" unit="sites">
         <input inputmode="numeric" value={site.count} on.change={change(it => it.count = value)}/>
       </Field>
@@ -99,11 +106,18 @@ view FleetCard(fleet: Fleet) {
           on.change={change(it => it.downtime_cost = value)}
         />
       </Field>
-      <Field label="Stock confidence" unit="%" hint="The chance that a spare doesn’t run out.">
+      <Field label="Stock confidence" unit="%" hint="The chance that an automatic pack lasts.">
         <input
           inputmode="numeric"
           value={fleet.confidence}
           on.change={change(it => it.confidence = value)}
+        />
+      </Field>
+      <Field label="Holding cost" unit="%" hint="A year’s cost of the spares on shelves.">
+        <input
+          inputmode="numeric"
+          value={fleet.holding_percent}
+          on.change={change(it => it.holding_percent = value)}
         />
       </Field>
     </div>

@@ -44,6 +44,28 @@ test "each of the fleet's figures reaches the totals" {
   expect tab.texts(css(".amount b")) == ["85.0", "$9,718", "$7,480"]
 }
 
+test "a site's rush orders and the holding cost reach the totals, within their limits" {
+  tab = open_small()
+  tab.click("Sites")
+  for text in ["-1", "1000.01"] {
+    enter(tab, in_row("District workshop", "A rush order takes"), text)
+  }
+
+  for text in ["-1", "2.5", "101"] { enter(tab, "Holding cost", text) }
+  expect tab.is_disabled("Undo")
+
+  // A workshop expects one call for its three circuits, so 2.33% of four repairs wait 100 days.
+  enter(tab, in_row("District workshop", "A rush order takes"), "100")
+  enter(tab, "Holding cost", "10")
+  expect tab.texts(css(".amount")) == ["51.8 +9.3", "$13,132 +$2,152", "$8,080 No change"]
+  expect tab.texts(css(".parts"))
+    == ["9.3 of them waiting for spares", "$10,980 repairs + $1,344 waiting + $808 holding"]
+  tab.click("Compare")
+  expect tab.texts(css(".losses li"))[0] == "Seized Circuit at the workshop 25.7 +9.3 was 16.4"
+  for _ in 0..2 { tab.click("Undo") }
+  expect tab.texts(css(".amount")) == ["42.5", "$10,980", "$8,080"]
+}
+
 test "a figure that makes no sense is not taken" {
   tab = open_small()
   tab.click("Sites")

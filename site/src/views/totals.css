@@ -19,6 +19,7 @@ dt { color: inherit; font-size: 0.8rem; font-weight: 600; }
 .amount b { font-size: 1.6rem; font-weight: 700; letter-spacing: -0.02em; line-height: 2rem; }
 .tile:first-child .amount b { color: var(--primary-text); }
 .note { color: var(--muted-foreground); font-size: 0.75rem; }
+.parts { display: flex; flex-wrap: wrap; gap: 0 0.3em; }
 
 .bar {
   display: flex;

@@ -22,15 +22,19 @@ pub view Totals() {
         now={now.days_without_cooling()}
         before={before.days_without_cooling()}
       >
-        "a year, over {workspace.design.fleet.units.with_noun("refrigerator", "refrigerators")}"
+        <dd class="note">
+          "a year, over {workspace.design.fleet.units.with_noun("refrigerator", "refrigerators")}"
+        </dd>
+        <dd class="note parts">
+          "{wording.figure(now.waiting_days())} of them waiting for spares"
+        </dd>
       </Total>
-      <Total
-        label="Cost of faults"
-        unit={:dollars}
-        now={now.dollars()}
-        before={before.dollars()}
-      >
-        "a year, with travel and downtime"
+      <Total label="Yearly cost" unit={:dollars} now={now.dollars()} before={before.dollars()}>
+        <dd class="note parts">
+          <span>"{wording.dollars(now.year.repair_dollars)} repairs "</span>
+          <span>"+ {wording.dollars(now.waiting_dollars())} waiting "</span>
+          <span>"+ {wording.dollars(now.holding_dollars())} holding"</span>
+        </dd>
       </Total>
       <Total
         label="Spares on shelves"
@@ -38,7 +42,7 @@ pub view Totals() {
         now={now.stock_dollars()}
         before={before.stock_dollars()}
       >
-        "in all the sites’ kits"
+        <dd class="note">"in all the sites’ kits"</dd>
       </Total>
       <Shares year={now.year}/>
     </dl>
@@ -62,7 +66,7 @@ view Total(label: Str, unit: Unit, now: F64, before: F64, children: view()) {
       <b>"{unit.text(now)} "</b>
       if workspace.is_changed { <SinceBaseline now={now} before={before} unit={unit}/> }
     </dd>
-    <dd class="note">children()</dd>
+    children()
   </div>
 }
 
