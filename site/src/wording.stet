@@ -4,6 +4,7 @@ import ./rules/design { Fault }
 import ./rules/obstacles { Obstacle }
 import ./rules/reach { Shift }
 import ./rules/repair { Repair }
+import ./rules/units { Days }
 
 pub fn cents(amount: Int) -> Text {
   "${(amount / 100).with_commas()}.{(amount % 100).zero_pad(2)}"
@@ -25,6 +26,15 @@ pub fn figure(number: F64) -> Text {
 
 pub fn duration(days: F64) -> Text {
   if days < 1.0 { "{figure(days * 24.0)} hours" } else { "{figure(days)} days" }
+}
+
+// Gives the days just as they were entered.
+pub fn days(entered: Days) -> Text {
+  if entered.units % 100 == 0 {
+    (entered.units / 100).with_noun("day", "days")
+  } else {
+    "{entered} days"
+  }
 }
 
 pub fn toll(fault: Fault, repair: Repair) -> Text {
@@ -87,4 +97,5 @@ pub fn Scale.of(repair: Repair, assembly: Assembly) -> Scale {
 expect cents(123_405) == "$1,234.05" and rounded_cents(123_450) == "$1,235"
 expect figure(99.96) == "100" and figure(0.04) == "<0.1" and figure(0.0) == "0"
 expect duration(0.25) == "6.0 hours" and duration(6.04) == "6.0 days"
+expect days(1) == "1 day" and days(10) == "10 days" and days(0.25) == "0.25 days"
 expect listed(["a"]) == "a" and listed(["a", "b", "c"]) == "a, b and c"

@@ -1,16 +1,18 @@
 // Says how a design differs from its baseline, with a sentence for each change.
 import ../wording
 import ./assembly { Assembly, Item }
-import ./design { Design, Fault, Site, Tier }
+import ./design { Design, Fault, Fleet, Site, Tier }
+import ./units { Pack }
 import ./reach { Shift, as_in, with_holders }
 
 pub fn between(before: Design, after: Design) -> List<Text> {
   var found = of_items(before, after) + of_faults(before.faults, after.faults)
   for tier in Tier.all {
     found += of_site(before.site(tier), after.site(tier), tier.name)
+    found += of_packs(before, after, tier)
   }
 
-  if before.fleet != after.fleet { found.push("Changed the fleet’s figures") }
+  found += of_fleet(before.fleet, after.fleet)
   if found.is_empty() and before != after { found.push("Changed the order of the rows") }
   found
 }
@@ -110,7 +112,45 @@ fn of_site(before: Site, after: Site, name: Str) -> List<Text> {
     if not after.tools.has(tool) { found.push("Took {tool} from the {name}’s tools") }
   }
 
-  unedited = Site { ..before, tools: after.tools }
+  if before.rush_days != after.rush_days {
+    (was, now) = (wording.days(before.rush_days), wording.days(after.rush_days))
+    found.push("The {name}’s rush orders went from {was} to {now}")
+  }
+
+  unedited = Site { ..before, tools: after.tools, rush_days: after.rush_days, packs: after.packs }
   if after != unedited { found.push("Changed the {name}’s figures") }
+  found
+}
+
+fn of_packs(before: Design, after: Design, tier: Tier) -> List<Text> {
+  (earlier, later) = (before.site(tier).packs, after.site(tier).packs)
+  var found = List<Text>()
+  for item in after.assembly.items {
+    (was, now) = (earlier.get(item.id), later.get(item.id))
+    if was == now { continue }
+    label = after.assembly.label_of(item.id)
+    found.push("The {tier.name}’s pack of {label} went from {pack_text(was)} to {pack_text(now)}")
+  }
+
+  for id, pack in earlier {
+    if after.assembly.row_of(id) is not none { continue }
+    found.push(
+      "Removed the {tier.name}’s pack of {before.assembly.label_of(id)}, which was {pack_text(pack)}"
+    )
+  }
+
+  found
+}
+
+fn pack_text(pack: Pack?) -> Text { pack?.with_commas() else "automatic" }
+
+fn of_fleet(before: Fleet, after: Fleet) -> List<Text> {
+  var found = List<Text>()
+  if before.holding_percent != after.holding_percent {
+    found.push("The holding cost went from {before.holding_percent}% to {after.holding_percent}%")
+  }
+
+  unedited = Fleet { ..before, holding_percent: after.holding_percent }
+  if after != unedited { found.push("Changed the fleet’s figures") }
   found
 }

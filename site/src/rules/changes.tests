@@ -1,6 +1,6 @@
 import ./edits
-import ./fixtures { board, circuit, compressor, control_box, fridge, small_design }
-import ./generated { FleetSeed, covers_of, fleet_from }
+import ./fixtures { board, circuit, compressor, control_box, fridge, fuse, small_design }
+import ./generated { FleetSeed, StockSeed, covers_of, fleet_from, stocked_from }
 
 test "each kind of change is named, but not a module's contents when it moves" {
   var design = small_design()
@@ -43,6 +43,33 @@ test "a fixed price that follows a move isn't called an edit" {
 
   edits.update_item(edit edited, Item { ..module, price: 180 })
   expect between(baseline, edited) == ["Edited Circuit"]
+}
+
+test "packs, rush orders and the holding cost are listed with their old and new values" {
+  var baseline = small_design()
+  (baseline.clinic.packs[fuse], baseline.workshop.packs[board]) = (2, 0)
+  (baseline.clinic.packs[board], baseline.factory.packs[fridge]) = (4, 7)
+  var design = copy baseline
+  edits.set_pack(edit design, :clinic, fuse, 1000)
+  edits.set_pack(edit design, :clinic, circuit, 0)
+  edits.set_pack(edit design, :workshop, board, none)
+  (design.factory.rush_days, design.fleet.holding_percent) = (2.25, 15)
+  expect between(baseline, design) == [
+    "The clinic’s pack of Fuse went from 2 to 1,000",
+    "The clinic’s pack of Circuit went from automatic to 0",
+    "The workshop’s pack of Board went from 0 to automatic",
+    "The factory’s rush orders went from 0 days to 2.25 days",
+    "The holding cost went from 0% to 15%",
+  ]
+}
+
+test "a pack that went with its item isn't said to be automatic" {
+  var baseline = small_design()
+  baseline.clinic.packs[control_box] = 4
+  var design = copy baseline
+  edits.ungroup(edit design, control_box)
+  expect between(baseline, design)[2..]
+    == ["Removed Box", "Removed the clinic’s pack of Box, which was 4"]
 }
 
 test "a new order alone is still a change" {
@@ -123,9 +150,20 @@ test "a fault that's added or deleted is named only if the move matters to it" {
 }
 
 // A file's baseline can be any design at all, and not just one that the page's edits lead from.
-test "any two designs can be compared" (first: FleetSeed, second: FleetSeed) {
-  (baseline, design) = (fleet_from(first), fleet_from(second))
-  expect between(baseline, design).is_empty() == (baseline == design)
+test "any two designs can be compared" (
+  first: FleetSeed,
+  second: FleetSeed,
+  stocks: (StockSeed, StockSeed),
+) {
+  for baseline in [fleet_from(first), stocked_from(first, stocks.0)] {
+    for design in [
+      fleet_from(second),
+      stocked_from(second, stocks.1),
+      stocked_from(first, stocks.1),
+    ] {
+      expect between(baseline, design).is_empty() == (baseline == design)
+    }
+  }
 }
 
 test "a part that a file has made into a module isn't said to be unsealed" {
