@@ -4,7 +4,7 @@ import ./ideas { Trial, ideas_for, shortlist }
 
 fn ideas_offered(design: Design) -> List<(Text, Int, F64)> {
   analysis = Analysis.of(design)
-  trials = ideas_for(design).filter_map(idea => Trial.of(idea, design, analysis))
+  trials = ideas_for(design, analysis).filter_map(idea => Trial.of(idea, design, analysis))
   shortlist(trials, analysis).map(trial => (trial.title, trial.rescued, trial.dollars))
 }
 

@@ -4,13 +4,15 @@ import ./assembly { Assembly, Item }
 import ./design { Design, Tier }
 import ./edits
 import ./reach { Shift }
+import ./units { Id, Pack }
 
 pub type Idea =
   | move_out(item: Item, from: Item, to: Item)
   | unseal(item: Item)
   | equip(tier: Tier, tool: Text)
+  | set_pack(tier: Tier, id: Id, pack: Pack?)
 
-pub fn ideas_for(design: Design) -> List<Idea> {
+pub fn ideas_for(design: Design, analysis: Analysis) -> List<Idea> {
   assembly = design.assembly
   var ideas = List<Idea>()
   for item in assembly.items {
@@ -25,7 +27,32 @@ pub fn ideas_for(design: Design) -> List<Idea> {
     }
   }
 
+  for kit in analysis.kits {
+    for spare in kit.spares {
+      for pack in packs_near(spare.quantity) {
+        ideas.push(:set_pack(kit.tier, spare.item_id, pack))
+      }
+    }
+
+    for id, _ in design.site(kit.tier).packs { ideas.push(:set_pack(kit.tier, id, none)) }
+  }
+
   ideas
+}
+
+// One more, one fewer and none. An automatic pack can be larger than any that can be set.
+fn packs_near(quantity: Int) -> List<Pack> {
+  require quantity >= 1
+  claim every pack: Pack {
+    result.has(pack) == (pack == quantity + 1 or pack == quantity - 1 or pack == 0)
+  }
+
+  claim result.all_distinct(pack => pack)
+
+  var packs = List<Pack>()
+  if Pack.of(quantity + 1) is some(more) { packs.push(more) }
+  if quantity > 1 and Pack.of(quantity - 1) is some(fewer) { packs.push(fewer) }
+  packs + [0]
 }
 
 pub fn Idea.apply(self, edit design: Design) {
@@ -33,6 +60,7 @@ pub fn Idea.apply(self, edit design: Design) {
     :move_out(item, _, to) => edits.move_item(edit design, item.id, to.id)
     :unseal(item) => edits.update_item(edit design, Item { ..item, kind: :module })
     :equip(tier, tool) => design.site(tier).equip(tool, true)
+    :set_pack(tier, id, pack) => edits.set_pack(edit design, tier, id, pack)
   }
 }
 
@@ -42,6 +70,10 @@ fn Idea.title(self, assembly: Assembly) -> Text {
       "Move {assembly.label_of(item.id)} out of {assembly.label_of(from.id)}"
     :unseal(item) => "Unseal {assembly.label_of(item.id)}"
     :equip(tier, tool) => "Add {tool} to the {tier.name}’s tools"
+    :set_pack(tier, id, none) => "Clear the {tier.name}’s pack of {assembly.label_of(id)}"
+    :set_pack(tier, id, some(0)) => "Stock no {assembly.label_of(id)} at the {tier.name}"
+    :set_pack(tier, id, some(pack)) =>
+      "Pack {pack.with_commas()} of {assembly.label_of(id)} at the {tier.name}"
   }
 }
 
@@ -100,5 +132,8 @@ fn Trial.helps(self, before: Analysis) -> Bool {
 
 fn Trial.beats(self, other: Trial) -> Bool {
   if @rescued != other.rescued { return @rescued > other.rescued }
-  if @days != other.days { @days < other.days } else { @dollars < other.dollars }
+
+  // Sums that are equal can differ in their last bits, so costs are compared to the cent.
+  (cents, other_cents) = ((@dollars * 100.0).round(), (other.dollars * 100.0).round())
+  if cents != other_cents { cents < other_cents } else { @days < other.days }
 }

@@ -35,7 +35,7 @@ pub view IdeaList() {
 
     @trials = none
     var tried = List<Trial>()
-    for idea in ideas_for(workspace.design) {
+    for idea in ideas_for(workspace.design, workspace.analysis) {
       if Trial.of(idea, workspace.design, workspace.analysis) is some(trial) { tried.push(trial) }
       await sleep(1ms)
     }
@@ -47,7 +47,7 @@ pub view IdeaList() {
     <hgroup>
       <h2>"What would help most"</h2>
       <p>
-        "The page tries moving each item out of its module, unsealing each module and giving each site one more tool. It doesn’t know what can be built, or what tools and training cost."
+        "The page tries moving each item out of its module, unsealing each module, giving each site one more tool, packing one more, one fewer or none of each spare, and clearing each set pack. It doesn’t know what can be built, or what tools and training cost."
       </p>
     </hgroup>
     <data_table.Table

@@ -16,8 +16,8 @@ test "an idea does what it promised, once" {
     "Move Compressor out of Circuit −14.2 −$2,732 +$2,200 Try it",
     "Unseal Circuit −14.1 −$2,708 +$2,200 Try it",
     "Add Torch to the clinic’s tools −14.0 −$2,268 +$4,200 Try it",
-    "Move Fuse out of Box −0.5 −$190 −$100 Try it",
     "Add Iron to the clinic’s tools +0.3 −$490 −$1,300 Try it",
+    "Move Fuse out of Box −0.5 −$190 −$100 Try it",
   ]
   tab.double_click("Try it: Move Compressor out of Circuit")
   expect tab.texts(css(".amount")) == ["28.3 −14.2", "$8,248 −$2,732", "$10,280 +$2,200"]
