@@ -18,12 +18,12 @@ test "a first visit shows the example, with a part, a module and a whole unit as
   expect tab.texts(css(".spares:has([data-scale=unit])")) == ["Solar refrigerator"]
 }
 
-test "moving the example's fan into its cabinet gains 121 of its 322 days" {
+test "moving the example's fan into its cabinet gains 105 of its 395 days" {
   tab = open_tab("/")
-  expect tab.texts(css(".amount"))[0] == "322"
+  expect tab.texts(css(".amount"))[0] == "395"
   tab.click(item_row("Fan"))
   tab.type("Inside", "Cabinet")
-  expect tab.texts(css(".amount"))[0] == "201 −121"
+  expect tab.texts(css(".amount"))[0] == "290 −105"
 }
 
 test "no tab shows a gain or a loss when all that changed is whether a fault can be repaired" {

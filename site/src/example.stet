@@ -20,6 +20,7 @@ pub fn solar_refrigerator() -> Design {
       travel_days: 0.25,
       hourly_rate: 4,
       count: 120,
+      rush_days: 10,
     },
     workshop: Site {
       tools: Set<Text>.of([screwdriver, wrench, meter, iron, torch]),
@@ -28,6 +29,7 @@ pub fn solar_refrigerator() -> Design {
       hourly_rate: 15,
       count: 6,
       restock_months: 6,
+      rush_days: 5,
     },
     factory: Site {
       tools: Set<Text>.of([screwdriver, wrench, meter, iron, torch, hoist]),
@@ -36,8 +38,15 @@ pub fn solar_refrigerator() -> Design {
       hourly_rate: 70,
       restock_months: 3,
     },
-    fleet: Fleet { units: 300, downtime_cost: 60 },
+    fleet: Fleet { units: 300, downtime_cost: 60, holding_percent: 20 },
   }
+}
+
+// The example as a browser may have saved it, before there were rush orders or a holding cost.
+pub fn older_refrigerator() -> Design {
+  var design = solar_refrigerator()
+  (design.clinic.rush_days, design.workshop.rush_days, design.fleet.holding_percent) = (0, 0, 0)
+  design
 }
 
 // This keeps the example's sites, as a place to start.

@@ -22,7 +22,10 @@ pub live baseline = @saved.value.baseline
 pub live baseline_analysis = Analysis.of(@baseline)
 pub live is_changed = @design != @baseline
 pub live is_comparable = @analysis.is_comparable_with(@baseline_analysis)
-pub live is_example = @baseline == example.solar_refrigerator()
+
+pub live is_example =
+  @baseline == example.solar_refrigerator() or @baseline == example.older_refrigerator()
+
 pub live is_unreadable = @saved.is_unreadable
 pub live can_undo = @history.can_undo()
 pub live can_redo = @history.can_redo()

@@ -37,7 +37,10 @@ fn along(job: Job, path: [Size]) -> List<Obstacle> {
     (has_tools, may_stock) = (job.site.can_do(item.swapping), job.site.may_stock(item.id))
     if has_tools and may_stock { return [] }
     label = job.assembly.label_of(item.id)
-    if not has_tools { found.push(:cannot_replace(label, missing_for(job, item.swapping))) }
+    if not has_tools {
+      found.push(:cannot_replace(label, missing_for(job, item.swapping)))
+    }
+
     if not may_stock { found.push(:not_stocked(label)) }
     if row != path.last() and to_opening(job, row) is some(obstacle) { return found + [obstacle] }
   }

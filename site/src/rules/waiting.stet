@@ -2,7 +2,6 @@
 import ./design { Design }
 import ./kit { Kit, Spare }
 import ./outcome { Outcome }
-import ./units { Id }
 import ./waiting_spec { is_wait_of }
 
 // Returns one fault's days in a year, over the whole fleet. `kits` has one for each tier.

@@ -11,9 +11,7 @@ import ./repair { Repair }
 pub spec fn is_wait_of(days: F64, design: Design, outcome: Outcome, kits: [Kit]) -> Bool {
   if not outcome.fault.stops_cooling or is_unrepairable(outcome) { return identical(days, 0.0) }
   every tier: Tier {
-    if is_sent_to(outcome, tier) {
-      identical(days, wait_at(design, outcome, kits, tier))
-    }
+    if is_sent_to(outcome, tier) { identical(days, wait_at(design, outcome, kits, tier)) }
   }
 }
 
@@ -33,5 +31,7 @@ pub spec fn chance_of_all(spares: [Spare], items: [Item], repair: Repair) -> F64
 }
 
 pub spec fn is_taken(spare: Spare, items: [Item], repair: Repair) -> Bool {
-  any step in repair.steps { step.action == :replace and items.get(step.row)?.id == spare.item_id }
+  any step in repair.steps {
+    step.action == :replace and items.get(step.row)?.id == spare.item_id
+  }
 }

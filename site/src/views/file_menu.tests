@@ -1,21 +1,9 @@
 import json
-import test_tabs { BrowserTab, becomes_true, css, in_row, open_blank_tab, open_tab }
+import test_tabs { becomes_true, css, in_row, open_blank_tab, open_tab }
 import ../rules/fixtures { small_design }
-import ./helpers { move_into, open_small }
+import ./helpers { move_into, open_file, open_small, pick }
 
 with test_tabs
-
-fn pick(tab: BrowserTab, choice: Str) {
-  tab.click("File")
-  tab.click(choice)
-}
-
-fn open_file(tab: BrowserTab, text: Str) {
-  pick(tab, "Open a design…")
-  tab.add_file("design.json", "application/json", text.bytes)
-  tab.drop_files(css(".drop-zone"), ["design.json"])
-  expect becomes_true(2s, () => tab.count(css(".toast")) > 0)
-}
 
 test "a saved design opens in another browser" {
   tab = open_small()
@@ -41,7 +29,7 @@ test "a file brings its baseline, in one step that can be undone" {
   tab.click("Compare")
   expect tab.texts(css(".edits li"))
     == ["Moved Fan from Cooling unit to Cabinet. “Flood damage” no longer reaches it."]
-  expect tab.texts(css(".amount"))[0] == "201 −121"
+  expect tab.texts(css(".amount"))[0] == "290 −105"
   tab.click("Undo")
   expect tab.texts(css(".amount")) == ["42.5", "$10,980", "$8,080"] and tab.is_disabled("Undo")
 }

@@ -1,5 +1,5 @@
 import json
-import test_tabs { BrowserTab, css, open_blank_tab }
+import test_tabs { BrowserTab, becomes_true, css, open_blank_tab }
 import ../rules/design { Design }
 import ../rules/fixtures { small_design }
 import ../rules/study { Study }
@@ -45,4 +45,16 @@ pub fn rename(tab: BrowserTab, item: Str, name: Str) {
   tab.click("Edit item")
   tab.type("Name", name)
   tab.click("Save")
+}
+
+pub fn pick(tab: BrowserTab, choice: Str) {
+  tab.click("File")
+  tab.click(choice)
+}
+
+pub fn open_file(tab: BrowserTab, text: Str) {
+  pick(tab, "Open a design…")
+  tab.add_file("design.json", "application/json", text.bytes)
+  tab.drop_files(css(".drop-zone"), ["design.json"])
+  expect becomes_true(2s, () => tab.count(css(".toast")) > 0)
 }

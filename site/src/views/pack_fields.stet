@@ -13,6 +13,7 @@ fn set_pack(tier: Tier, id: Id, pack: Pack?) -> ignorable Bool {
 // The field is empty while the pack is automatic, and isn't drawn for an item that's been deleted.
 pub view PackField(tier: Tier, id: Id, pack: Pack?) {
   if workspace.design.assembly.row_of(id) is none { return }
+
   name = workspace.design.assembly.label_of(id)
 
   <span class="input pack">

@@ -1,4 +1,5 @@
-import test_tabs { css, in_row, open_tab, role, wait }
+import test_tabs { css, in_row, role, wait }
+import ../example
 import ../rules/fixtures
 import ./helpers { item_row, open_small }
 
@@ -41,7 +42,7 @@ test "the keyboard alone can show the baseline's figure" {
 }
 
 test "a fault that never happens leaves the totals whole, though no site can repair it" {
-  tab = open_tab("/")
+  tab = helpers.open_with(example.older_refrigerator())
   tab.click("Sites")
   tab.click(in_row("Factory", "Hoist"))
   expect tab.has_text(css(".totals .alert"), "incomplete")
