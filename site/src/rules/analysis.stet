@@ -30,7 +30,28 @@ pub fn Analysis.of(design: Design) -> Analysis {
     is_wait_of(result.waits[at], design, outcome, result.kits)
   }
 
-  outcomes = outcomes_of(design)
+  // No kit has a line with nothing packed, as it would if a repair there needed a pack of 0.
+  claim every kit in result.kits {
+    every spare in kit.spares { spare.quantity >= 1 }
+  }
+
+  Analysis.from_outcomes(design, outcomes_of(design))
+}
+
+// A quicker `Analysis.of`, for a design that differs from this analysis's only in the pack of a
+// spare that's in the tier's kit. That can change no remedy but one that replaces the spare.
+pub fn Analysis.repacked(self, design: Design, tier: Tier, item_id: Int) -> Analysis {
+  row = design.assembly.row_of(item_id) else panic("a kit's spares are listed items")
+  outcomes = @outcomes.map(outcome => if outcome.at(tier)?.plan.get(row) == :replace {
+    Outcome.of(design, outcome.fault)
+  } else {
+    outcome
+  })
+
+  Analysis.from_outcomes(design, outcomes)
+}
+
+fn Analysis.from_outcomes(design: Design, take outcomes: List<Outcome>) -> Analysis {
   kits = Tier.all.map(tier => Kit.of(design, outcomes, tier))
   waits = outcomes.map(outcome => waiting.days_waiting(design, outcome, kits))
   Analysis {

@@ -98,7 +98,12 @@ pub fn Trial.of(idea: Idea, design: Design, before: Analysis) -> Trial? {
     panic("the idea came from this design")
   }
 
-  after = Analysis.of(changed)
+  after = if idea is :set_pack(tier, id, some(_)) {
+    before.repacked(changed, tier, id)
+  } else {
+    Analysis.of(changed)
+  }
+
   (was_stranded, is_stranded) = (before.stranded(), after.stranded())
   Trial {
     idea,

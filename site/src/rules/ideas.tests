@@ -75,6 +75,10 @@ test "each idea is a different change, and does what it promises" (
     expect trial.days == after.days_without_cooling() - before.days_without_cooling()
     expect trial.dollars == after.dollars() - before.dollars()
     expect trial.stock_dollars == after.stock_dollars() - before.stock_dollars()
+    if trial.idea is :set_pack(tier, id, some(_)) {
+      expect before.repacked(changed, tier, id) == after
+    }
+
     seen.push(changed)
   }
 }

@@ -1,9 +1,6 @@
 // The spares that each site keeps, for the faults that are sent to it.
 import ./design { Confidence, Design, Tier }
-import ./kit_spec {
-  are_spares_of, is_kit_of, is_line_for, is_needed, is_spare_for, repeat_no_step, takes_spare,
-  need_only_stock,
-}
+import ./kit_spec { are_spares_of, is_kit_of, is_line_for, is_needed, is_spare_for, takes_spare }
 import ./outcome_spec { failures_a_year }
 import ./outcome { Outcome }
 import ./units { Id }
@@ -37,7 +34,6 @@ pub fn Kit.spare(self, item_id: Int) -> Spare? {
 pub fn Kit.quantity_of(self, item_id: Int) -> Int { @spare(item_id)?.quantity else 0 }
 
 pub fn Kit.of(design: Design, outcomes: [Outcome], tier: Tier) -> Kit {
-  proved require repeat_no_step(outcomes, tier) and need_only_stock(design, outcomes, tier)
   claim is_kit_of(result, design, outcomes, tier)
 
   site = design.site(tier)
@@ -60,7 +56,6 @@ pub fn Kit.of(design: Design, outcomes: [Outcome], tier: Tier) -> Kit {
 
 // The spares come in the outline's order. A fault that never happens needs none.
 fn spares_used(design: Design, outcomes: [Outcome], tier: Tier) -> List<Spare> {
-  proved require repeat_no_step(outcomes, tier)
   claim are_spares_of(result, design, outcomes, tier)
 
   (items, prices) = (design.assembly.items, design.assembly.spare_prices)

@@ -10,7 +10,7 @@ pub spec fn is_kit_of(kit: Kit, design: Design, outcomes: [Outcome], tier: Tier)
     and are_spares_of(kit.spares, design, outcomes, tier)
     and every spare in kit.spares {
       pack = site_of(design, tier).packs.get(spare.item_id)
-      spare.quantity >= 1 and (pack is none or pack == spare.quantity)
+      if pack is none { spare.quantity >= 1 } else { pack == spare.quantity }
     }
 }
 
@@ -76,17 +76,5 @@ pub spec fn site_of(design: Design, tier: Tier) -> Site {
     :clinic => design.clinic
     :workshop => design.workshop
     :factory => design.factory
-  }
-}
-
-pub spec fn repeat_no_step(outcomes: [Outcome], tier: Tier) -> Bool {
-  every outcome in outcomes {
-    if repair_at(outcome, tier) is some(repair) { repair.steps.all_distinct(step => step.row) }
-  }
-}
-
-pub spec fn need_only_stock(design: Design, outcomes: [Outcome], tier: Tier) -> Bool {
-  every row, item in design.assembly.items {
-    if is_needed(outcomes, tier, row) { site_of(design, tier).packs.get(item.id) != 0 }
   }
 }

@@ -12,12 +12,18 @@ pub fn outcomes_of(design: Design) -> List<Outcome> {
   claim result.size == design.faults.size
   claim every at, fault in design.faults { is_outcome_of(result[at], design, fault) }
 
-  design.faults.map(fault => Outcome {
+  design.faults.map(fault => Outcome.of(design, fault))
+}
+
+pub fn Outcome.of(design: Design, fault: Fault) -> Outcome {
+  claim is_outcome_of(result, design, fault)
+
+  Outcome {
     fault,
     clinic: Job(design, fault, :clinic).cheapest_repair(),
     workshop: Job(design, fault, :workshop).cheapest_repair(),
     factory: Job(design, fault, :factory).cheapest_repair(),
-  })
+  }
 }
 
 pub fn Outcome.at(self, tier: Tier) -> Repair? {

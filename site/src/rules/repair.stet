@@ -33,7 +33,13 @@ pub data Step { row: Size, action: Action, minutes: Int, bill: Bill }
 
 // `plan` has an action for every row, and `steps` has those that are work.
 // `journey` is the part of the bill that's run up before any work starts.
-pub data Repair { plan: List<Action>, steps: List<Step>, journey: Bill, days_without_cooling: F64 }
+pub type Repair {
+  pub readonly plan: List<Action>,
+  pub readonly steps: List<Step>,
+  pub readonly journey: Bill,
+  pub readonly days_without_cooling: F64,
+}
+  claim @steps.all_distinct(step => step.row)
 
 pub fn Repair.cost(self) -> Int {
   claim result == total_of(@journey) + @steps.sum(charge_for)
@@ -59,7 +65,7 @@ pub fn Repair.replaced_rows(self) -> List<Size> {
     result.has(row) == any step in @steps { step.row == row and step.action == :replace }
   }
 
-  claim if @steps.all_distinct(step => step.row) { result.all_distinct(row => row) }
+  claim result.all_distinct(row => row)
 
   @steps.filter(step => step.action == :replace).map(step => step.row)
 }

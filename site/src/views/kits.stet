@@ -17,7 +17,7 @@ pub view Kits() {
     <p>
       "Each site stocks spares for the faults that it repairs most cheaply. An automatic pack is at least "
       "{workspace.design.fleet.confidence}% likely to last until the next delivery, and is never less than one. "
-      "Set a pack to overrule that. With 0, the site never replaces that item."
+      "To overrule that, set a whole number up to 1,000,000. With 0, the site never replaces that item."
     </p>
     <button class="small primary" on.click={exchange.save_packing_list()}>
       <Icon name={icons.download}/>"Packing list"
@@ -82,12 +82,12 @@ fn lines_of(kit: Kit, before: Kit) -> List<Line> {
 }
 
 const columns = [
-  data_table.column("name", "Spare", width: 220, cell_class: "wrap"),
-  data_table.column("quantity", "Pack", width: 80),
-  data_table.column("pack", "Set to", width: 150),
-  data_table.column("cents", "Price each", width: 130),
-  data_table.column("used", "Fleet uses a year", width: 160),
-  data_table.column("empty", "Shelf empty a year", width: 160),
+  data_table.column("name", "Spare", width: 160, cell_class: "wrap"),
+  data_table.column("quantity", "Pack", width: 85),
+  data_table.column("pack", "Set to", width: 130),
+  data_table.column("cents", "Price each", width: 120),
+  data_table.column("used", "Fleet uses a year", width: 110),
+  data_table.column("empty", "Shelf empty a year", width: 120),
   data_table.column("faults", "For", sortable: false, cell_class: "wrap"),
 ]
 

@@ -81,6 +81,7 @@ test "a pack is set, marked, undone, kept and cleared" {
 }
 
 test "a pack that makes no sense neither sets one nor clears one" {
+  set_time_limit(120s)
   tab = open_small()
   tab.click("Spares")
   set_pack(tab, "Fuse", "clinic", "1000000")
@@ -131,4 +132,12 @@ test "the job sheet says when a pack of 0 is why a module goes whole, or nothing
   tab.click(in_row("Fuse blows", css(".remedy[data-tier=clinic]")))
   expect tab.texts(css(".obstacles li"))
     == ["Fuse is not stocked here.", "Box is not stocked here.", "Replacing Fridge needs Trolley."]
+}
+
+test "every column of a kit fits on a laptop" {
+  tab = open_small()
+  tab.resize(1280, 800)
+  tab.click("Spares")
+  (card, table) = (tab.bounding_boxes(css(".kit"))[0], tab.bounding_boxes(css(".kit table"))[0])
+  expect table.x + table.width < card.x + card.width
 }

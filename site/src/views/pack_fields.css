@@ -1,1 +1,1 @@
-.pack { width: 8rem; }
+.pack { width: 7.25rem; }
