@@ -1,7 +1,7 @@
 // All that's worked out from a design.
 import ./design { Design, Fault, Fleet, Tier }
 import ./kit { Kit }
-import ./kit_spec { is_kit_of }
+import ./kit_spec { is_kit_of, is_needed, site_of }
 import ./outcome { Outcome, Year, outcomes_of }
 import ./outcome_spec { days_a_year, dollars_a_year, is_missed, is_outcome_of, misses_no_more }
 import ./waiting
@@ -35,7 +35,14 @@ pub fn Analysis.of(design: Design) -> Analysis {
     every spare in kit.spares { spare.quantity >= 1 }
   }
 
-  Analysis.from_outcomes(design, outcomes_of(design))
+  outcomes = outcomes_of(design)
+  prove every tier: Tier {
+    every row, item in design.assembly.items {
+      if is_needed(outcomes, tier, row) { site_of(design, tier).packs.get(item.id) != 0 }
+    }
+  }
+
+  Analysis.from_outcomes(design, outcomes)
 }
 
 // A quicker `Analysis.of`, for a design that differs from this analysis's only in the pack of a

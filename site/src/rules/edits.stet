@@ -199,6 +199,9 @@ pub fn remove_item(edit design: Design, id: Int) {
 
 // The design with fewer items, and without the packs of those that have gone.
 fn cut_down(design: Design, take assembly: Assembly, take faults: List<Fault>) -> Design {
+  claim identical(result.assembly, assembly) and result.faults == faults
+  claim keeps_packs_of(assembly.items, design, result)
+
   Design {
     ..design,
     clinic: site_within(assembly, design.clinic),
@@ -210,6 +213,11 @@ fn cut_down(design: Design, take assembly: Assembly, take faults: List<Fault>) -
 }
 
 fn site_within(assembly: Assembly, site: Site) -> Site {
+  claim identical(result, Site { ..site, packs: result.packs })
+  claim every id: Id {
+    result.packs.get(id) == (if is_listed(assembly.items, id) { site.packs.get(id) } else { none })
+  }
+
   Site { ..copy site, packs: site.packs.filter((id, _) => assembly.row_of(id) is not none) }
 }
 

@@ -1,8 +1,10 @@
 // Shows that the tree which is searched says just what the rules of a repair do.
-import ./repair { Job }
-import ./repair_spec { is_new, is_permitted, is_uncovered, may_do, price, price_of_row }
+import ./design { Site }
+import ./repair { Job, Repair }
+import ./repair_spec { is_new, is_permitted, is_remedy, is_uncovered, may_do, price, price_of_row }
 import ./search { Action, Node }
 import ./search_spec { is_exposed, is_renewed, spent, works }
+import ./units { Id }
 
 pub spec fn stands_for(node: Node, job: Job, row: Int) -> Bool {
   item = job.assembly.items.get(row) else return false
@@ -54,4 +56,33 @@ pub proof fn plan_agrees(job: Job, nodes: [Node], plan: [Action]) {
       row_agrees(job, nodes, plan, row)
     }
   }
+}
+
+// Packs above 0 have no say in a remedy. If two jobs differ only in those, the same repairs are
+// permitted at the same prices, and so whatever is a remedy for one is a remedy for the other.
+pub proof fn only_packs_of_0_matter(job: Job, other: Job, found: Repair?) {
+  require identical(other.assembly, job.assembly) and other.fault == job.fault
+  require other.downtime_cost == job.downtime_cost
+  require identical(other.site, Site { ..job.site, packs: other.site.packs })
+  require every id: Id {
+    (other.site.packs.get(id) == 0) == (job.site.packs.get(id) == 0)
+  }
+
+  claim is_remedy(other, found) == is_remedy(job, found)
+
+  prove every plan: List<Action> {
+    is_permitted(other, plan) == is_permitted(job, plan)
+      and price(other, plan, plan.size) == price(job, plan, plan.size)
+  } by {
+    same_price(job, other, plan, plan.size)
+  }
+}
+
+proof fn same_price(job: Job, other: Job, plan: [Action], count: Int) {
+  require identical(other.assembly, job.assembly) and other.fault == job.fault
+  require other.downtime_cost == job.downtime_cost
+    and other.site.hourly_rate == job.site.hourly_rate
+  claim price(other, plan, count) == price(job, plan, count)
+
+  if count > 0 { same_price(job, other, plan, count - 1) }
 }

@@ -2,7 +2,7 @@
 import ./design { Design }
 import ./kit { Kit, Spare }
 import ./outcome { Outcome }
-import ./waiting_spec { is_wait_of }
+import ./waiting_spec { chance_of_all, is_taken, is_wait_of }
 
 // Returns one fault's days in a year, over the whole fleet. `kits` has one for each tier.
 pub fn days_waiting(design: Design, outcome: Outcome, kits: [Kit]) -> F64 {
@@ -18,7 +18,11 @@ pub fn days_waiting(design: Design, outcome: Outcome, kits: [Kit]) -> F64 {
 
   // One rush order brings all that's missing.
   var all_there = 1.0
-  for spare in kits[Int(tier)].spares {
+  spares = kits[Int(tier)].spares
+  for at, spare in spares {
+    invariant identical(all_there, chance_of_all(spares[..at], design.assembly.items, repair))
+
+    prove wanted.has(spare.item_id) == is_taken(spare, design.assembly.items, repair)
     if wanted.has(spare.item_id) { all_there *= 1.0 - spare.empty_share }
   }
 
