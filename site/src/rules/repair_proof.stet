@@ -73,16 +73,5 @@ pub proof fn only_packs_of_0_matter(job: Job, other: Job, found: Repair?) {
   prove every plan: List<Action> {
     is_permitted(other, plan) == is_permitted(job, plan)
       and price(other, plan, plan.size) == price(job, plan, plan.size)
-  } by {
-    same_price(job, other, plan, plan.size)
   }
-}
-
-proof fn same_price(job: Job, other: Job, plan: [Action], count: Int) {
-  require identical(other.assembly, job.assembly) and other.fault == job.fault
-  require other.downtime_cost == job.downtime_cost
-    and other.site.hourly_rate == job.site.hourly_rate
-  claim price(other, plan, count) == price(job, plan, count)
-
-  if count > 0 { same_price(job, other, plan, count - 1) }
 }
