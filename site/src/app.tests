@@ -112,7 +112,9 @@ test "no tab names an item without telling it from others of that name" {
   }
 
   // Each kind of change is made to one of them.
+  baseline.factory.packs[7] = 2
   var design = copy baseline
+  edits.set_pack(edit design, :workshop, circuit, 0)
   edits.update_item(edit design, Item {
     ..baseline.assembly.items[1],
     kind: :sealed_module,
