@@ -13,17 +13,20 @@ It runs in the browser with no server, and is written in Stet, whose pages are e
 ## Using it
 
 The page opens on an example with made-up figures. Try dragging its Fan into the Cabinet: the clinic
-can now reach it, and the fleet gains 121 days of cooling a year.
+can now reach it, and the fleet gains 105 days of cooling a year.
 
 - **Assembly** is the outline. Add, edit, seal and regroup its items. To move one without dragging,
   use its "Inside" list.
 - **Repairs** has each fault's remedy at each site. Choose one to see a cutaway, the steps and the
   bill, or what makes it unrepairable there. The cutaway draws items that are more than 20 levels
   deep side by side.
-- **Spares** has each site's kit, and a packing list to download.
+- **Spares** has each site's kit, how often each shelf is found empty, and a packing list to
+  download. Type in "Set to" to set a pack, and empty it to clear one. "Set another pack" is for an
+  item that isn't listed.
 - **Compare** shows what you've changed since the baseline, and what that did to each fault.
 - **Ideas** tries single changes for you, and lists those that help most.
-- **Sites** has the tools, travel and labor of each site, and the size of the fleet.
+- **Sites** has the tools, travel, labor and rush orders of each site, the size of the fleet, and
+  the cost of holding stock.
 
 A fault reaches an item if it lists that item or any module that holds it, so a move can protect a
 part or expose it. After a move, or an Undo or a Redo of one, a notice names each fault that has
@@ -47,9 +50,11 @@ refuses the whole file, and the page says where it is.
 These are **proved** for every design, of any calculation or edit that finishes. Each heading names
 the files in site/src/rules/ that state its rules.
 
-**Remedies** (repair_spec.stet, repair.stet, outcome_spec.stet and assembly.stet)
+**Remedies** (repair_spec.stet, repair.stet, repair_proof.stet, outcome_spec.stet and assembly.stet)
 
 - A repair never reaches inside a sealed module, and never needs a tool that the site lacks.
+- A repair never replaces an item whose pack at that site is 0. No other pack affects which repairs
+  are permitted, or which are cheapest.
 - A repair renews everything that the fault breaks, by itself or with a module that holds it, and
   opens every cover on the way. It does no work inside a module that it replaces.
 - A cover is charged once in a repair, however many broken parts are behind it. A bill's four
@@ -61,22 +66,24 @@ the files in site/src/rules/ that state its rules.
 - A module's price is its housing plus its contents, unless its price includes them.
 - A fault goes to the site where it's cheapest, and to the nearer one in a tie.
 
-**Days without cooling** (repair_spec.stet, outcome_spec.stet and analysis.stet)
+**Days without cooling** (repair_spec.stet, outcome_spec.stet, waiting_spec.stet and analysis.stet)
 
 - A repair's days are its site's travel and wait, plus the minutes of each step. There are none if
   the fault leaves the cooling on.
-- The year's days and cost count each fault at the site that it goes to, as often as it happens in
-  the fleet. These are sums of floats, and no limit is proved on their rounding.
+- The year's days and cost of repairs count each fault at the site that it goes to, as often as it
+  happens in the fleet. These are sums of floats, and no limit is proved on their rounding.
+- Given how often each shelf is empty, a fault waits for one rush order at that site whenever any of
+  its spares is missing. It loses no days to that if it leaves the cooling on.
 - A fault counts as missing from the totals just when no site can repair it and its rate is above 0.
   Two designs can be compared unless a fault that's missing from one is repairable, or isn't listed,
   in the other.
 
-**Kits** (kit_spec.stet)
+**Kits** (kit_spec.stet and analysis.stet)
 
 - A site's kit has every spare that's replaced by the repairs sent there, and no other. A fault
   whose rate is 0 doesn't count.
 - Each spare is listed once, with its item's name and price, its yearly use, and a quantity of at
-  least one. That the quantity is enough is only tested.
+  least one. If its pack is set, that's the quantity. That an automatic one is enough is only tested.
 
 **Editing** (edits_spec.stet, edits.stet, reach.stet and design.stet)
 
@@ -96,16 +103,22 @@ the files in site/src/rules/ that state its rules.
   row and those inside it, and keeps every fault that still breaks something.
 - Any item but the whole unit can be deleted. Any can be edited, except to make the whole unit or a
   module with contents into a part.
-- Those five edits leave one outline, and change no site. One that's refused changes nothing.
+- Those five edits leave one outline. They change no site, except that deleting and ungrouping drop
+  the packs of just the items that go. One that's refused changes nothing.
+- Any listed item's pack can be set or cleared, and that changes nothing else in the design.
 - Saving or deleting a fault keeps every other fault, and changes no item or site.
 - The id that's found for a new item or fault isn't used in the design or its baseline.
 
 These are **checked as the page runs**: a design that's loaded has rows that form one outline, and
-at every load and edit, each fault has its own id and breaks listed items.
+at every load and edit, each fault has its own id and breaks listed items, and each pack is for a
+listed item.
 
 These are **only tested**:
 
-- How many of each spare a kit has, what it's worth, and which faults are named beside a spare.
+- The size of an automatic pack, what a kit is worth, and which faults are named beside a spare.
+- How often a shelf is empty, the cost of waiting and of holding, and adding those to the totals.
+- That raising a pack adds no days, and doesn't switch between repairs that cost the same.
+- That with no set packs, rush orders or holding cost, the figures are what they were before those.
 - The counts of repairs a year, a bill's split into its four charges, and that a tie opens a module.
 - The order within a module after a move, which module a refusal names, and which module a new item
   goes into.
@@ -152,8 +165,9 @@ These are **only tested**:
 - A key that's left out of a file takes its default, so a missing "tools" or "price" means none or
   $0. A key that has no default, such as a name, has to be there.
 - Saving in the browser has these limits. A browser that's killed can lose its last minute of edits.
-  A figure under Sites isn't saved until its field is left or Enter is pressed. Unknown keys in the
-  browser's own save are skipped. A save that can't be read is kept, but can't be downloaded.
+  A pack, or a figure under Sites, isn't saved until its field is left or Enter is pressed. Unknown
+  keys in the browser's own save are skipped. A save that can't be read is kept, but can't be
+  downloaded.
 
 ## What the figures assume
 
@@ -177,16 +191,23 @@ The brief leaves these open, so they were decided here.
   that was directly in it. If a fault breaks an empty module, ungrouping that is refused.
 - Beside a move, Compare goes by each fault as it was in the baseline and as it is now. One that has
   been added or deleted since is named there only if the move makes a difference to it.
+- The days beside a remedy, like its bill, are for a repair whose spares are on the shelf.
+- A rush order can take hundredths of a day, as travel can. An empty design starts with the
+  example's rush orders and holding cost, as it does with its other figures.
+- A pack that's set to what it would be anyway stays put when the design changes. So Ideas counts
+  setting that number and clearing the pack as two changes, and may list both.
+- Ideas tries no pack above 1,000,000, and takes costs that agree to the cent as a tie.
+- In a file, a site's "packs" is a list of pairs, each an item's id and its pack.
 
-Ideas works the design out again for each change that it tries. That's a moment for the example,
-and took about ten seconds for 200 parts and 200 faults. With 2,000 of each, every edit is about
-that slow.
+Ideas works the design out again for each change that it tries, though for a new pack it keeps the
+remedies that don't use that spare. That's a moment for the example, and took about 15 seconds for
+200 parts and 200 faults. With 2,000 of each, every edit takes about ten.
 
 ## The code
 
 site/src/rules/ has the model and the proofs, with no vars or views. The claims on `Analysis.of`
-tie the remedies, the year's days and cost, and the kits to the design. workspace.stet and
-selection.stet have the state, and site/src/views/ draws it.
+tie the remedies, their days and cost in a year, the kits and the waits to the design.
+workspace.stet and selection.stet have the state, and site/src/views/ draws it.
 
 The page uses Stet's look, tree view, data table, undo, uploads, icons, dialogs, menus, tabs,
 toasts, tooltips, shortcuts and MultiSelect. It leaves out these parts:
@@ -194,4 +215,5 @@ toasts, tooltips, shortcuts and MultiSelect. It leaves out these parts:
 - extra/panes, since panes fill a fixed space, and on a phone this page is one column that scrolls.
 - extra/zoomable, since the cutaway is text that wraps to fit.
 - extra/diff_view, since it compares texts, and the changes here are moves and figures.
+- extra/data_table/grid, since a kit has one column to edit, and a plain field suits a phone.
 - extra/sortable, since the tree view does its own dragging.
