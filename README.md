@@ -135,6 +135,8 @@ These are **only tested**:
 
 - Any item's **pack** at a kind of site can be set to a whole number from 0 to 1,000,000. One that
   isn't set is automatic: it's sized at the fleet's confidence.
+- A pack that's refused, like a refused figure under Sites, changes nothing, and the page says what
+  that field allows.
 - A site never replaces an item whose pack there is 0. It may still open it, or replace a module that
   holds it. Where that leaves a fault unrepairable, the reason names the item as not stocked.
 - A pack above 0 changes only the quantity, so raising one never changes a remedy or adds to the
@@ -154,6 +156,23 @@ These are **only tested**:
 - Packs, rush orders and the holding cost are saved, undone and checked with the design, and Compare
   gives their old and new values. An older file or save has no set packs and both figures at 0, and
   so has the remedies, kits and totals that it had.
+
+## Parts that opening a cover uses up
+
+- A part can be **ticked** "Replace whenever its module is opened". A module can't, and a file that
+  ticks one is refused. The example, older files and older saves have no ticks.
+- A repair that opens the module directly holding a ticked part replaces that part exactly once,
+  broken or not. Opening only a module further out doesn't, and nor does replacing its module whole.
+- That's a step like any other, with the part's price, minutes and tools. It counts in which repair
+  is cheapest, and in the bill, the days, the kits, the empty shelves, the totals and Ideas.
+- So a site that lacks the tools for a ticked part, or whose pack of it is 0, can't open its module.
+  It may still replace that module, or one that holds it. The reason names the part.
+- If the fault doesn't break the part, its step says that opening the module uses it up, and the
+  cutaway shows it as replaced but not broken. A tick doesn't change what a fault reaches.
+- A tick stays with its part through moves and ungrouping, and applies to whichever module then
+  holds it. Ticks are saved and undone with the design, and Compare says which part gained or lost
+  one.
+- With no part ticked, every remedy, kit and total is what it was before there were ticks.
 
 ## Rules and limits that the owner has settled
 
