@@ -21,7 +21,9 @@ pub data Item {
   swapping: Work = Work {},
   // Taking a module's cover off, and putting it back.
   opening: Work = Work {},
-}
+  // The engineer's tick: the part is replaced whenever the module directly holding it is opened.
+  used_up_by_opening: Bool = false,
+} where kind == :part or not used_up_by_opening, "only a part can be used up by opening its module"
 
 pub Item is Json
 

@@ -1,5 +1,7 @@
 import ./assembly { Kind }
-import ./fixtures { board, circuit, compressor, control_box, fridge, fuse, sketch, small_design }
+import ./fixtures {
+  board, circuit, compressor, control_box, fridge, fuse, sketch, small_design, with_ticks,
+}
 import ./generated { FleetSeed, RowSeed, covers_of, design_from, fleet_from }
 import ./repair { Job }
 import ./study { Study }
@@ -154,6 +156,7 @@ type Edit =
   | move(u8, u8, u8)
   | add(u8, Kind)
   | change_kind(u8, Kind)
+  | tick(u8)
   | delete(u8)
   | flatten(u8)
   | add_fault(u8)
@@ -180,7 +183,12 @@ fn after_edit(before: Design, step: Edit) -> Design {
       add_item(edit design, Item { id: new_id, name: "New", kind }, picked(before, into).id)
       expect design.assembly.parent_of(new_id) == picked(before, into)
     }
-    :change_kind(item, kind) => update_item(edit design, Item { ..picked(before, item), kind })
+    :change_kind(item, kind) =>
+      update_item(edit design, Item { ..picked(before, item), kind, used_up_by_opening: false })
+    :tick(item) => {
+      was = picked(before, item)
+      update_item(edit design, Item { ..was, used_up_by_opening: was.kind == :part })
+    }
     :delete(item) => {
       remove_item(edit design, picked(before, item).id)
       gone =
@@ -248,4 +256,12 @@ test "deleting a module takes its contents' packs too, and ungrouping takes just
   ungroup(edit ungrouped, control_box)
   expect packed_ids(ungrouped) == [[fuse, compressor], [fuse, compressor], [fuse, compressor]]
   expect set_pack(edit deleted, :clinic, fuse, 1) fails Refusal.gone
+}
+
+test "a tick stays with its part through a move and ungrouping" {
+  var design = with_ticks(small_design(), [fuse, board])
+  move_item(edit design, fuse, circuit)
+  ungroup(edit design, control_box)
+  expect design.assembly.items.filter(item => item.used_up_by_opening).map(item => item.id)
+    == [board, fuse]
 }

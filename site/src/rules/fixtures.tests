@@ -95,6 +95,12 @@ pub fn small_design() -> Design {
   }
 }
 
+// Ticks these parts, and no others.
+pub fn with_ticks(design: Design, ids: [Int]) -> Design {
+  items = design.assembly.items.map(item => Item { ..item, used_up_by_opening: ids.has(item.id) })
+  Design { ..design, assembly: Assembly.of(items) else panic("only ticks changed") }
+}
+
 // This has 20 modules of 10 parts, and a fault for each part.
 pub fn large_design() -> Design {
   var items: List<Item> = [small_assembly().items[0]], faults = List<Fault>()

@@ -15,6 +15,7 @@ pub data RowSeed {
   to_swap: (u8, Need),
   to_open: (u8, Need),
   is_broken: Bool,
+  is_ticked: Bool,
 }
 
 fn work_from(seed: (u8, Need)) -> Work {
@@ -42,6 +43,7 @@ pub fn design_from(unit: RowSeed, rest: [RowSeed]) -> Design {
       price_includes_contents: seed.is_price_fixed,
       swapping: work_from(seed.to_swap),
       opening: work_from(seed.to_open),
+      used_up_by_opening: seed.is_ticked and row > 0 and seed.kind == :part,
     })
 
     if seed.is_broken or row == seeds.size - 1 { breaks.push(row) }

@@ -1,5 +1,5 @@
 import ./design { Tier }
-import ./fixtures { small_design }
+import ./fixtures { fuse, small_design, with_ticks }
 import ./generated { RowSeed, design_from }
 
 test "a design and its baseline read back from their file" (unit: RowSeed, rest: List<RowSeed>) {
@@ -79,6 +79,7 @@ test "a file that's written out by hand opens, with its modules' prices worked o
     tier => design.site(tier).packs.is_empty() and design.site(tier).rush_days == 0
   )
   expect design.fleet.holding_percent == 0
+  expect design.assembly.items.all(item => not item.used_up_by_opening)
 }
 
 test "a file is refused if a pack is out of range, repeated or for no item" {
@@ -92,6 +93,21 @@ test "a file is refused if a pack is out of range, repeated or for no item" {
       for text in [flawed, file_of(flawed, plain), file_of(plain, flawed)] {
         expect Study.from_file(text) fails json.Error { .. }
       }
+    }
+  }
+}
+
+test "a file keeps a part's tick, and is refused if it ticks a module" {
+  design = with_ticks(small_design(), [fuse])
+  file = json.encode(design)
+  expect Study.from_file(file) == Study.of(design)
+
+  // These end the rows of the whole unit, a module and a sealed module.
+  for opening in [`10,"tools":[]}`, `20,"tools":["Screwdriver"]}`, `30,"tools":[]}`] {
+    key = opening + `,"used_up_by_opening":`
+    flawed = file.replace(key + "false", key + "true")
+    for text in [flawed, file_of(flawed, file), file_of(file, flawed)] {
+      expect Study.from_file(text) fails json.Error { .. }
     }
   }
 }

@@ -62,7 +62,12 @@ test "the example's totals have their waits and holding, and its bills don't" {
 
 test "the example keeps its old totals, from an older file or an older save" {
   var older = json.encode(example.older_refrigerator())
-  for key in [`,"rush_days":0.00`, `,"packs":[]`, `,"holding_percent":0`] {
+  for key in [
+    `,"rush_days":0.00`,
+    `,"packs":[]`,
+    `,"holding_percent":0`,
+    `,"used_up_by_opening":false`,
+  ] {
     expect older.contains(key)
     older = older.replace(key, "")
   }
