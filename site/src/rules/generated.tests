@@ -1,6 +1,7 @@
 // Tries the rules on small designs that are made up at random.
 import ./assembly { Assembly, Item, Kind, Work }
 import ./design { Confidence, Design, Fault, Fleet, HoldingRate, Site, Tier }
+import ./fixtures { with_ticks }
 import ./obstacles
 import ./repair { Job }
 import ./units
@@ -159,7 +160,17 @@ fn cost_of_swapping(design: Design, bits: Int) -> Int? {
     cents += 100 * cover.opening.minutes
   }
 
+  for row, item in assembly.items {
+    is_spoiled = item.used_up_by_opening and covers.has(assembly.parents[row])
+    if is_spoiled and (bits >> row) % 2 == 0 { return none }
+  }
+
   cents
+}
+
+// The design with and without its ticks, and with and without these packs.
+fn variants_of(design: Design, packs: PackSeeds) -> List<Design> {
+  [design, with_ticks(design, [])].flat_map(each => [each, with_packs(each, packs)])
 }
 
 test "a repair costs the least of every set of spares" (
@@ -167,7 +178,7 @@ test "a repair costs the least of every set of spares" (
   rest: List<RowSeed>,
   packs: PackSeeds,
 ) {
-  for design in [design_from(unit, rest), with_packs(design_from(unit, rest), packs)] {
+  for design in variants_of(design_from(unit, rest), packs) {
     costs = List.filled_by(1 << design.assembly.items.size, bits => cost_of_swapping(design, bits))
     repair = Job(design, design.faults[0], :clinic).cheapest_repair()
     expect repair?.cost() == costs.filter_map(cost => cost).min()
@@ -180,7 +191,7 @@ test "there are obstacles just when there's no repair" (
   rest: List<RowSeed>,
   packs: PackSeeds,
 ) {
-  for design in [design_from(unit, rest), with_packs(design_from(unit, rest), packs)] {
+  for design in variants_of(design_from(unit, rest), packs) {
     job = Job(design, design.faults[0], :clinic)
     expect obstacles.to_any_repair(job).is_empty() == (job.cheapest_repair() is not none)
   }

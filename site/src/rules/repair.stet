@@ -97,6 +97,7 @@ fn Job.node(self, row: Size) -> Node {
   Node {
     parent: @assembly.parents[row],
     is_broken: @fault.breaks.has(item.id),
+    is_used_up: item.used_up_by_opening,
     to_open: if can_open { @step(row, :open).bill.total() } else { none },
     to_replace: if can_replace { @step(row, :replace).bill.total() } else { none },
   }

@@ -1,4 +1,4 @@
-import ./fixtures { small_design }
+import ./fixtures { board, fuse, small_design, with_ticks }
 
 fn repair_of(fault_name: Str, tier: Tier) -> Repair? {
   design = small_design()
@@ -40,6 +40,29 @@ test "a fault that leaves the cooling on has no downtime" {
   repair = repair_of("Display dims", :workshop) else panic("the workshop has an iron")
   expect repair.bill() == Bill { parts: 8000, labor: 1200, travel: 5000, downtime: 0 }
   expect repair.days_without_cooling == 0.0
+}
+
+fn ticked_repair(ids: [Int], fault: Size, tier: Tier) -> Repair? {
+  design = with_ticks(small_design(), ids)
+  Job(design, design.faults[fault], tier).cheapest_repair()
+}
+
+test "a ticked part is on the bill and in the days, and is replaced once if it's broken too" {
+  repair = ticked_repair([board], 0, :workshop) else panic("the workshop has an iron")
+  expect outline_of(repair) == ["open Fridge", "open Box", "replace Fuse", "replace Board"]
+  expect repair.bill() == Bill { parts: 8200, labor: 1300, travel: 5000, downtime: 57600 + 650 }
+  expect repair.days_without_cooling == 4.0 + 65.0 / 1440.0
+  expect ticked_repair([fuse, board], 1, :workshop) == repair_of("Lightning", :workshop)
+}
+
+test "a module goes whole where its ticked part needs a missing tool, or makes opening dearer" {
+  for tier in [Tier.clinic, :factory] {
+    expect ticked_repair([board], 0, tier).map(outline_of) == ["open Fridge", "replace Box"]
+  }
+}
+
+test "opening a module further out uses nothing up" {
+  expect ticked_repair([fuse, board], 2, :workshop) == repair_of("Seized", :workshop)
 }
 
 expect share(1, 1, 60) == 2 and share(0.29, 1, 60) == 0 and share(0.30, 1, 60) == 1

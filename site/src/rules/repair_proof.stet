@@ -10,6 +10,7 @@ pub spec fn stands_for(node: Node, job: Job, row: Int) -> Bool {
   item = job.assembly.items.get(row) else return false
   node.parent == job.assembly.parents[row]
     and node.is_broken == job.fault.breaks.has(item.id)
+    and node.is_used_up == item.used_up_by_opening
     and (node.to_open is not none) == may_do(job, item, :open)
     and (node.to_replace is not none) == may_do(job, item, :replace)
     and (if node.to_open is some(cost) { cost == price_of_row(job, row, :open) } else { true })

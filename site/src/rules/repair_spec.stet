@@ -1,6 +1,6 @@
 // The rules of a repair, in terms of the outline that the engineer sees. They share no code with
 // the search or the bill, so a slip in either can't change them too.
-import ./assembly { Item, Work }
+import ./assembly { Item, Work, is_parent }
 import ./repair { Bill, Job, Repair, Step }
 import ./search { Action }
 
@@ -52,6 +52,14 @@ pub spec fn is_permitted(job: Job, plan: [Action]) -> Bool {
     may_do(job, items[row], plan[row])
       and (plan[row] == :leave or is_uncovered(items, plan, row))
       and (not job.fault.breaks.has(items[row].id) or is_new(items, plan, row))
+      and (not is_used_up(items, plan, row) or plan[row] == :replace)
+  }
+}
+
+// The part is ticked, and the plan opens the module that directly holds it.
+pub spec fn is_used_up(items: [Item], plan: [Action], row: Int) -> Bool {
+  any module in 0..row {
+    is_parent(items, module, row) and items[row].used_up_by_opening and plan.get(module) == :open
   }
 }
 

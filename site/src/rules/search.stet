@@ -7,9 +7,17 @@ pub type Action = leave | open | replace
 pub type Cost = Int where it >= 0
 
 // A cost is none if that action isn't allowed. Node 0 is the root, and its parent is ignored.
-pub data Node { parent: Size, is_broken: Bool, to_open: Cost?, to_replace: Cost? }
+// A node that `is_used_up` has to be replaced if its parent is opened, but is no reason to open it.
+pub data Node {
+  parent: Size,
+  is_broken: Bool,
+  is_used_up: Bool = false,
+  to_open: Cost?,
+  to_replace: Cost?,
+}
 
-// What's inside a node. `cost` is the least that puts all of it right, or none if nothing can.
+// What's inside a node. `cost` is the least that puts all of it right once the node is open, or
+// none if nothing can.
 data Contents { has_damage: Bool = false, cost: Int? = 0 }
 
 // Returns an action for each node, or none if no plan works. Parents come before their children.
@@ -57,10 +65,10 @@ fn survey(nodes: [Node]) -> List<Contents> {
       describes(contents[outer], nodes, outer, max(row, outer + 1))
     }
 
-    (action, cost) = best_choice(nodes[row], contents[row])
+    (_, cost) = best_choice(nodes[row], contents[row])
     siblings = contents[nodes[row].parent]
     contents[nodes[row].parent] = Contents {
-      has_damage: siblings.has_damage or action != :leave,
+      has_damage: siblings.has_damage or nodes[row].is_broken or contents[row].has_damage,
       cost: both(siblings.cost, cost),
     }
   }
@@ -75,7 +83,7 @@ spec fn describes(contents: Contents, nodes: [Node], outer: Int, from: Int) -> B
 
 // A tie goes to opening, since that takes the smaller spares.
 fn best_choice(node: Node, contents: Contents) -> (Action, Int?) {
-  if node.is_broken { return (:replace, node.to_replace) }
+  if node.is_broken or node.is_used_up { return (:replace, node.to_replace) }
   if not contents.has_damage { return (:leave, 0) }
 
   by_opening = both(node.to_open, contents.cost) else return (:replace, node.to_replace)

@@ -32,3 +32,22 @@ test "there's no plan if one broken part is out of reach" {
 test "what isn't broken is left alone, even if it's free" {
   expect cheapest_plan([cover(0, 0, 9), cover(0, 0, 0), broken(0, 1)]) == [:open, :leave, :replace]
 }
+
+fn used_up(parent: Size, to_replace: Cost?) -> Node {
+  Node { parent, is_broken: false, is_used_up: true, to_open: none, to_replace }
+}
+
+test "what opening uses up counts against opening, and can rule it out" {
+  expect cheapest_plan([cover(0, 10, 20), broken(0, 5), used_up(0, 5)])
+    == [:open, :replace, :replace]
+  for gasket in [used_up(0, 6), used_up(0, none)] {
+    expect cheapest_plan([cover(0, 10, 20), broken(0, 5), gasket]) == [:replace, :leave, :leave]
+  }
+}
+
+test "what's used up is no reason to open its cover, and no obstacle while that's shut" {
+  for gasket in [used_up(1, 0), used_up(1, none)] {
+    expect cheapest_plan([cover(0, 0, 9), cover(0, 0, 0), gasket, broken(0, 1)])
+      == [:open, :leave, :leave, :replace]
+  }
+}

@@ -26,12 +26,13 @@ pub spec fn is_renewed(nodes: [Node], plan: [Action], row: Int) -> Bool {
   plan[row] == :replace or (parent < row and is_renewed(nodes, plan, parent))
 }
 
-// Each action is allowed and within reach, and everything that's broken is renewed.
+// Each action is allowed and within reach, and everything that's broken or used up is renewed.
 pub spec fn works(nodes: [Node], plan: [Action]) -> Bool {
   plan.size == nodes.size and every row in 0..nodes.size {
     cost_of(nodes[row], plan[row]) is not none
       and (plan[row] == :leave or is_exposed(nodes, plan, row))
       and (not nodes[row].is_broken or is_renewed(nodes, plan, row))
+      and (not nodes[row].is_used_up or plan[row] == :replace or not is_exposed(nodes, plan, row))
   }
 }
 
