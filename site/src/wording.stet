@@ -53,6 +53,8 @@ pub fn obstacle(found: Obstacle) -> Text {
     :cannot_open(name, missing) => "Opening {name} needs {listed(missing)}."
     :cannot_replace(name, missing) => "Replacing {name} needs {listed(missing)}."
     :not_stocked(name) => "{name} is not stocked here."
+    :uses_up(module, part, to_replacing) =>
+      "Opening {module} uses up {part}. {to_replacing.map(each => obstacle(each)).join(" ")}"
   }
 }
 

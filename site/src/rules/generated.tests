@@ -1,4 +1,5 @@
 // Tries the rules on small designs that are made up at random.
+import ../wording
 import ./assembly { Assembly, Item, Kind, Work }
 import ./design { Confidence, Design, Fault, Fleet, HoldingRate, Site, Tier }
 import ./fixtures { with_ticks }
@@ -211,5 +212,27 @@ test "if packs are what stop a repair, a reason names one of 0" (
   if job.cheapest_repair() is none
       and Job(plain, plain.faults[0], :clinic).cheapest_repair() is not none {
     expect not named.is_empty()
+  }
+}
+
+// Few drawn designs are held up by a tick alone, so this tries a tick and a pack of 0 on each part.
+test "if a ticked part is what stops a repair, a reason names it" (
+  unit: RowSeed,
+  rest: List<RowSeed>,
+  packs: PackSeeds,
+) {
+  plain = with_packs(with_ticks(design_from(unit, rest), []), packs)
+  for part in plain.assembly.items.filter(item => item.kind == :part) {
+    var unticked = copy plain
+    (unticked.clinic.packs[0], unticked.clinic.packs[part.id]) = (0, 0)
+    unticked.clinic.equip("Lathe", true)
+    design = with_ticks(unticked, [part.id])
+    job = Job(design, design.faults[0], :clinic)
+    reasons = obstacles.to_any_repair(job).map(wording.obstacle)
+    expect reasons.is_empty() == (job.cheapest_repair() is not none)
+    if Job(unticked, design.faults[0], :clinic).cheapest_repair() is not none {
+      expect reasons.any(reason => reason.ends_with("{part.name} is not stocked here."))
+        == (job.cheapest_repair() is none)
+    }
   }
 }

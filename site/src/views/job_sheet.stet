@@ -108,14 +108,20 @@ view StepLine(fault: Fault, step: Step) {
       <b>"{workspace.design.assembly.label_of(item.id)} "</b>
       <small>{wording.effort(work)}</small>
       if not is_opening and not fault.breaks.has(item.id) {
-        <small class="why">{why_whole(fault, step.row)}</small>
+        <small class="why">{why_replaced(fault, step.row)}</small>
       }
     </div>
     <div>{wording.cents(step.bill.total())}</div>
   </li>
 }
 
-fn why_whole(fault: Fault, row: Size) -> Text {
+// Says why a repair replaces an item that the fault doesn't break.
+fn why_replaced(fault: Fault, row: Size) -> Text {
+  assembly = workspace.design.assembly
+  if assembly.items[row].used_up_by_opening {
+    return "Opening {assembly.label_of(assembly.items[assembly.parents[row]].id)} uses it up."
+  }
+
   job = Job(workspace.design, fault, selection.tier)
   obstacles.to_working_inside(job, row).map(wording.obstacle)
     else "That’s cheaper than working inside it."

@@ -1,5 +1,5 @@
 import test_tabs { css, in_row, open_tab }
-import ../rules/fixtures { small_design }
+import ../rules/fixtures { board, control_box, fuse, small_design, with_ticks }
 import ./helpers { open_small, open_with, rename }
 
 with test_tabs
@@ -86,6 +86,37 @@ test "the sheet says why a module goes whole, and why a site can't repair at all
   tab.click("Clinic Can’t")
   expect tab.texts(css(".obstacles li"))
     == ["Circuit is sealed.", "Replacing Circuit needs Torch.", "Replacing Fridge needs Trolley."]
+}
+
+test "a ticked part's step says why it's there, unless the fault breaks it" {
+  tab = open_with(with_ticks(small_design(), [fuse]))
+  tab.click(in_row("Display dims", css(".remedy[data-tier=workshop]")))
+  expect tab.texts(css(".steps [data-action=replace]")) == [
+    "Replace Fuse 5 min · by hand Opening Box uses it up. $3.00",
+    "Replace Board 30 min · Iron $86.00",
+  ]
+  expect tab.texts(css("[data-action=replace] > .tag")) == ["Fuse", "Board"]
+  expect tab.texts(css(".tag.broken")) == ["Board"]
+  tab.click(in_row("Fuse blows", css(".fault-name")))
+  expect tab.texts(css(".steps b")) == ["Fridge", "Box", "Fuse"] and tab.count(css(".why")) == 0
+}
+
+test "the sheet says when a ticked part is why a module goes whole, or nothing can" {
+  var design = with_ticks(small_design(), [board])
+  (design.workshop.packs[board], design.workshop.packs[control_box]) = (0, 0)
+  design.workshop.equip("Screwdriver", false)
+  design.factory.packs[board] = 0
+  tab = open_with(design)
+  expect tab.texts(css(".why")) == ["Opening Box uses up Board. Replacing Board needs Iron."]
+  tab.click(in_row("Fuse blows", css(".remedy[data-tier=workshop]")))
+  expect tab.texts(css(".obstacles li")) == [
+    "Opening Box needs Screwdriver.",
+    "Opening Box uses up Board. Board is not stocked here.",
+    "Box is not stocked here.",
+    "Replacing Fridge needs Trolley.",
+  ]
+  tab.click(in_row("Lightning", css(".remedy[data-tier=factory]")))
+  expect tab.texts(css(".why")) == ["Board is not stocked here."]
 }
 
 test "the bill's bar is divided as the bill is" {
