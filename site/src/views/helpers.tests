@@ -47,6 +47,18 @@ pub fn rename(tab: BrowserTab, item: Str, name: Str) {
   tab.click("Save")
 }
 
+pub const tick_box = "Replace whenever its module is opened"
+
+pub fn toggle_tick(tab: BrowserTab, part: Str) {
+  tab.click(item_row(part))
+  tab.click("Edit item")
+  tab.click(tick_box)
+  tab.click("Save")
+}
+
+// The outline's rows for the parts that are ticked.
+pub fn ticked_rows(tab: BrowserTab) -> List<Text> { tab.texts(css(".item-row:has(.badge.warning)")) }
+
 pub fn pick(tab: BrowserTab, choice: Str) {
   tab.click("File")
   tab.click(choice)

@@ -15,7 +15,10 @@ pub view ItemCard(item: Item, row: Size) {
     <h3>{item.name}</h3>
     <dl>
       <dt>"Replace"</dt>
-      <dd>{wording.effort(item.swapping)}</dd>
+      <dd>
+        {wording.effort(item.swapping)}
+        if item.used_up_by_opening { ", whenever its module is opened" }
+      </dd>
       <dt>"Open"</dt>
       <dd>
         match item.kind {

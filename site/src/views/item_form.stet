@@ -15,6 +15,7 @@ pub view ItemForm(existing: Item?, kind: Kind, on.close) {
   var name: Text = existing?.name else ""
   var price: Price? = existing?.price
   var includes_contents = existing?.price_includes_contents else false
+  var is_used_up = existing?.used_up_by_opening else false
   var swapping = existing?.swapping else Work { minutes: 15 }
   var opening = existing?.opening else Work { minutes: if kind == :part { 0 } else { 5 } }
   var rate: Rate? = none
@@ -36,6 +37,8 @@ pub view ItemForm(existing: Item?, kind: Kind, on.close) {
       price_includes_contents: @includes_contents,
       swapping: @swapping,
       opening: @opening,
+      // Another tab's file can make this part a module while its form is open.
+      used_up_by_opening: kind == :part and @is_used_up,
     }
 
     is_saved = if existing is none {
@@ -65,7 +68,12 @@ pub view ItemForm(existing: Item?, kind: Kind, on.close) {
           </Field>
         }
       </div>
-      if kind != :part {
+      if kind == :part {
+        <label>
+          <input type="checkbox" checked={edit @is_used_up}/>
+          "Replace whenever its module is opened"
+        </label>
+      } else {
         <label>
           <input type="checkbox" checked={edit @includes_contents}/>
           "The price includes the contents"

@@ -1,6 +1,10 @@
+import json
 import test_tabs { css, in_row, open_tab, wait }
-import ../rules/fixtures { fuse, small_design }
-import ./helpers { clinic_remedies, item_row, open_small, open_with }
+import ../rules/fixtures { fuse, small_design, with_ticks }
+import ../rules/study { Study }
+import ./helpers {
+  clinic_remedies, item_row, open_small, open_with, rename, tick_box, ticked_rows, toggle_tick,
+}
 
 with test_tabs
 
@@ -108,4 +112,51 @@ test "adding a tool doesn't respell one that the item already needs" {
   tab.type("Tools to replace", "Iron,")
   tab.click("Save")
   expect tab.texts(css(".item-card dd"))[0] == "0 min · screwdriver, Iron"
+}
+
+test "a part is ticked as it's added or edited, and the tick is shown, kept and undone" {
+  tab = open_small()
+  tab.click("Add part")
+  expect not tab.is_checked(tick_box)
+  tab.type("Name", "Seal ring")
+  tab.type("Price", "3")
+  tab.click(tick_box)
+  tab.click("Save")
+  expect tab.texts(css(".item-card dd"))[0] == "15 min · by hand, whenever its module is opened"
+  toggle_tick(tab, "Fuse")
+  rename(tab, "Fuse", "Link")
+  tab.reload()
+  both: List<Text> = ["Link single use $2.00", "Seal ring single use $3.00"]
+  expect ticked_rows(tab) == both
+  toggle_tick(tab, "Link")
+  expect ticked_rows(tab) == both[1..]
+  tab.click("Undo")
+  expect ticked_rows(tab) == both
+}
+
+test "a module has no tick box" {
+  tab = open_small()
+  for (row, form) in [("Box", "Add module"), ("Box", "Edit item"), ("Circuit", "Edit item")] {
+    tab.click(item_row(row))
+    tab.click(form)
+    expect tab.texts(css("dialog label:has([type=checkbox])"))
+      == ["The price includes the contents"]
+    tab.click("Cancel")
+  }
+}
+
+test "an open form warns if another tab unticks its part, and never saves a ticked module" {
+  var as_module = small_design()
+  edits.update_item(edit as_module, Item { id: fuse, name: "Fuse", kind: :module })
+  tab = open_with(with_ticks(small_design(), [fuse]))
+  tab.click(item_row("Fuse"))
+  tab.click("Edit item")
+  for design in [small_design(), as_module] {
+    tab.store(:local, "study", json.encode(Study.of(design)))
+    wait(1s)
+    expect tab.has_text(css("dialog"), "Another tab has changed this")
+  }
+
+  tab.click("Save anyway")
+  expect tab.count(css("dialog")) == 0 and ticked_rows(tab).is_empty()
 }

@@ -76,6 +76,11 @@ view RowText(id: Int) {
     <Icon name={icon_for(item.kind)}/>
     <span class="name">"{item.name} "</span>
     if item.kind == :sealed_module { <span class="badge">"sealed "</span> }
+    if item.used_up_by_opening {
+      <span class="badge warning" data-tip="Replaced whenever its module is opened">
+        "single use "
+      </span>
+    }
     <small class="price">{wording.cents(assembly.spare_prices[row].units)}</small>
   </span>
 }
