@@ -53,6 +53,7 @@ fn of_items(baseline: Design, design: Design) -> List<Text> {
   for item in after.items {
     earlier = before.item(item.id) else {
       found.push("Added {after.label_of(item.id)}")
+      if item.used_up_by_opening { found.push(of_tick(after, item)) }
       continue
     }
 
@@ -65,7 +66,9 @@ fn of_items(baseline: Design, design: Design) -> List<Text> {
       found.push(if effects.is_empty() { moved } else { "{moved}. {effects.join(" ")}" })
     }
 
-    var unedited = Item { ..earlier, level: item.level }
+    if item.used_up_by_opening != earlier.used_up_by_opening { found.push(of_tick(after, item)) }
+
+    var unedited = Item { ..unticked(earlier), level: item.level }
     if earlier.kind != item.kind and earlier.kind != :part and item.kind != :part {
       verb = if item.kind == :sealed_module { "Sealed" } else { "Unsealed" }
       found.push("{verb} {after.label_of(item.id)}")
@@ -80,12 +83,20 @@ fn of_items(baseline: Design, design: Design) -> List<Text> {
       unedited.price = item.price
     }
 
-    if item != unedited { found.push("Edited {after.label_of(item.id)}") }
+    if unticked(item) != unedited { found.push("Edited {after.label_of(item.id)}") }
   }
 
   removed = before.items.filter(item => after.row_of(item.id) is none)
   found + removed.map(item => "Removed {before.label_of(item.id)}")
 }
+
+// For a part that has gained or lost its tick.
+fn of_tick(assembly: Assembly, part: Item) -> Text {
+  adverb = if part.used_up_by_opening { "now" } else { "no longer" }
+  "{assembly.label_of(part.id)} is {adverb} replaced whenever its module is opened"
+}
+
+fn unticked(item: Item) -> Item { Item { ..item, used_up_by_opening: false } }
 
 fn of_faults(before: [Fault], after: [Fault]) -> List<Text> {
   var found = List<Text>()

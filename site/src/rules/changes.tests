@@ -1,5 +1,7 @@
 import ./edits
-import ./fixtures { board, circuit, compressor, control_box, fridge, fuse, small_design }
+import ./fixtures {
+  board, circuit, compressor, control_box, fridge, fuse, small_design, with_ticks,
+}
 import ./generated { FleetSeed, StockSeed, covers_of, fleet_from, stocked_from }
 
 test "each kind of change is named, but not a module's contents when it moves" {
@@ -170,4 +172,29 @@ test "a part that a file has made into a module isn't said to be unsealed" {
   var design = small_design()
   edits.update_item(edit design, Item { ..design.assembly.items[3], kind: :module })
   expect between(small_design(), design) == ["Edited Board"]
+}
+
+test "a tick that's gained or lost is named, and isn't called an edit or hidden by one" {
+  baseline = with_ticks(small_design(), [fuse])
+  var design = with_ticks(small_design(), [board, compressor])
+  edits.update_item(edit design, Item { ..design.assembly.items[5], price: 1 })
+  edits.add_item(edit design, Item { id: 7, name: "Board", used_up_by_opening: true }, circuit)
+  expect between(baseline, design) == [
+    "Fuse is no longer replaced whenever its module is opened",
+    "Board in Box is now replaced whenever its module is opened",
+    "Compressor is now replaced whenever its module is opened",
+    "Edited Compressor",
+    "Added Board in Circuit",
+    "Board in Circuit is now replaced whenever its module is opened",
+  ]
+}
+
+test "a ticked part can be compared with a module that has its id in a file" {
+  ticked = with_ticks(small_design(), [board])
+  var design = small_design()
+  edits.update_item(edit design, Item { ..design.assembly.items[3], kind: :module })
+  expect between(design, ticked)
+    == ["Board is now replaced whenever its module is opened", "Edited Board"]
+  expect between(ticked, design)
+    == ["Board is no longer replaced whenever its module is opened", "Edited Board"]
 }
