@@ -1,5 +1,5 @@
 import json
-import test_tabs { BrowserTab, becomes_true, css, open_blank_tab }
+import test_tabs { BrowserTab, becomes_true, css, in_row, open_blank_tab, wait }
 import ../rules/design { Design }
 import ../rules/fixtures { small_design }
 import ../rules/study { Study }
@@ -69,4 +69,31 @@ pub fn open_file(tab: BrowserTab, text: Str) {
   tab.add_file("design.json", "application/json", text.bytes)
   tab.drop_files(css(".drop-zone"), ["design.json"])
   expect becomes_true(2s, () => tab.count(css(".toast")) > 0)
+}
+
+// The example's totals, before any change.
+pub const first_totals: List<Text> = ["395", "$46,707", "$26,496"]
+
+pub fn totals(tab: BrowserTab) -> List<Text> { tab.texts(css(".amount b")) }
+
+pub fn kit(tab: BrowserTab, tier: Str) -> List<Text> {
+  tab.click("Spares")
+  tab.texts(css(".kit[data-tier={tier}] tbody tr"))
+}
+
+pub fn show_job(tab: BrowserTab, fault: Str, tier: Str) {
+  tab.click("Repairs")
+  tab.click(in_row(fault, css(".remedy[data-tier={tier}]")))
+}
+
+// The spares that the job sheet replaces, and its total.
+pub fn job(tab: BrowserTab, fault: Str, tier: Str) -> List<Text> {
+  show_job(tab, fault, tier)
+  tab.texts(css(".steps [data-action=replace] b, .job-sheet .total"))
+}
+
+pub fn ideas(tab: BrowserTab) -> List<Text> {
+  tab.click("Ideas")
+  wait(1s)
+  tab.texts(css("tbody tr"))
 }

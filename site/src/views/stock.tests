@@ -1,19 +1,12 @@
 // What packs, empty shelves and holding do to the example, as its owner worked them out.
 import json
-import test_tabs { BrowserTab, css, in_row, open_blank_tab, open_tab, wait }
+import test_tabs { BrowserTab, css, in_row, open_blank_tab, open_tab }
 import ../example
-import ./helpers { item_row, open_file, pick, rename, set_pack }
+import ./helpers {
+  first_totals, ideas, item_row, job, kit, open_file, pick, rename, set_pack, show_job, totals,
+}
 
 with test_tabs
-
-const first_totals: List<Text> = ["395", "$46,707", "$26,496"]
-
-fn totals(tab: BrowserTab) -> List<Text> { tab.texts(css(".amount b")) }
-
-fn kit(tab: BrowserTab, tier: Str) -> List<Text> {
-  tab.click("Spares")
-  tab.texts(css(".kit[data-tier={tier}] tbody tr"))
-}
 
 fn open_spares() -> BrowserTab {
   tab = open_tab("/")
@@ -24,23 +17,6 @@ fn open_spares() -> BrowserTab {
 fn toggle_multimeter(tab: BrowserTab) {
   tab.click("Sites")
   tab.click(in_row("Clinic", "Multimeter"))
-}
-
-fn show_job(tab: BrowserTab, fault: Str, tier: Str) {
-  tab.click("Repairs")
-  tab.click(in_row(fault, css(".remedy[data-tier={tier}]")))
-}
-
-// The spares that the job sheet replaces, and its total.
-fn job(tab: BrowserTab, fault: Str, tier: Str) -> List<Text> {
-  show_job(tab, fault, tier)
-  tab.texts(css(".steps [data-action=replace] b, .job-sheet .total"))
-}
-
-fn ideas(tab: BrowserTab) -> List<Text> {
-  tab.click("Ideas")
-  wait(1s)
-  tab.texts(css("tbody tr"))
 }
 
 test "the example's totals have their waits and holding, and its bills don't" {
