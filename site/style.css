@@ -14,6 +14,7 @@
 
 body { background: var(--page); font-variant-numeric: tabular-nums; overflow-wrap: anywhere; }
 small { color: var(--muted-foreground); }
+.field-error { color: var(--broken); }
 
 [data-tier="clinic"] { --tier: light-dark(#17936a, #4fcf9f); }
 [data-tier="workshop"] { --tier: light-dark(#2f7fc4, #6fb4f0); }

@@ -3,6 +3,7 @@ import widgets/shortcuts { Command }
 import widgets/toasts
 import widgets/tooltips
 import ./views/outline { Outline }
+import ./views/refusals { Refusals }
 import ./views/results { Results }
 import ./views/top_bar { TopBar }
 import ./views/totals { Totals }
@@ -29,6 +30,7 @@ view Page() {
     <Totals/>
     <Outline/>
     <Results/>
+    <Refusals/>
     <toasts.ToastList/>
     <tooltips.Tooltips/>
   </div>

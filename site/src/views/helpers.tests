@@ -57,7 +57,9 @@ pub fn toggle_tick(tab: BrowserTab, part: Str) {
 }
 
 // The outline's rows for the parts that are ticked.
-pub fn ticked_rows(tab: BrowserTab) -> List<Text> { tab.texts(css(".item-row:has(.badge.warning)")) }
+pub fn ticked_rows(tab: BrowserTab) -> List<Text> {
+  tab.texts(css(".item-row:has(.badge.warning)"))
+}
 
 pub fn pick(tab: BrowserTab, choice: Str) {
   tab.click("File")

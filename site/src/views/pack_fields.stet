@@ -1,10 +1,12 @@
 // Setting and clearing a pack: beside a spare that's listed, or for any item.
 import icons { Icon }
+import notices { Notices }
 import widgets/dialog
 import ../rules/design { Tier }
 import ../rules/edits
 import ../rules/units { Id, Pack }
 import ../workspace
+import ./refusals { pack_allows }
 
 fn set_pack(tier: Tier, id: Id, pack: Pack?) -> ignorable Bool {
   workspace.change(design => edits.set_pack(edit design, tier, id, pack))
@@ -38,26 +40,28 @@ pub view PackField(tier: Tier, id: Id, pack: Pack?) {
 }
 
 pub view PackForm(tier: Tier, on.close) {
-  var chosen: Id? = none
-  var pack: Pack? = none
-
-  fn save() {
-    if @chosen is some(id) and @pack is not none and set_pack(tier, id, @pack) { on.close() }
+  fn save(id: Id, pack: Pack) {
+    if set_pack(tier, id, pack) { on.close() }
   }
 
   <dialog.Dialog aria-label="Set a pack" on.close={on.close()}>
-    <form on.submit={save()}>
+    <form on.submit={save(form)}>
       <h2>"Set a pack at the {tier.name}"</h2>
       <label>
         "Item"
-        <select required value={edit @chosen}>
+        <select name="id" required>
           <option value="">"Choose one"</option>
           for item in workspace.design.assembly.items {
             <option value={item.id}>{workspace.design.assembly.label_of(item.id)}</option>
           }
         </select>
       </label>
-      <label>"How many" <input required inputmode="numeric" value={edit @pack}/></label>
+      <div class="stack tight">
+        <label>"How many" <input name="pack" required inputmode="numeric"/></label>
+        <Notices field="pack">
+          view show(_) { <small class="field-error">{pack_allows}</small> }
+        </Notices>
+      </div>
       <small>"Nothing is stocked until a repair that’s sent here uses it."</small>
       <footer>
         <button type="button" on.click={on.close()}>"Cancel"</button>
