@@ -4,9 +4,10 @@ import ./design { Design, Fault, Site, Tier }
 import ./repair_proof { agrees, is_tree_of, stands_for }
 import ./repair_spec {
   charge_for, total_of, does_no_harm, is_remedy, days_lost, minutes_for, lists_each_once, price,
-  price_of_row, takes_only_stock,
+  price_of_row, takes_only_stock, renews_what_it_spoils, does_nothing_needless, holds_damage,
 }
 import ./search { Action, Node }
+import ./search_proof { is_damaged }
 import ./units { Price, Usd }
 
 const minutes_per_hour = 60
@@ -75,6 +76,8 @@ pub fn Job.cheapest_repair(self) -> Repair? {
   claim is_remedy(self, result)
   claim if result is some(repair) { does_no_harm(@assembly.items, repair.steps) }
   claim if result is some(repair) { takes_only_stock(self, repair.steps) }
+  claim if result is some(repair) { renews_what_it_spoils(@assembly.items, repair.steps) }
+  claim if result is some(repair) { does_nothing_needless(self, repair.plan) }
 
   nodes = @nodes()
   prove every other: List<Action> { agrees(self, nodes, other) } by {
@@ -82,6 +85,10 @@ pub fn Job.cheapest_repair(self) -> Repair? {
   }
 
   plan = try search.cheapest_plan(nodes)
+  prove every row in 0..nodes.size { not is_damaged(nodes, row) or holds_damage(self, row) } by {
+    repair_proof.damage_is_inside(self, nodes, row, row + 1)
+  }
+
   steps = @steps_of(plan)
   Repair { journey: @journey(), days_without_cooling: @days_without_cooling(steps), plan, steps }
 }
@@ -105,6 +112,12 @@ fn Job.node(self, row: Size) -> Node {
 
 fn Job.steps_of(self, plan: [Action]) -> List<Step> {
   claim lists_each_once(result, plan)
+  claim every row, action in plan {
+    if action == :replace {
+      result.count(step => step.row == row and step.action == :replace) == 1
+    }
+  }
+
   claim result.sum(charge_for) == price(self, plan, plan.size)
   claim every step in result { step.minutes == minutes_for(@assembly.items, step) }
 

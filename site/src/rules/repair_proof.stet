@@ -1,8 +1,11 @@
 // Shows that the tree which is searched says just what the rules of a repair do.
 import ./design { Site }
 import ./repair { Job, Repair }
-import ./repair_spec { is_new, is_permitted, is_remedy, is_uncovered, may_do, price, price_of_row }
+import ./repair_spec {
+  holds_damage, is_new, is_permitted, is_remedy, is_uncovered, may_do, price, price_of_row,
+}
 import ./search { Action, Node }
+import ./search_proof { has_damage }
 import ./search_spec { is_exposed, is_renewed, spent, works }
 import ./units { Id }
 
@@ -56,6 +59,18 @@ pub proof fn plan_agrees(job: Job, nodes: [Node], plan: [Action]) {
     } by {
       row_agrees(job, nodes, plan, row)
     }
+  }
+}
+
+// Damage that the search finds under a node is a broken item in that module.
+pub proof fn damage_is_inside(job: Job, nodes: [Node], outer: Int, from: Int) {
+  require is_tree_of(nodes, job) and 0 <= outer < from <= nodes.size
+  decreases nodes.size - from
+  claim if has_damage(nodes, outer, from) { holds_damage(job, outer) }
+
+  if from < nodes.size {
+    damage_is_inside(job, nodes, outer, from + 1)
+    damage_is_inside(job, nodes, from, from + 1)
   }
 }
 

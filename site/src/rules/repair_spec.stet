@@ -114,6 +114,33 @@ pub spec fn takes_only_stock(job: Job, steps: [Step]) -> Bool {
   }
 }
 
+// No cover goes back on over a part that taking it off has spoiled, and none is fitted twice.
+pub spec fn renews_what_it_spoils(items: [Item], steps: [Step]) -> Bool {
+  every cover in steps {
+    every row, part in items {
+      if cover.action == :open and part.used_up_by_opening and is_parent(items, cover.row, row) {
+        steps.count(step => step.row == row and step.action == :replace) == 1
+      }
+    }
+  }
+}
+
+// Nobody works on an item unless the fault breaks it or something in it, or else it's a ticked part
+// whose own module is open anyway. So a tick never sends anyone into a module.
+pub spec fn does_nothing_needless(job: Job, plan: [Action]) -> Bool {
+  items = job.assembly.items
+  every row in 0..plan.size {
+    plan[row] == :leave or is_used_up(items, plan, row) or holds_damage(job, row)
+  }
+}
+
+pub spec fn holds_damage(job: Job, row: Int) -> Bool {
+  items = job.assembly.items
+  any inner in 0..items.size {
+    job.fault.breaks.has(items[inner].id) and (inner == row or is_inside(items, inner, row))
+  }
+}
+
 // What the first `count` rows of a plan cost, in cents.
 pub spec fn price(job: Job, plan: [Action], count: Int) -> Int {
   if not 0 < count <= plan.size { return 0 }

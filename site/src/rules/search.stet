@@ -1,6 +1,6 @@
 // Finds the cheapest way to renew every broken node of a tree. A plan gives each node one action,
 // so a cover that several broken parts share can only be paid for once.
-import ./search_proof { chooses_best, has_damage, least_inside }
+import ./search_proof { chooses_best, has_damage, is_damaged, least_inside }
 import ./search_spec { is_tree, spent, works }
 
 pub type Action = leave | open | replace
@@ -27,6 +27,12 @@ pub fn cheapest_plan(nodes: [Node]) -> List<Action>? {
   claim every other: List<Action> {
     if works(nodes, other) {
       result is some(found) and spent(nodes, found, nodes.size) <= spent(nodes, other, nodes.size)
+    }
+  }
+
+  claim if result is some(found) {
+    every row, node in nodes {
+      found[row] == :leave or node.is_used_up or is_damaged(nodes, row)
     }
   }
 

@@ -29,12 +29,17 @@ pub spec fn least(nodes: [Node], row: Int) -> Int? {
 
   if not 0 <= row < nodes.size or not needs_work(nodes, row) { return 0 }
   node = nodes[row]
-  if node.is_broken { return node.to_replace }
+  if node.is_broken or node.is_used_up { return node.to_replace }
   by_opening = plus(node.to_open, least_inside(nodes, row, row + 1)) else return node.to_replace
   min(by_opening, node.to_replace else by_opening)
 }
 
-pub spec fn needs_work(nodes: [Node], row: Int) -> Bool {
+// Whether the node can't be left alone once it's exposed.
+spec fn needs_work(nodes: [Node], row: Int) -> Bool {
+  nodes[row].is_used_up or is_damaged(nodes, row)
+}
+
+pub spec fn is_damaged(nodes: [Node], row: Int) -> Bool {
   nodes[row].is_broken or has_damage(nodes, row, row + 1)
 }
 
@@ -47,7 +52,7 @@ spec fn least_after(nodes: [Node], row: Int, action: Action) -> Int? {
 pub spec fn is_best_choice(nodes: [Node], row: Int, action: Action) -> Bool {
   least_after(nodes, row, action) == least(nodes, row)
     and (action != :leave) == needs_work(nodes, row)
-    and (action == :replace or not nodes[row].is_broken)
+    and (action == :replace or not (nodes[row].is_broken or nodes[row].is_used_up))
 }
 
 pub spec fn chooses_best(nodes: [Node], plan: [Action]) -> Bool {
@@ -141,10 +146,13 @@ proof fn opened_is_not_renewed(nodes: [Node], plan: [Action], row: Int) {
 proof fn damage_is_reached(nodes: [Node], plan: [Action], outer: Int, from: Int) {
   require is_tree(nodes) and works(nodes, plan) and 0 <= outer < from <= nodes.size
   decreases nodes.size - from
-  claim has_damage(nodes, outer, from) or least_inside(nodes, outer, from) == 0
+  claim (least_inside(nodes, outer, from) else 0) >= 0
   claim if not is_renewed(nodes, plan, outer) {
-    least_inside(nodes, outer, from) is not none
-      and (plan[outer] == :open or not has_damage(nodes, outer, from))
+    if plan[outer] == :open {
+      least_inside(nodes, outer, from) is not none
+    } else {
+      not has_damage(nodes, outer, from)
+    }
   }
 
   if from < nodes.size {
@@ -188,7 +196,7 @@ proof fn best_row_works(nodes: [Node], plan: [Action], row: Int) {
   require least(nodes, 0) is not none and 0 <= row < nodes.size
   decreases row
   claim least_after(nodes, row, plan[row]) is not none
-  claim if needs_work(nodes, row) { plan[row] == :open or is_renewed(nodes, plan, row) }
+  claim if is_damaged(nodes, row) { plan[row] == :open or is_renewed(nodes, plan, row) }
 
   if row > 0 {
     parent = nodes[row].parent
