@@ -19,10 +19,14 @@ pub fn to_working_inside(job: Job, row: Size) -> Obstacle? {
 }
 
 fn in_rows(job: Job, first: Size, end: Size) -> List<Obstacle> {
-  var found = List<Obstacle>()
+  var found = List<Obstacle>(), explained_to = first
   for row in first..end {
-    if not job.fault.breaks.has(job.assembly.items[row].id) { continue }
-    for obstacle in along(job, path_to(job, row).filter(outer => outer >= first)).reversed() {
+    if row < explained_to or not job.fault.breaks.has(job.assembly.items[row].id) { continue }
+    (obstacles, cover) = along(job, path_to(job, row).filter(outer => outer >= first))
+
+    // All else that's behind this cover would meet the same obstacles.
+    if cover is some(shut) { explained_to = job.assembly.end_of(shut) }
+    for obstacle in obstacles.reversed() {
       if not found.has(obstacle) { found.push(obstacle) }
     }
   }
@@ -30,19 +34,20 @@ fn in_rows(job: Job, first: Size, end: Size) -> List<Obstacle> {
   found
 }
 
-// Goes inward until a cover stops it. Returns nothing if anything on the way can be replaced.
-fn along(job: Job, path: [Size]) -> List<Obstacle> {
+// Goes inward until a cover stops it, and returns what it met and that cover's row. There are no
+// obstacles if anything on the way can be replaced.
+fn along(job: Job, path: [Size]) -> (List<Obstacle>, Size?) {
   var found = List<Obstacle>()
   for row in path {
     to_whole = to_replacing(job, job.assembly.items[row])
-    if to_whole.is_empty() { return [] }
+    if to_whole.is_empty() { return ([], none) }
     found += to_whole
     if row == path.last() { break }
     to_cover = to_opening(job, row)
-    if not to_cover.is_empty() { return found + to_cover.reversed() }
+    if not to_cover.is_empty() { return (found + to_cover.reversed(), row) }
   }
 
-  found
+  (found, none)
 }
 
 fn to_replacing(job: Job, item: Item) -> List<Obstacle> {
