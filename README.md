@@ -16,7 +16,8 @@ The page opens on an example with made-up figures. Try dragging its Fan into the
 can now reach it, and the fleet gains 105 days of cooling a year.
 
 - **Assembly** is the outline. Add, edit, seal and regroup its items. To move one without dragging,
-  use its "Inside" list.
+  use its "Inside" list. A part that's ticked "Replace whenever its module is opened" is marked
+  "single use".
 - **Repairs** has each fault's remedy at each site. Choose one to see a cutaway, the steps and the
   bill, or what makes it unrepairable there. The cutaway draws items that are more than 20 levels
   deep side by side.
@@ -57,12 +58,15 @@ the files in site/src/rules/ that state its rules.
   are permitted, or which are cheapest.
 - A repair renews everything that the fault breaks, by itself or with a module that holds it, and
   opens every cover on the way. It does no work inside a module that it replaces.
+- A repair that opens a module replaces each ticked part directly in it exactly once, broken or not.
+- Apart from those, a repair works only on what the fault breaks, and on the modules that hold that.
+  A ticked part has no step of its own unless its own module is opened.
 - A cover is charged once in a repair, however many broken parts are behind it. A bill's four
   charges add up to the repair's cost.
 - Every listed fault gets one remedy at each site, or is marked unrepairable there. It's marked so
   only if no permitted repair exists.
-- No permitted repair at that site costs less, counting parts, labor, travel and downtime. Each
-  site is judged by its own tools and figures.
+- No permitted repair at that site costs less, counting parts, labor, travel and downtime, and the
+  ticked parts that it uses up. Each site is judged by its own tools and figures.
 - A module's price is its housing plus its contents, unless its price includes them.
 - A fault goes to the site where it's cheapest, and to the nearer one in a tie.
 
@@ -87,8 +91,8 @@ the files in site/src/rules/ that state its rules.
 
 **Editing** (edits_spec.stet, edits.stet, reach.stet and design.stet)
 
-- A move keeps every item and every fault. The item goes into the chosen module, and every other
-  stays in its own.
+- A move keeps every item, with its tick, and every fault. The item goes into the chosen module, and
+  every other stays in its own.
 - Each module that gains the item, at any depth, goes up by the item's price as a spare, and each
   that loses it goes down by as much, whether its price is fixed or not. No other price changes, so
   the whole unit, every part and every housing cost what they did.
@@ -96,9 +100,9 @@ the files in site/src/rules/ that state its rules.
   price would go below $0 or above $1,000,000.
 - Given a moved item, the faults that are found are just those that have stopped or begun reaching
   it. Finding which items have moved, and putting that into words, are only tested.
-- Ungrouping removes only the module's housing, and its contents go into the module that held it.
-  Every fault is kept, and one that broke the module breaks those contents instead. It's refused
-  only for the whole unit, or for an empty module that a fault breaks.
+- Ungrouping removes only the module's housing, and its contents go into the module that held it,
+  with their ticks. Every fault is kept, and one that broke the module breaks those contents
+  instead. It's refused only for the whole unit, or for an empty module that a fault breaks.
 - Adding or editing an item changes no other row and no fault. Deleting one removes just its own
   row and those inside it, and keeps every fault that still breaks something.
 - Any item but the whole unit can be deleted. Any can be edited, except to make the whole unit or a
@@ -110,8 +114,8 @@ the files in site/src/rules/ that state its rules.
 - The id that's found for a new item or fault isn't used in the design or its baseline.
 
 These are **checked as the page runs**: a design that's loaded has rows that form one outline, and
-at every load and edit, each fault has its own id and breaks listed items, and each pack is for a
-listed item.
+at every load and edit, each fault has its own id and breaks listed items, each pack is for a listed
+item, and only parts are ticked.
 
 These are **only tested**:
 
@@ -119,6 +123,9 @@ These are **only tested**:
 - How often a shelf is empty, the cost of waiting and of holding, and adding those to the totals.
 - That raising a pack adds no days, and doesn't switch between repairs that cost the same.
 - That with no set packs, rush orders or holding cost, the figures are what they were before those.
+- That with no ticks, the remedies, kits and totals are what they were before those. A test compares
+  500 made-up designs with what the program gave then.
+- What a refused field says that it allows, which the tests hold against what it takes.
 - The counts of repairs a year, a bill's split into its four charges, and that a tie opens a module.
 - The order within a module after a move, which module a refusal names, and which module a new item
   goes into.
@@ -216,11 +223,15 @@ The brief leaves these open, so they were decided here.
 - A pack that's set to what it would be anyway stays put when the design changes. So Ideas counts
   setting that number and clearing the pack as two changes, and may list both.
 - Ideas tries no pack above 1,000,000, and takes costs that agree to the cent as a tie.
-- In a file, a site's "packs" is a list of pairs, each an item's id and its pack.
+- In a file, a site's "packs" is a list of pairs, each an item's id and its pack. A part's tick is
+  its "used_up_by_opening".
+- Compare names the tick of a part that was added with one. A deleted part is just "Removed".
+- Ideas doesn't try ticking or unticking a part.
 
 Ideas works the design out again for each change that it tries, though for a new pack it keeps the
 remedies that don't use that spare. That's a moment for the example, and took about 15 seconds for
-200 parts and 200 faults. With 2,000 of each, every edit takes about ten.
+200 parts and 200 faults. With 2,000 of each, every edit takes about ten. Ticks add steps to each
+repair: with 1,000 ticked parts in one module and a fault for each, an edit takes about a minute.
 
 ## The code
 
