@@ -206,8 +206,12 @@ test "if packs are what stop a repair, a reason names one of 0" (
   plain = design_from(unit, rest)
   design = with_packs(plain, packs)
   job = Job(design, design.faults[0], :clinic)
-  named =
-    design.assembly.items.filter(item => obstacles.to_any_repair(job).has(:not_stocked(item.name)))
+  reasons = obstacles.to_any_repair(job).flat_map(found => match found {
+    :uses_up(_, _, to_replacing) => to_replacing
+    else => [found]
+  })
+
+  named = design.assembly.items.filter(item => reasons.has(:not_stocked(item.name)))
   expect named.all(item => design.clinic.packs.get(item.id) == 0)
   if job.cheapest_repair() is none
       and Job(plain, plain.faults[0], :clinic).cheapest_repair() is not none {
