@@ -231,7 +231,8 @@ The brief leaves these open, so they were decided here.
 Ideas works the design out again for each change that it tries, though for a new pack it keeps the
 remedies that don't use that spare. That's a moment for the example, and took about 15 seconds for
 200 parts and 200 faults. With 2,000 of each, every edit takes about ten. Ticks add steps to each
-repair: with 1,000 ticked parts in one module and a fault for each, an edit takes about a minute.
+repair: with 1,000 ticked parts in one module and a fault for each, a load, an edit and an Undo took
+over three minutes in all.
 
 ## The code
 
