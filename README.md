@@ -48,8 +48,9 @@ refuses the whole file, and the page says where it is.
 
 ## The rules
 
-These are **proved** for every design, of any calculation or edit that finishes. Each heading names
-the files in site/src/rules/ that state its rules.
+These are **proved** for every design, whenever a calculation or an edit finishes. The proofs cover
+the calculations and edits themselves. Reading a form or a file, showing the answers and writing the
+packing list are only tested. Each heading names the files in site/src/rules/ that state its rules.
 
 **Remedies** (repair_spec.stet, repair.stet, repair_proof.stet, outcome_spec.stet and assembly.stet)
 
@@ -59,28 +60,30 @@ the files in site/src/rules/ that state its rules.
 - A repair renews everything that the fault breaks, by itself or with a module that holds it, and
   opens every cover on the way. It does no work inside a module that it replaces.
 - A repair that opens a module replaces each ticked part directly in it exactly once, broken or not.
-- Apart from those, a repair works only on what the fault breaks, and on the modules that hold that.
-  A ticked part has no step of its own unless its own module is opened.
+- Apart from those parts, a repair works only on what the fault breaks, and on the modules that hold
+  that. A ticked part has no step of its own unless its own module is opened.
 - A cover is charged once in a repair, however many broken parts are behind it. A bill's four
   charges add up to the repair's cost.
 - Every listed fault gets one remedy at each site, or is marked unrepairable there. It's marked so
   only if no permitted repair exists.
 - No permitted repair at that site costs less, counting parts, labor, travel and downtime, and the
-  ticked parts that it uses up. Each site is judged by its own tools and figures.
+  ticked parts that it uses up. Waiting for a spare that has run out isn't counted, and nor is
+  holding stock. Each site is judged by its own tools and figures.
 - A module's price is its housing plus its contents, unless its price includes them.
-- A fault goes to the site where it's cheapest, and to the nearer one in a tie.
+- A fault goes to the site where its bill is lowest, and to the nearer one in a tie.
 
 **Days without cooling** (repair_spec.stet, outcome_spec.stet, waiting_spec.stet and analysis.stet)
 
-- A repair's days are its site's travel and wait, plus the minutes of each step. There are none if
+- A repair's days are its site's "Travel and wait", plus the minutes of each step. There are none if
   the fault leaves the cooling on.
 - The year's days and cost of repairs count each fault at the site that it goes to, as often as it
-  happens in the fleet. These are sums of floats, and no limit is proved on their rounding.
-- Given how often each shelf is empty, a fault waits for one rush order at that site whenever any of
-  its spares is missing. It loses no days to that if it leaves the cooling on.
+  happens in the fleet. No limit is proved on the rounding in those sums. The totals at the top of
+  the page also add waiting and holding, and that's only tested.
+- A repair waits for one rush order whenever any of its spares has run out. That loses no days if
+  the fault leaves the cooling on. How often a spare runs out is only tested.
 - A fault counts as missing from the totals just when no site can repair it and its rate is above 0.
-  Two designs can be compared unless a fault that's missing from one is repairable, or isn't listed,
-  in the other.
+- Two designs can be compared just when each fault that's missing from either one's totals is listed
+  in both, and is unrepairable in both.
 
 **Kits** (kit_spec.stet and analysis.stet)
 
@@ -88,6 +91,7 @@ the files in site/src/rules/ that state its rules.
   whose rate is 0 doesn't count.
 - Each spare is listed once, with its item's name and price, its yearly use, and a quantity of at
   least one. If its pack is set, that's the quantity. That an automatic one is enough is only tested.
+  The struck-out rows under Spares aren't part of the kit, so this doesn't cover them.
 
 **Editing** (edits_spec.stet, edits.stet, reach.stet and design.stet)
 
@@ -98,17 +102,19 @@ the files in site/src/rules/ that state its rules.
   the whole unit, every part and every housing cost what they did.
 - Any item but the whole unit can go into any module that's not itself or in it, unless a fixed
   price would go below $0 or above $1,000,000.
-- Given a moved item, the faults that are found are just those that have stopped or begun reaching
-  it. Finding which items have moved, and putting that into words, are only tested.
+- The faults that are named for a moved item are just those that have stopped or begun reaching it.
+  Finding which items have moved, and the wording, are only tested.
 - Ungrouping removes only the module's housing, and its contents go into the module that held it,
   with their ticks. Every fault is kept, and one that broke the module breaks those contents
-  instead. It's refused only for the whole unit, or for an empty module that a fault breaks.
-- Adding or editing an item changes no other row and no fault. Deleting one removes just its own
-  row and those inside it, and keeps every fault that still breaks something.
+  instead. It's refused only for the whole unit, or for an empty module that a fault breaks. If the
+  module had a fixed price, that's dropped, so those that held it can then cost more or less.
+- Adding or editing an item changes nothing that was entered for another item, or for an existing
+  fault. Deleting one removes just that item and what's in it, and keeps every fault that still
+  breaks something.
 - Any item but the whole unit can be deleted. Any can be edited, except to make the whole unit or a
   module with contents into a part.
-- Those five edits leave one outline. They change no site, except that deleting and ungrouping drop
-  the packs of just the items that go. One that's refused changes nothing.
+- Moving, ungrouping, adding, editing and deleting each leave one outline. They change no site,
+  except that an item's packs go when it does. An edit that's refused changes nothing.
 - Any listed item's pack can be set or cleared, and that changes nothing else in the design.
 - Saving or deleting a fault keeps every other fault, and changes no item or site.
 - The id that's found for a new item or fault isn't used in the design or its baseline.
@@ -121,7 +127,8 @@ These are **only tested**:
 
 - The size of an automatic pack, what a kit is worth, and which faults are named beside a spare.
 - How often a shelf is empty, the cost of waiting and of holding, and adding those to the totals.
-- That raising a pack adds no days, and doesn't switch between repairs that cost the same.
+- That raising a pack of 1 or more adds no days, and doesn't switch between repairs that cost the
+  same. Raising one from 0 can change a remedy, and add days.
 - That with no set packs, rush orders or holding cost, the figures are what they were before those.
 - That with no ticks, the remedies, kits and totals are what they were before those. A test compares
   500 made-up designs with what the program gave then.
