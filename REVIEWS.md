@@ -92,3 +92,78 @@ README.md calls these settled. I tried them, and they can still hurt:
 6. **Saving has limits.** A figure under Sites that's typed just before a reload is lost. A save
    that's cut short gives the example with a warning, which goes at the first edit. The old text
    stays in the browser, but the page has no way to get it back.
+
+## 2027-01-08, of bd3269c
+
+I used the built page in Chromium, and looked where the review above didn't. The code is the same,
+so its bugs are still open. I found four more, all in the forms or the layout, and none in a
+calculation.
+
+### What I tried
+
+- 168 random moves, deletes, ungroupings, seals and ticks on 18 variations of the example, against a
+  separate model. After each one, these agreed: the totals, which ideas are listed and their order
+  (1,806 in all), the bars in Compare, the packing list, and the faults that a move's notice names.
+  Undo and Redo then gave back every step.
+- Moving items with the keys, and typing in the fields for tools and broken items.
+- Leaving a typed pack by Tab, a click, a tap or scrolling, in sorted kits and in one of 64 spares.
+- Deleting things in one tab while another has a form open, and storage that's full or blocked.
+- Files with a byte order mark, or with a tool, a pack or a broken item repeated.
+- Windows from 320 to 1,920 pixels wide, and outlines up to 15 levels deep.
+
+### Bugs, worst first
+
+Each starts from the example.
+
+**1. An open form vanishes, with what was typed, when another tab deletes its item or fault.**
+
+- Input: open the page in two tabs. In the first, edit the Fan, and type Big fan and the price 44.
+  In the second, delete the Fan. Go back to the first.
+- Right: the first tab says what happened. README.md says "An open form warns if another tab changes
+  its item or fault", and it does warn if the other tab only seals the item.
+- Seen: the form is gone, with no notice, and the whole unit is selected. Undo in the second tab
+  brings back the Fan, but not what was typed. The same happens if a module is ungrouped while it's
+  being edited, and to the form for "Fuse blows" if the Fuse is deleted.
+- The forms that add things stay open, but don't warn either. Begin adding a part to the Controller,
+  and ungroup that in the other tab. Only the form's title changes, and Save puts the part directly
+  in the whole unit. A new fault that breaks the Controller and the Sensor just loses the Controller.
+
+**2. Typing a tool's or an item's exact name and pressing Enter can pick a different one.**
+
+- Input: edit the Sensor, add the tool Torque wrench, and save. The days are now 805. Edit the Fan,
+  type Wrench in its tools, press Enter, and save.
+- Right: the Fan needs the Wrench, and the days stay at 805. That tool is listed under just that
+  name, and it's what the Fan gets if Tab or Save is pressed in place of Enter.
+- Seen: the Fan needs the Torque wrench, which no site has, and the days go to 1,723. The only signs
+  before saving are the list's highlight and the name on the chip.
+- Likewise, add a part called Gasket to the Cabinet. Add a fault, type Gasket under "What it breaks",
+  and press Enter. The fault breaks the Lid gasket, and its repair replaces that.
+
+**3. A total can be split across two lines in the middle of its digits.**
+
+- Input: make the window 900 pixels wide. Or set Refrigerators to 30000 under Sites, in a window
+  that's 1,024 or 360 wide.
+- Right: each total reads as one number.
+- Seen: the yearly cost is "$46,70" with "7" below it, and the spares are "$26,49" and "6". With the
+  larger fleet, the cost is "$3,898,01" and "6".
+
+**4. The outline shows no name for an item that's deep in it.**
+
+- Input: add eight modules, each inside the last. In the innermost, add a part called Door gasket at
+  $14, and tick it.
+- Right: its row shows its name, or scrolls to it. The cutaway draws it, and nests 20 levels.
+- Seen: the row has only "single use" and "$14.00", even in a window that's 1,920 wide. Rows there
+  have to be selected to be told apart. Two levels further out, there's room for about one letter.
+  A part with no tick loses its name at 13 levels.
+
+### For the owner to decide
+
+1. **Should the page keep warning while it can't save?** With the browser's storage full, the first
+   edit says "Your changes couldn't be saved on this device." Once that's dismissed, later edits say
+   nothing. A reload loses them all without asking.
+2. **Should "What it breaks" find an item by the label that it shows?** Rename the Sensor to Fuse.
+   The list offers "Fuse in Cabinet", but typing "Fuse in Cab" gives "No item has that name." So
+   many items of one name can't be narrowed down by their module.
+3. **Should a file's tools be matched as typed ones are?** Give the clinic "Screwdriver " with a
+   space at the end. The file opens with no warning, the days go from 395 to 610, and Sites has two
+   boxes that both read "Screwdriver".
