@@ -99,3 +99,18 @@ pub fn ideas(tab: BrowserTab) -> List<Text> {
   wait(1s)
   tab.texts(css("tbody tr"))
 }
+
+pub fn edit_item(tab: BrowserTab, item: Str) {
+  tab.click(item_row(item))
+  tab.click("Edit item")
+}
+
+pub fn edit_fault(tab: BrowserTab, fault: Str) {
+  tab.click(in_row(fault, css(".fault-name")))
+  tab.click("Edit fault")
+}
+
+// The tools or the items that the open form has chosen.
+pub fn chips(tab: BrowserTab) -> List<Text> {
+  tab.texts(css("dialog .chip")).map(chip => chip.replace(" ×", ""))
+}
