@@ -1,6 +1,10 @@
 // Choosing a tool or a broken item by typing its name.
 import test_tabs { BrowserTab, css, open_tab }
-import ./helpers { chips, edit_fault, edit_item, item_row, totals }
+import unicode
+import ../rules/assembly { Item }
+import ../rules/edits
+import ../rules/fixtures { fridge, small_design }
+import ./helpers { chips, edit_fault, edit_item, item_row, open_with, totals }
 
 with test_tabs
 
@@ -47,4 +51,67 @@ test "Enter takes the Gasket, and not the Lid gasket" {
   tab.click("Save")
   edit_fault(tab, "Perishes")
   expect chips(tab) == ["Gasket"]
+}
+
+// Each of these holds another, is held by one, or differs from one only in capitals or an accent.
+const alike: List<Text> = ["Door seal", "Door", "Resealer", "Séal", "Seal", "SEAL"]
+
+// Opens an empty form with this field, in a design that has a tool and a part for each name.
+fn open_form(field: Str, names: [Text]) -> BrowserTab {
+  var design = small_design()
+  for at, name in names {
+    edits.add_item(edit design, Item { id: 20 + at, name }, fridge)
+    design.factory.equip(name, true)
+  }
+
+  tab = open_with(design)
+  tab.click(if field == tools { "Add part" } else { "Add fault" })
+  tab
+}
+
+test "Enter takes every name for itself, however it's typed and whatever is listed before it" {
+  set_time_limit(120s)
+  field = each(tools, broken)
+  tab = open_form(field, alike)
+  for name in alike {
+    // Of two that differ only in capitals, a third spelling takes the first.
+    first = if name == "SEAL" { "Seal" } else { name }
+    for (typed, wanted) in [(name, name), (" {name}  ", name), (unicode.lower(name), first)] {
+      enter(tab, field, typed)
+      expect chips(tab) == [wanted] and tab.value(field) == ""
+      tab.click(css(".chip-remove"))
+    }
+  }
+}
+
+test "Enter on a name that's chosen already adds no other in its place" {
+  set_time_limit(120s)
+  field = each(tools, broken)
+  tab = open_form(field, alike)
+  for at, name in alike {
+    for _ in 0..2 {
+      enter(tab, field, name)
+      expect chips(tab) == alike[..at + 1] and tab.value(field) == ""
+    }
+  }
+}
+
+test "an arrow key wins over the typed name, and part of a name takes the first that has it" {
+  field = each(tools, broken)
+  tab = open_form(field, alike)
+  tab.type(field, "Door")
+  tab.press("down")
+  tab.press("enter")
+  expect chips(tab) == ["Door seal"]
+  enter(tab, field, "eal")
+  expect chips(tab) == ["Door seal", "Resealer"]
+}
+
+test "Enter takes items of one name from the top, each once" {
+  tab = open_form(broken, ["Hinge pin", "Pin", "Pin"])
+  both: List<Text> = ["Pin #1 in Fridge", "Pin #2 in Fridge"]
+  for count in [1, 2, 2] {
+    enter(tab, broken, "pin")
+    expect chips(tab) == both[..count]
+  }
 }
