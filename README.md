@@ -171,6 +171,15 @@ These are **only tested**:
   gives their old and new values. An older file or save has no set packs and both figures at 0, and
   so has the remedies, kits and totals that it had.
 
+## Typing in a form
+
+- **Enter** takes the tool or item that has just the typed name, whatever its capitals or outer
+  spaces. That one is listed first, and the arrow keys choose another. Part of a name takes the first
+  that has it.
+- Of several with that name, Enter takes one that's spelled as typed, and otherwise the first. Among
+  those it passes over any that's chosen already, so typing "Pin" twice takes two pins. If none is
+  left, the list says "already chosen", and Enter adds nothing.
+
 ## Parts that opening a cover uses up
 
 - A part can be **ticked** "Replace whenever its module is opened". A module can't, and a file that

@@ -1,8 +1,5 @@
 // The dialog that adds a fault, or edits or deletes one.
-import text_search
-import widgets/combobox { MultiSelect, Option }
 import widgets/dialog
-import ../rules/assembly { Item }
 import ../rules/design { Fault }
 import ../rules/edits
 import ../rules/units { Id, Name, Rate }
@@ -10,6 +7,7 @@ import ../selection
 import ../workspace
 import ./field { Field }
 import ./form_save { SaveButton, StaleWarning }
+import ./name_picker { Choice, NamePicker }
 
 pub view FaultForm(existing: Fault?, on.close) {
   var name: Text = existing?.name else ""
@@ -68,26 +66,23 @@ pub view FaultForm(existing: Fault?, on.close) {
 }
 
 view BrokenItems(edit ids: List<Id>) {
-  var search = ""
-  live chosen = @ids.filter_map(id => workspace.design.assembly.item(id))
-  live offered =
-    workspace.design.assembly.items.filter(item => text_search.contains(item.name, @search))
+  live assembly = workspace.design.assembly
+  live choices = @assembly.items.map(item => Choice {
+    value: "{item.id}",
+    name: item.name,
+    label: @assembly.label_of(item.id),
+  })
 
   <div class="stack tight">
     <label for="broken-items">"What it breaks"</label>
-    <MultiSelect
+    <NamePicker
       id="broken-items"
       placeholder="Add an item"
       no_options="No item has that name."
-      chosen={@chosen.map(item => option_for(item))}
-      options={@offered.map(item => option_for(item))}
-      on.search={@search = value}
-      on.change={@ids = value.filter_map(option => Id.of(try option.value.to_int()))}
+      chosen={@ids.map(id => "{id}")}
+      choices={@choices}
+      on.change={@ids = value.filter_map(id => Id.of(try id.to_int()))}
     />
     <small>"They’re all replaced in one repair, so a cover that they share is opened once."</small>
   </div>
-}
-
-fn option_for(item: Item) -> Option {
-  Option { value: "{item.id}", label: workspace.design.assembly.label_of(item.id) }
 }

@@ -115,3 +115,14 @@ test "Enter takes items of one name from the top, each once" {
     expect chips(tab) == both[..count]
   }
 }
+
+test "a tool that's put back in its field to be corrected is taken by its name too" {
+  tab = open_form(tools, alike)
+  for name in ["Door", "Seal"] { enter(tab, tools, name) }
+  for (typed, after) in [("Seal", "Door, Seal"), ("Door", "Door")] {
+    tab.press_in(tools, "backspace")
+    expect tab.value(tools) == "Seal"
+    enter(tab, tools, typed)
+    expect chips(tab).join(", ") == after
+  }
+}

@@ -1,13 +1,9 @@
 // The time and the tools that a piece of work takes.
-import text_search
 import unicode
-import widgets/combobox { MultiSelect, Option }
 import ../rules/assembly { Work }
+import ./name_picker { Choice, NamePicker }
 
 pub view WorkFields(verb: Str, edit work: Work, known_tools: [Text]) {
-  var search = ""
-  live offered = known_tools.filter(tool => text_search.contains(tool, @search))
-
   <fieldset class="work">
     <legend>"Time and tools to {verb} it"</legend>
     <span class="input">
@@ -19,20 +15,15 @@ pub view WorkFields(verb: Str, edit work: Work, known_tools: [Text]) {
       />
       <span class="unit" aria-hidden="true">"min"</span>
     </span>
-    <MultiSelect
+    <NamePicker
       aria-label="Tools to {verb}"
       placeholder="Add a tool"
       allows_custom={true}
-      chosen={options_for(@work.tools)}
-      options={options_for(@offered)}
-      on.search={@search = value}
-      on.change={@work.tools = respelled(value.map(option => option.value), known_tools)}
+      chosen={@work.tools}
+      choices={known_tools.map(tool => Choice { value: tool, name: tool, label: tool })}
+      on.change={@work.tools = respelled(value, known_tools)}
     />
   </fieldset>
-}
-
-fn options_for(tools: [Text]) -> List<Option> {
-  tools.map(tool => Option { value: tool, label: tool })
 }
 
 // Sites' tools are matched by name, so "wrench" has to become the "Wrench" that they already have.
