@@ -114,3 +114,6 @@ pub fn edit_fault(tab: BrowserTab, fault: Str) {
 pub fn chips(tab: BrowserTab) -> List<Text> {
   tab.texts(css("dialog .chip")).map(chip => chip.replace(" ×", ""))
 }
+
+// What the open form says is wrong with its fields.
+pub fn problems(tab: BrowserTab) -> List<Text> { tab.texts(css("dialog .field-error")) }
