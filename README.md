@@ -179,6 +179,8 @@ These are **only tested**:
 - Of several with that name, Enter takes one that's spelled as typed, and otherwise the first. Among
   those it passes over any that's chosen already, so typing "Pin" twice takes two pins. If none is
   left, the list says "already chosen", and Enter adds nothing.
+- A **figure** that an item's or a fault's form doesn't take stays as typed, whatever else is done in
+  that form. Save is refused until it's corrected, and the form says what that field allows.
 
 ## Parts that opening a cover uses up
 

@@ -5,13 +5,13 @@ import ../rules/edits
 import ../rules/units { Id, Name, Rate }
 import ../selection
 import ../workspace
-import ./field { Field }
+import ./field { FormField }
 import ./form_save { SaveButton, StaleWarning }
 import ./name_picker { Choice, NamePicker }
+import ./refusals { rate_allows }
 
 pub view FaultForm(existing: Fault?, on.close) {
   var name: Text = existing?.name else ""
-  var rate: Rate? = existing?.rate
   var stops_cooling = existing?.stops_cooling else true
   var chosen: List<Id> = existing?.breaks else []
   var as_opened = existing
@@ -21,12 +21,12 @@ pub view FaultForm(existing: Fault?, on.close) {
   live breaks = @chosen.filter(id => workspace.design.assembly.row_of(id) is not none)
   live title = if existing is none { "Add a fault" } else { "Edit the fault" }
 
-  fn save() {
+  fn save(rate: Rate) {
     fault = Fault {
       id: existing?.id else workspace.unused_id(),
       name: Name.of(@name.trim()) else return,
       breaks: @breaks,
-      rate: @rate else return,
+      rate,
       stops_cooling: @stops_cooling,
     }
 
@@ -41,13 +41,14 @@ pub view FaultForm(existing: Fault?, on.close) {
   }
 
   <dialog.AlertDialog aria-label={@title} on.close={on.close()}>
-    <form on.submit={save()}>
+    // allow(unchecked-edit): once another tab changes it, the form warns and offers "Save anyway".
+    <form on.submit={save(form)}>
       <h2>{@title}</h2>
       <label>"What happens" <input autofocus required value={edit @name}/></label>
       <BrokenItems ids={edit @chosen}/>
-      <Field label="Times a year" unit="per 100 units">
-        <input inputmode="decimal" required value={edit @rate}/>
-      </Field>
+      <FormField label="Times a year" unit="per 100 units" name="rate" allows={rate_allows}>
+        <input name="rate" inputmode="decimal" required value={@as_opened?.rate}/>
+      </FormField>
       <label>
         <input type="checkbox" checked={edit @stops_cooling}/>"Cooling stops until it’s repaired"
       </label>

@@ -1,5 +1,5 @@
 // Figures that an item's or a fault's form doesn't take.
-import test_tabs { BrowserTab, css, open_blank_tab, open_tab, role }
+import test_tabs { BrowserTab, css, open_blank_tab, open_tab, role, wait }
 import ./helpers { chips, edit_fault, edit_item, first_totals, kit, open_small, problems, totals }
 
 with test_tabs
@@ -91,7 +91,7 @@ fn figures(tab: BrowserTab) -> List<Figure> {
       label: "Minutes to open",
       allows: minutes,
       taken: ["0", "10,000"],
-      refused: ["10001", "7.5", "-1", ""],
+      refused: ["10001", "7.5", "-1", "", " "],
     },
     Figure {
       label: "Minutes to replace",
@@ -168,4 +168,21 @@ test "a form shows and reads its figures as its reader writes numbers" {
   tab.type("Price", "1234,5")
   tab.click("Save")
   expect tab.texts(css(".item-row")).has("Fuse $1,234.50")
+}
+
+test "a form keeps its figures, typed or not, when another tab changes them" {
+  tab = open_small()
+  other = open_tab("/")
+  for each_tab in [tab, other] { edit_item(each_tab, "Fuse") }
+  tab.type("Minutes to replace", "7.5")
+  other.type("Price", "9")
+  other.type("Minutes to replace", "9")
+  other.click("Save")
+  wait(1s)
+  tab.click("Save anyway")
+  expect tab.value("Minutes to replace") == "7.5" and problems(tab) == [minutes]
+  tab.type("Minutes to replace", "8")
+  tab.click("Save anyway")
+  expect tab.texts(css(".item-card dd"))[0] == "8 min · by hand"
+  expect tab.texts(css(".item-row")).has("Fuse $2.00")
 }

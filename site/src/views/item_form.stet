@@ -3,22 +3,21 @@ import widgets/dialog
 import ../rules/assembly { Item, Kind, Work, tool_list }
 import ../rules/design { Fault }
 import ../rules/edits
-import ../rules/units { Name, Price, Rate }
+import ../rules/units { Minutes, Name, Price, Rate }
 import ../selection
 import ../workspace
-import ./field { Field }
+import ./field { FormField }
 import ./form_save { SaveButton, StaleWarning }
+import ./refusals { amount_allows, rate_allows }
 import ./work_fields { WorkFields }
 
 // With no `existing` item, this adds one to the selected module, or beside the selected part.
 pub view ItemForm(existing: Item?, kind: Kind, on.close) {
   var name: Text = existing?.name else ""
-  var price: Price? = existing?.price
   var includes_contents = existing?.price_includes_contents else false
   var is_used_up = existing?.used_up_by_opening else false
   var swapping = existing?.swapping else Work { minutes: 15 }
   var opening = existing?.opening else Work { minutes: if kind == :part { 0 } else { 5 } }
-  var rate: Rate? = none
   var as_opened = existing
   live is_stale = existing != @as_opened
   live known_tools = tool_list(workspace.design.tools() + @swapping.tools + @opening.tools)
@@ -28,21 +27,21 @@ pub view ItemForm(existing: Item?, kind: Kind, on.close) {
     "Add a {kind.name} to {selection.holder.name}"
   }
 
-  fn save() {
+  fn save(price: Price, rate: Rate?, minutes_to_replace: Minutes, minutes_to_open: Minutes) {
     item = Item {
       id: existing?.id else workspace.unused_id(),
       name: Name.of(@name.trim()) else return,
       kind,
-      price: @price else return,
+      price,
       price_includes_contents: @includes_contents,
-      swapping: @swapping,
-      opening: @opening,
+      swapping: Work { ..@swapping, minutes: minutes_to_replace },
+      opening: Work { ..@opening, minutes: minutes_to_open },
       // Another tab's file can make this part a module while its form is open.
       used_up_by_opening: kind == :part and @is_used_up,
     }
 
     is_saved = if existing is none {
-      add(item, @rate)
+      add(item, rate)
     } else {
       workspace.change(design => edits.update_item(edit design, item))
     }
@@ -51,21 +50,30 @@ pub view ItemForm(existing: Item?, kind: Kind, on.close) {
   }
 
   <dialog.AlertDialog aria-label={@title} on.close={on.close()}>
-    <form on.submit={save()}>
+    // allow(unchecked-edit): once another tab changes it, the form warns and offers "Save anyway".
+    <form on.submit={save(form)}>
       <h2>{@title}</h2>
       <label>"Name" <input autofocus required value={edit @name}/></label>
       <div class="fields">
-        <Field label="Price" unit="$" hint={price_hint(kind, @includes_contents)}>
-          <input inputmode="decimal" required value={edit @price}/>
-        </Field>
+        <FormField
+          label="Price"
+          unit="$"
+          name="price"
+          allows={amount_allows}
+          hint={price_hint(kind, @includes_contents)}
+        >
+          <input name="price" inputmode="decimal" required value={@as_opened?.price}/>
+        </FormField>
         if existing is none and kind == :part {
-          <Field
+          <FormField
             label="Failures a year"
             unit="per 100 units"
+            name="rate"
+            allows={rate_allows}
             hint="Optional. It adds a fault for this part."
           >
-            <input inputmode="decimal" value={edit @rate}/>
-          </Field>
+            <input name="rate" inputmode="decimal"/>
+          </FormField>
         }
       </div>
       if kind == :part {
@@ -73,14 +81,25 @@ pub view ItemForm(existing: Item?, kind: Kind, on.close) {
           <input type="checkbox" checked={edit @is_used_up}/>
           "Replace whenever its module is opened"
         </label>
+        <input type="hidden" name="minutes_to_open" value={@opening.minutes}/>
       } else {
         <label>
           <input type="checkbox" checked={edit @includes_contents}/>
           "The price includes the contents"
         </label>
-        <WorkFields verb="open" work={edit @opening} known_tools={@known_tools}/>
+        <WorkFields
+          verb="open"
+          minutes={@opening.minutes}
+          tools={edit @opening.tools}
+          known_tools={@known_tools}
+        />
       }
-      <WorkFields verb="replace" work={edit @swapping} known_tools={@known_tools}/>
+      <WorkFields
+        verb="replace"
+        minutes={@swapping.minutes}
+        tools={edit @swapping.tools}
+        known_tools={@known_tools}
+      />
       <small>"No site has a new tool until you tick it under Sites."</small>
       if @is_stale { <StaleWarning/> }
       <footer>

@@ -1,12 +1,11 @@
 // Setting and clearing a pack: beside a spare that's listed, or for any item.
 import icons { Icon }
-import notices { Notices }
 import widgets/dialog
 import ../rules/design { Tier }
 import ../rules/edits
 import ../rules/units { Id, Pack }
 import ../workspace
-import ./refusals { pack_allows }
+import ./refusals { FieldRefusal, pack_allows }
 
 fn set_pack(tier: Tier, id: Id, pack: Pack?) -> ignorable Bool {
   workspace.change(design => edits.set_pack(edit design, tier, id, pack))
@@ -58,9 +57,7 @@ pub view PackForm(tier: Tier, on.close) {
       </label>
       <div class="stack tight">
         <label>"How many" <input name="pack" required inputmode="numeric"/></label>
-        <Notices field="pack">
-          view show(_) { <small class="field-error">{pack_allows}</small> }
-        </Notices>
+        <FieldRefusal field="pack" allows={pack_allows}/>
       </div>
       <small>"Nothing is stocked until a repair that’s sent here uses it."</small>
       <footer>

@@ -7,3 +7,4 @@
   padding: 0;
   border: 0;
 }
+.work > :global(:has(.field-error)) { grid-column: 1 / -1; }

@@ -1,17 +1,20 @@
 // The time and the tools that a piece of work takes.
 import unicode
-import ../rules/assembly { Work }
+import ../rules/units { Minutes }
 import ./name_picker { Choice, NamePicker }
+import ./refusals { FieldRefusal, minutes_allows }
 
-pub view WorkFields(verb: Str, edit work: Work, known_tools: [Text]) {
+// The form reads the minutes from the field "minutes_to_" and the verb, which starts as `minutes`.
+pub view WorkFields(verb: Literal, minutes: Minutes, edit tools: List<Text>, known_tools: [Text]) {
   <fieldset class="work">
     <legend>"Time and tools to {verb} it"</legend>
     <span class="input">
       <input
         aria-label="Minutes to {verb}"
+        name="minutes_to_{verb}"
         inputmode="numeric"
         required
-        value={edit @work.minutes}
+        value={minutes}
       />
       <span class="unit" aria-hidden="true">"min"</span>
     </span>
@@ -19,10 +22,11 @@ pub view WorkFields(verb: Str, edit work: Work, known_tools: [Text]) {
       aria-label="Tools to {verb}"
       placeholder="Add a tool"
       allows_custom={true}
-      chosen={@work.tools}
+      chosen={@tools}
       choices={known_tools.map(tool => Choice { value: tool, name: tool, label: tool })}
-      on.change={@work.tools = respelled(value, known_tools)}
+      on.change={@tools = respelled(value, known_tools)}
     />
+    <FieldRefusal field="minutes_to_{verb}" allows={minutes_allows}/>
   </fieldset>
 }
 
