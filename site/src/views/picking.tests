@@ -4,7 +4,9 @@ import unicode
 import ../rules/assembly { Item }
 import ../rules/edits
 import ../rules/fixtures { fridge, small_design }
-import ./helpers { chips, edit_fault, edit_item, item_row, open_with, totals }
+import ./helpers {
+  chips, edit_fault, edit_item, first_totals, item_row, open_with, problems, totals,
+}
 
 with test_tabs
 
@@ -125,4 +127,20 @@ test "a tool that's put back in its field to be corrected is taken by its name t
     enter(tab, tools, typed)
     expect chips(tab).join(", ") == after
   }
+}
+
+const pick_or_clear = "Pick an item from the list, or clear the text."
+
+test "Save is refused for Pump, and adds the Compressor drive that's only typed" {
+  tab = open_tab("/")
+  edit_fault(tab, "Fuse blows")
+  tab.type(broken, "Pump")
+  tab.click("Save")
+  expect problems(tab) == [pick_or_clear] and tab.value(broken) == "Pump"
+  expect totals(tab) == first_totals
+  tab.type(broken, "Compressor drive")
+  tab.click("Save")
+  expect totals(tab) == ["515", "$61,609", "$29,181"]
+  tab.click("Edit fault")
+  expect chips(tab) == ["Fuse", "Compressor drive"]
 }
