@@ -144,3 +144,64 @@ test "Save is refused for Pump, and adds the Compressor drive that's only typed"
   tab.click("Edit fault")
   expect chips(tab) == ["Fuse", "Compressor drive"]
 }
+
+test "whatever is left under What it breaks is saved, or stays there and stops Save" {
+  set_time_limit(120s)
+  tab = open_form(broken, alike + ["Pin", "Pin"])
+  tab.click("Cancel")
+
+  // Each text is followed by what "Fuse blows" then breaks, or by none if Save is refused.
+  cases: List<(Text, Text?)> = [
+    ("Door", "Fuse, Door"),
+    ("  dOOR SEAL ", "Fuse, Door seal"),
+    ("SÉAL", "Fuse, Séal"),
+    ("fuse", "Fuse"),
+    ("  ", "Fuse"),
+    ("Reseal", none),
+    ("Seal", none),
+    ("Pin", none),
+    ("Door, Board", none),
+  ]
+  is_by_key = each(false, true)
+  for (typed, breaks) in cases {
+    edit_fault(tab, "Fuse blows")
+    tab.type(broken, typed)
+    tab.click("What happens")
+    if is_by_key { tab.press("enter") } else { tab.click("Save") }
+    if breaks is none {
+      expect problems(tab) == [pick_or_clear] and tab.value(broken) == typed
+      tab.click("Cancel")
+    } else {
+      expect tab.count(css("dialog")) == 0
+      tab.click("Edit fault")
+      expect chips(tab).join(", ") == breaks
+      tab.click("Cancel")
+      if breaks != "Fuse" { tab.click("Undo") }
+    }
+
+    expect tab.is_disabled("Undo")
+  }
+}
+
+test "a new fault can be saved with only a typed item, and text that's cleared stops nothing" {
+  tab = open_form(broken, alike)
+  tab.type("What happens", "Dropped")
+  tab.type("Times a year", "1")
+  tab.type(broken, "Pump")
+  tab.click("Save")
+  expect problems(tab) == [pick_or_clear] and tab.is_focused(broken)
+  tab.type(broken, "")
+  expect problems(tab).is_empty() and tab.is_disabled("Save")
+  tab.type(broken, "door")
+  tab.click("Save")
+
+  // Text that was used to pick an item isn't left, and taking a chip away doesn't clear any.
+  edit_fault(tab, "Dropped")
+  enter(tab, broken, "Reseal")
+  tab.type(broken, "Board")
+  tab.click("Remove: Door")
+  expect tab.value(broken) == "Board"
+  tab.click("Save")
+  tab.click("Edit fault")
+  expect chips(tab) == ["Resealer", "Board"]
+}
