@@ -179,6 +179,10 @@ These are **only tested**:
 - Of several with that name, Enter takes one that's spelled as typed, and otherwise the first. Among
   those it passes over any that's chosen already, so typing "Pin" twice takes two pins. If none is
   left, the list says "already chosen", and Enter adds nothing.
+- If the text that's **left under "What it breaks"** is the name of just one item, whatever its
+  capitals or outer spaces, Save adds that item, once. Any other text that isn't blank stays there
+  and stops Save, and the form says to pick an item or clear it. So does a name that two items have,
+  even in different capitals.
 - A **figure** that an item's or a fault's form doesn't take stays as typed, whatever else is done in
   that form. Save is refused until it's corrected, and the form says what that field allows.
 

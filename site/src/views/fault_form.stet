@@ -1,7 +1,9 @@
 // The dialog that adds a fault, or edits or deletes one.
+import unicode
 import widgets/dialog
 import ../rules/design { Fault }
 import ../rules/edits
+import ../rules/typed_names
 import ../rules/units { Id, Name, Rate }
 import ../selection
 import ../workspace
@@ -14,18 +16,31 @@ pub view FaultForm(existing: Fault?, on.close) {
   var name: Text = existing?.name else ""
   var stops_cooling = existing?.stops_cooling else true
   var chosen: List<Id> = existing?.breaks else []
+  var typed_item = ""
+  var is_item_refused = false
   var as_opened = existing
   live is_stale = existing != @as_opened
 
   // Another tab may have deleted an item since it was chosen.
   live breaks = @chosen.filter(id => workspace.design.assembly.row_of(id) is not none)
+  live has_typed_item = not unicode.trim(@typed_item).is_empty()
   live title = if existing is none { "Add a fault" } else { "Edit the fault" }
 
   fn save(rate: Rate) {
+    var ids = @breaks
+    if @has_typed_item {
+      id = only_item_named(@typed_item) else {
+        @is_item_refused = true
+        return Window.focus("broken-items")
+      }
+
+      if not ids.has(id) { ids.push(id) }
+    }
+
     fault = Fault {
       id: existing?.id else workspace.unused_id(),
       name: Name.of(@name.trim()) else return,
-      breaks: @breaks,
+      breaks: ids,
       rate,
       stops_cooling: @stops_cooling,
     }
@@ -45,7 +60,11 @@ pub view FaultForm(existing: Fault?, on.close) {
     <form on.submit={save(form)}>
       <h2>{@title}</h2>
       <label>"What happens" <input autofocus required value={edit @name}/></label>
-      <BrokenItems ids={edit @chosen}/>
+      <BrokenItems
+        ids={edit @chosen}
+        is_refused={@is_item_refused}
+        on.search={(@typed_item, @is_item_refused) = (value, false)}
+      />
       <FormField label="Times a year" unit="per 100 units" name="rate" allows={rate_allows}>
         <input name="rate" inputmode="decimal" required value={@as_opened?.rate}/>
       </FormField>
@@ -60,13 +79,22 @@ pub view FaultForm(existing: Fault?, on.close) {
           </button>
         }
         <button type="button" on.click={on.close()}>"Cancel"</button>
-        <SaveButton is_stale={@is_stale} disabled={@name.is_blank() or @breaks.is_empty()}/>
+        <SaveButton
+          is_stale={@is_stale}
+          disabled={@name.is_blank() or (@breaks.is_empty() and not @has_typed_item)}
+        />
       </footer>
     </form>
   </dialog.AlertDialog>
 }
 
-view BrokenItems(edit ids: List<Id>) {
+fn only_item_named(typed: Str) -> Id? {
+  items = workspace.design.assembly.items
+  [row] = typed_names.named(items.map(item => item.name), typed) else return none
+  items[row].id
+}
+
+view BrokenItems(edit ids: List<Id>, is_refused: Bool, on.search: Text) {
   live assembly = workspace.design.assembly
   live choices = @assembly.items.map(item => Choice {
     value: "{item.id}",
@@ -74,16 +102,26 @@ view BrokenItems(edit ids: List<Id>) {
     label: @assembly.label_of(item.id),
   })
 
+  // This floats under the field, where it would cover a refusal.
+  live no_options = if is_refused { "" } else { "No item has that name." }
+
   <div class="stack tight">
     <label for="broken-items">"What it breaks"</label>
     <NamePicker
       id="broken-items"
       placeholder="Add an item"
-      no_options="No item has that name."
+      no_options={@no_options}
       chosen={@ids.map(id => "{id}")}
       choices={@choices}
+      aria-invalid={is_refused}
+      on.search={on.search(value)}
       on.change={@ids = value.filter_map(id => Id.of(try id.to_int()))}
     />
+    if is_refused {
+      <small class="field-error" role="alert">
+        "Pick an item from the list, or clear the text."
+      </small>
+    }
     <small>"They’re all replaced in one repair, so a cover that they share is opened once."</small>
   </div>
 }

@@ -12,12 +12,14 @@ fn Choice.option(self) -> Option { Option { value: @value, label: @label } }
 // that's typed again is listed with this before its value. A line break can't be typed.
 const again = "again\n"
 
-// `chosen` has values, and so does `on.change`, which is given each once.
+// `chosen` has values, and so does `on.change`, which is given each once. `on.search` is given the
+// text in the field whenever that changes.
 pub view NamePicker(
   chosen: [Text],
   choices: [Choice],
   allows_custom: Bool = false,
   no_options: Str? = none,
+  on.search: Text,
   on.change: List<Text>,
   ...MultiSelect,
 ) {
@@ -35,7 +37,10 @@ pub view NamePicker(
     options={@options}
     allows_custom={allows_custom}
     no_options={no_options}
-    on.search={@typed = value}
+    on.search={
+      @typed = value
+      on.search(value)
+    }
     on.change={on.change(values_of(value))}
     ...
   />

@@ -188,6 +188,9 @@ test "a new fault can be saved with only a typed item, and text that's cleared s
   tab.type("What happens", "Dropped")
   tab.type("Times a year", "1")
   tab.type(broken, "Pump")
+  expect tab.is_visible("No item has that name.")
+  tab.press("enter")
+  expect problems(tab) == [pick_or_clear] and not tab.is_visible("No item has that name.")
   tab.click("Save")
   expect problems(tab) == [pick_or_clear] and tab.is_focused(broken)
   tab.type(broken, "")
