@@ -24,6 +24,7 @@ pub view NamePicker(
   ...MultiSelect,
 ) {
   var typed = ""
+  var restarts = 0
   live names = choices.map(choice => choice.name)
   live taken = chosen.filter_map(value => choices.find_where(choice => choice.value == value))
   live options = typed_names.offered(@names, @typed, @taken).map(at => if @taken.has(at) {
@@ -32,15 +33,31 @@ pub view NamePicker(
     choices[at].option()
   })
 
+  // A name is still there after Enter only if the list was closed. MultiSelect would then enter it
+  // as a custom one, or else leave the key to the form. Its text is cleared by starting it over.
+  fn take_typed_name(key: KeyEvent) {
+    if allows_custom { return }
+    at = typed_names.meant(@names, @typed, @taken) else return
+    key.prevent_default()
+    if not @taken.has(at) { on.change(chosen + [choices[at].value]) }
+    search("")
+    @restarts += 1
+  }
+
+  fn search(text: Str) {
+    @typed = text
+    on.search(text)
+  }
+
   <MultiSelect
+    key={@restarts}
+    autofocus={@restarts > 0}
     chosen={@taken.map(at => choices[at].option())}
     options={@options}
     allows_custom={allows_custom}
     no_options={no_options}
-    on.search={
-      @typed = value
-      on.search(value)
-    }
+    on.search={search(value)}
+    on.keydown.enter={take_typed_name(event)}
     on.change={on.change(values_of(value))}
     ...
   />

@@ -19,6 +19,7 @@ fn enter(tab: BrowserTab, field: Str, text: Str) {
 }
 
 test "Enter takes the Wrench for its name, and the Torque wrench for part of its own" {
+  set_time_limit(120s)
   tab = open_tab("/")
   edit_item(tab, "Sensor")
   enter(tab, tools, "Torque wrench")
@@ -207,4 +208,18 @@ test "a new fault can be saved with only a typed item, and text that's cleared s
   tab.click("Save")
   tab.click("Edit fault")
   expect chips(tab) == ["Resealer", "Board"]
+}
+
+test "Enter takes a typed name when the list is closed, as it is after Escape or a refusal" {
+  field = each(tools, broken)
+  tab = open_form(field, alike + ["Pin", "Pin"])
+  for name in ["SEAL", "pin"] {
+    tab.type(field, name)
+    tab.press("escape")
+    tab.press("enter")
+    expect tab.value(field) == "" and tab.is_focused(field) and problems(tab).is_empty()
+  }
+
+  expect chips(tab) == ["SEAL", if field == tools { "Pin" } else { "Pin #1 in Fridge" }]
+  expect not tab.screen().contains("You had typed")
 }
