@@ -1,8 +1,8 @@
-import test_tabs { BrowserTab, css, in_row }
+import test_tabs { BrowserTab, css, in_row, open_tab }
 import ../rules/assembly { Item }
 import ../rules/edits
 import ../rules/fixtures { compressor, small_design }
-import ./helpers { item_row, open_small, open_with, set_pack }
+import ./helpers { edit_item, item_row, open_small, open_with, rename, set_pack, totals }
 
 with test_tabs
 
@@ -140,4 +140,33 @@ test "every column of a kit fits on a laptop" {
   tab.click("Spares")
   (card, table) = (tab.bounding_boxes(css(".kit"))[0], tab.bounding_boxes(css(".kit table"))[0])
   expect table.x + table.width < card.x + card.width
+}
+
+test "a struck-out spare has its present name and price, until it's removed" {
+  tab = open_tab("/")
+  tab.click("Spares")
+  set_pack(tab, "Fuse", "clinic", "0")
+  edit_item(tab, "Surge arrester")
+  tab.type("Name", "Varistor")
+  tab.type("Price", "30")
+  tab.click("Save")
+  expect packed(tab, "clinic").last() == "Varistor was 1 0 $30.00 0 0 No repair here uses it now"
+  expect tab.is_visible("Pack of Varistor at the clinic")
+  expect totals(tab) == ["536", "$60,155", "$26,784"]
+  tab.click("Delete item")
+  expect packed(tab, "clinic").last() == "Surge arrester was 1 0 $12.00 0 0 Removed from the design"
+  expect tab.count(css(".kit[data-tier=clinic] tbody input")) == packed(tab, "clinic").size - 1
+}
+
+test "a struck-out spare is told from others of its name as they are now" {
+  tab = open_tab("/")
+  rename(tab, "Surge arrester", "Fuse")
+  for control in ["Compare", "Make this the baseline", "Spares"] { tab.click(control) }
+  set_pack(tab, "Fuse #1 in Control box", "clinic", "0")
+  tab.click(css(".item-row", text: "Fuse $1.50"))
+  tab.type("Inside", "Cabinet")
+  for tier in ["clinic", "workshop"] {
+    rows = packed(tab, tier).filter(row => row.contains(" $12.00 "))
+    expect rows.size == 1 and rows[0].starts_with("Fuse in Control box ")
+  }
 }
