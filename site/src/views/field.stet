@@ -12,7 +12,14 @@ pub view Field(label: Str, unit: Str, hint: Str = "", children: view()) {
 }
 
 // A figure that a form reads by its `name`, and what that allows if it's refused.
-pub view FormField(label: Str, unit: Str, name: Str, allows: Str, hint: Str = "", children: view()) {
+pub view FormField(
+  label: Str,
+  unit: Str,
+  name: Str,
+  allows: Str,
+  hint: Str = "",
+  children: view(),
+) {
   <div>
     <Field label={label} unit={unit} hint={hint}>children()</Field>
     <FieldRefusal field={name} allows={allows}/>

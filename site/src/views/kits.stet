@@ -1,11 +1,10 @@
 // The spares to pack for each kind of site, beside what the baseline would pack.
-import fields
 import icons { Icon }
 import extra/data_table
 import ../exchange
 import ../rules/design { Tier }
 import ../rules/kit { Kit }
-import ../rules/units { Id, Pack }
+import ../rules/kit_lines { Line, lines_of }
 import ../wording
 import ../workspace
 import ./difference { SinceBaseline }
@@ -28,59 +27,6 @@ pub view Kits() {
   }
 }
 
-// `quantity` is what's stocked, and `pack` is what the engineer has set, if anything.
-data Line {
-  id: Id,
-  name: Text,
-  faults: Text,
-  used: F64 = 0.0,
-  empty: F64 = 0.0,
-  quantity: Int = 0,
-  pack: Pack? = none,
-  was: Int,
-  cents: Int,
-}
-
-Line is fields.Fields
-
-const unused = "No repair here uses it now"
-
-// A spare that has a set pack, or that only the baseline needs, stays on the list when it's not in
-// the kit. Its quantity is then 0.
-fn lines_of(kit: Kit, before: Kit) -> List<Line> {
-  (assembly, packs) = (workspace.design.assembly, workspace.design.site(kit.tier).packs)
-  var lines = List<Line>()
-  for row, item in assembly.items {
-    (spare, pack) = (kit.spare(item.id), packs.get(item.id))
-    if spare is none and pack is none { continue }
-    lines.push(Line {
-      id: item.id,
-      name: assembly.label_of(item.id),
-      faults: spare?.faults.join(", ")
-        else (if pack == 0 { "Never replaced here" } else { unused }),
-      used: spare?.used_a_year else 0.0,
-      empty: spare?.empty_a_year() else 0.0,
-      quantity: spare?.quantity else 0,
-      pack,
-      was: before.quantity_of(item.id),
-      cents: assembly.spare_prices[row].units,
-    })
-  }
-
-  for spare in before.spares {
-    if kit.quantity_of(spare.item_id) > 0 or packs.has(spare.item_id) { continue }
-    lines.push(Line {
-      id: spare.item_id,
-      name: workspace.baseline.assembly.label_of(spare.item_id),
-      faults: unused,
-      was: spare.quantity,
-      cents: spare.cents_each,
-    })
-  }
-
-  lines
-}
-
 const columns = [
   data_table.column("name", "Spare", width: 160, cell_class: "wrap"),
   data_table.column("quantity", "Pack", width: 85),
@@ -93,7 +39,7 @@ const columns = [
 
 view KitCard(kit: Kit, before: Kit) {
   var is_setting = false
-  live lines = lines_of(kit, before)
+  live lines = lines_of(workspace.design, kit, workspace.baseline.assembly, before)
   live table = data_table.table(@lines, line => "{line.id}", columns, is_paged: false)
   live months = workspace.design.site(kit.tier).restock_months
 

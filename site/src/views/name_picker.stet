@@ -1,5 +1,5 @@
-// A field for choosing several things by name. Enter takes the first that it lists, so a name that's
-// typed in full comes before those that only hold it.
+// A field for choosing several things by name. Enter takes the first that it lists, so a name
+// that's typed in full comes before those that only hold it.
 import widgets/combobox { MultiSelect, Option }
 import ../rules/typed_names
 
