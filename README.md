@@ -23,7 +23,8 @@ can now reach it, and the fleet gains 105 days of cooling a year.
   deep side by side.
 - **Spares** has each site's kit, how often each shelf is found empty, and a packing list to
   download. Type in "Set to" to set a pack, and empty it to clear one. "Set another pack" is for an
-  item that isn't listed.
+  item that isn't listed. A spare that has left the kit since the baseline is struck out, with its
+  present name and price. If it has left the design too, it keeps the baseline's and has no "Set to".
 - **Compare** shows what you've changed since the baseline, and what that did to each fault.
 - **Ideas** tries single changes for you, and lists those that help most.
 - **Sites** has the tools, travel, labor and rush orders of each site, the size of the fleet, and
@@ -85,13 +86,16 @@ packing list are only tested. Each heading names the files in site/src/rules/ th
 - Two designs can be compared just when each fault that's missing from either one's totals is listed
   in both, and is unrepairable in both.
 
-**Kits** (kit_spec.stet and analysis.stet)
+**Kits** (kit_spec.stet, kit_lines.stet and analysis.stet)
 
 - A site's kit has every spare that's replaced by the repairs sent there, and no other. A fault
   whose rate is 0 doesn't count.
 - Each spare is listed once, with its item's name and price, its yearly use, and a quantity of at
   least one. If its pack is set, that's the quantity. That an automatic one is enough is only tested.
-  The struck-out rows under Spares aren't part of the kit, so this doesn't cover them.
+- Every spare in a kit, and every item with a set pack, has a row under Spares. Each row, struck out
+  or not, has its item's present label and price. Only that of an item that's no longer in the design
+  has the baseline's, and says that it was removed. How a label tells items apart, which of the
+  baseline's spares have rows, and which pack a row's field sets are only tested.
 
 **Editing** (edits_spec.stet, edits.stet, reach.stet and design.stet)
 

@@ -16,17 +16,24 @@ pub data Line {
   pack: Pack? = none,
   was: Int,
   cents: Int,
-  is_removed: Bool = false,
 }
 
 pub Line is fields.Fields
 
 const unused = "No repair here uses it now"
+const removed = "Removed from the design"
 
 // A spare that has a set pack, or that only the baseline needs, stays on the list when it's not in
 // the kit. Its quantity is then 0. `before` is the baseline's kit.
 pub fn lines_of(design: Design, kit: Kit, baseline: Assembly, before: Kit) -> List<Line> {
   claim every line in result { describes_its_item(line, design.assembly, baseline, before) }
+
+  // No item that's still there is called removed. A stocked one lists faults, whatever their names.
+  claim every line in result {
+    if line.faults == removed and kit.spare(line.id) is none {
+      design.assembly.row_of(line.id) is none
+    }
+  }
 
   // Nothing that's stocked or has a set pack is left off.
   claim every item in design.assembly.items {
@@ -56,13 +63,20 @@ pub fn lines_of(design: Design, kit: Kit, baseline: Assembly, before: Kit) -> Li
 
   for spare in before.spares {
     if kit.quantity_of(spare.item_id) > 0 or packs.has(spare.item_id) { continue }
-    lines.push(Line {
-      id: spare.item_id,
-      name: baseline.label_of(spare.item_id),
-      faults: unused,
-      was: spare.quantity,
-      cents: spare.cents_each,
-    })
+    (id, was) = (spare.item_id, spare.quantity)
+    lines.push(
+      if assembly.row_of(id) is some(row) {
+        Line {
+          id,
+          name: assembly.label_of(id),
+          faults: unused,
+          was,
+          cents: assembly.spare_prices[row].units,
+        }
+      } else {
+        Line { id, name: baseline.label_of(id), faults: removed, was, cents: spare.cents_each }
+      }
+    )
   }
 
   lines
@@ -71,11 +85,9 @@ pub fn lines_of(design: Design, kit: Kit, baseline: Assembly, before: Kit) -> Li
 // Only a line whose item has left the design goes by the baseline.
 spec fn describes_its_item(line: Line, now: Assembly, baseline: Assembly, before: Kit) -> Bool {
   if now.row_of(line.id) is some(row) {
-    not line.is_removed
-      and line.name == now.label_of(line.id)
-      and line.cents == now.spare_prices[row].units
+    line.name == now.label_of(line.id) and line.cents == now.spare_prices[row].units
   } else {
-    line.is_removed
+    line.faults == removed
       and line.name == baseline.label_of(line.id)
       and any spare in before.spares { spare.item_id == line.id and spare.cents_each == line.cents }
   }

@@ -27,7 +27,7 @@ test "a regrouping shows what joins a kit and what leaves one" {
   tab.click(item_row("Compressor"))
   tab.type("Inside", "Fridge")
   expect packed(tab, "clinic")[2] == "Compressor new 2 $200.00 4.0 0.1 Seized"
-  expect packed(tab, "workshop") == ["Circuit was 3 0 $300.00 0 0 No repair here uses it now"]
+  expect packed(tab, "workshop") == ["Circuit was 3 0 $100.00 0 0 No repair here uses it now"]
   expect tab.texts(css(".worth")) == ["+$400 $1,028 a kit", "−$900 $0 a kit", "$0 a kit"]
 }
 
@@ -59,7 +59,7 @@ test "a deleted spare is listed by its name in the baseline, until that goes too
   tab.click("Spares")
   tab.click(item_row("Circuit"))
   tab.click("Delete item")
-  expect packed(tab, "workshop") == ["Circuit was 3 0 $300.00 0 0 No repair here uses it now"]
+  expect packed(tab, "workshop") == ["Circuit was 3 0 $300.00 0 0 Removed from the design"]
   for control in ["File", "Start an empty design", "Start over"] { tab.click(control) }
   expect tab.texts(css(".worth")) == List.filled(3, "$0 a kit") and tab.count(css(".kit del")) == 0
 }
