@@ -1,7 +1,7 @@
-import test_tabs { css, in_row, role, wait }
+import test_tabs { BrowserTab, css, in_row, open_tab, role, wait }
 import ../example
 import ../rules/fixtures
-import ./helpers { item_row, open_small }
+import ./helpers { first_totals, item_row, open_small, totals }
 
 with test_tabs
 
@@ -59,4 +59,33 @@ test "a fault that never happens leaves the totals whole, though no site can rep
   tab.click("Compare")
   expect tab.texts(css(".losses li"))
     .has("Flood damage Solar refrigerator at the factory → No site can repair it 0 −24.1 was 24.1")
+}
+
+// Each total, and each change beside one, is on one line inside its card, on a page that fits.
+fn expect_whole_totals(tab: BrowserTab, width: Int) {
+  tab.resize(width, 800)
+  for (figures, line_height) in [(".amount > b", 32.0), (".amount > span", 24.0)] {
+    if tab.count(css(figures)) == 0 { continue }
+    cards = tab.bounding_boxes(css(".tile"))
+    for at, figure in tab.bounding_boxes(css(figures)) {
+      expect figure.height <= line_height
+      expect cards[at].x < figure.x and figure.x + figure.width < cards[at].x + cards[at].width
+    }
+  }
+
+  expect not tab.overflows_horizontally(css("html, .totals, .tile, .amount, .amount > *"))
+}
+
+test "the example's totals are whole in any window, and so are those of 30,000 refrigerators" {
+  set_time_limit(120s)
+  tab = open_tab("/")
+  widths = [320, 360, 900, 1024, 1440]
+  expect totals(tab) == first_totals
+  for width in widths { expect_whole_totals(tab, width) }
+  tab.click("Sites")
+  tab.type("Refrigerators", "30000")
+  tab.press("enter")
+  expect totals(tab) == ["32,602", "$3,898,016", "$848,737"]
+  expect tab.texts(css(".amount > span"))[1] == "+$3,851,308"
+  for width in widths { expect_whole_totals(tab, width) }
 }
