@@ -1,6 +1,8 @@
 import test_tabs { BrowserTab, css, in_row, open_tab, role, wait }
 import ../example
+import ../rules/design { Design, Tier }
 import ../rules/fixtures
+import ../rules/study { Study }
 import ./helpers { first_totals, item_row, open_small, totals }
 
 with test_tabs
@@ -88,4 +90,43 @@ test "the example's totals are whole in any window, and so are those of 30,000 r
   expect totals(tab) == ["32,602", "$3,898,016", "$848,737"]
   expect tab.texts(css(".amount > span"))[1] == "+$3,851,308"
   for width in widths { expect_whole_totals(tab, width) }
+}
+
+// Each of its totals has nine digits for a million refrigerators, and one fewer for each tenth.
+fn costly_design(units: Int) -> Design {
+  var design = fixtures.small_design()
+  for tier in Tier.all {
+    design.site(tier).travel_days = 1000
+    design.site(tier).travel_cost = 2000
+  }
+
+  (design.fleet.units, design.fleet.downtime_cost) = (units, 0)
+  (design.clinic.count, design.clinic.packs[fixtures.fuse]) = (400, units)
+  design
+}
+
+test "totals of up to nine digits, and their changes either way, are whole from 320 pixels up" {
+  set_time_limit(180s)
+  (now, before, size) =
+    each((1_000_000, 1, 11), (10_000, 1, 9), (1000, 1_000_000, 7), (0, 1_000_000, 1))
+  var design = costly_design(max(1, now))
+  if now == 0 { design.faults = [] }
+  tab = helpers.open_study(Study { design, baseline: costly_design(before) })
+  expect totals(tab).map(total => total.size) == [size, size + 1, size + 1]
+  expect tab.count(css(".amount .better, .amount .worse")) == 3
+
+  // The layout changes after 704 pixels, and the outline comes alongside at 896.
+  for width in [
+    320, 360, 420, 500, 600, 704, 705, 800, 895, 896, 960, 1024, 1150, 1280, 1440, 1920,
+  ] {
+    expect_whole_totals(tab, width)
+  }
+}
+
+test "a total that's too long for any card still leaves the page no wider than a phone" {
+  var design = costly_design(1_000_000)
+  design.fleet.downtime_cost = 1_000_000
+  tab = helpers.open_study(Study { design, baseline: costly_design(1) })
+  tab.resize(320, 800)
+  expect totals(tab)[1].size > 18 and not tab.overflows_horizontally(css("html, .totals, .tile"))
 }
