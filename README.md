@@ -39,6 +39,9 @@ Items of one name are told apart by their modules, as in "Pin #2 in Left door", 
 their steps, the kits, Ideas, Compare and the lists to choose from. Compare labels an item as it is
 now, unless it has been renamed or removed.
 
+Each of the three totals, and its change since the baseline, is whole and on one line in any window
+from 320 pixels wide. That's for figures up to $999,999,999. A longer one may be broken.
+
 Your work is kept in the browser, and each change can be undone until you leave the page or another
 tab changes the design. A tab that has missed another's change refuses its next step, and shows the
 newer design. An open form warns if another tab changes its item or fault.
