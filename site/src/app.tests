@@ -186,3 +186,20 @@ test "clicking and typing at random breaks nothing" {
   set_time_limit(120s)
   open_tab("/").run_random_steps(120)
 }
+
+test "on the narrowest phone, a large fleet's figures fit every tab and squeeze no kit's heading" {
+  set_time_limit(120s)
+  tab = open_tab("/")
+  tab.resize(320, 800)
+  for units in ["30000", "1000000"] {
+    tab.click("Sites")
+    tab.type("Refrigerators", units)
+    tab.press("enter")
+    for topic in ["Repairs", "Compare", "Ideas", "Sites", "Spares"] {
+      tab.click(topic)
+      expect not tab.overflows_horizontally(css("html, .topic, .panel"))
+    }
+
+    expect tab.bounding_boxes(css(".kit hgroup")).all(heading => heading.width >= 100.0)
+  }
+}
