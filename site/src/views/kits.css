@@ -1,3 +1,4 @@
+.kit :global(hgroup) { min-width: 7rem; }
 .worth { margin: 0 0 0 auto; }
 .worth b { font-size: 1.25rem; }
 

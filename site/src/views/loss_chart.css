@@ -23,8 +23,9 @@ i { flex: none; background: var(--tier, #8fa5b088); }
 
 .now, .before {
   display: flex;
+  flex-wrap: wrap;
   align-items: center;
-  gap: 0.4rem;
+  gap: 0 0.4rem;
   font-size: 0.82rem;
   line-height: 1.2;
   white-space: nowrap;
