@@ -24,7 +24,8 @@ can now reach it, and the fleet gains 105 days of cooling a year.
 - **Spares** has each site's kit, how often each shelf is found empty, and a packing list to
   download. Type in "Set to" to set a pack, and empty it to clear one. "Set another pack" is for an
   item that isn't listed. A spare that has left the kit since the baseline is struck out, with its
-  present name and price. If it has left the design too, it keeps the baseline's and has no "Set to".
+  present name and price. If it has left the design too, it keeps the baseline's and has no "Set
+  to".
 - **Compare** shows what you've changed since the baseline, and what that did to each fault.
 - **Ideas** tries single changes for you, and lists those that help most.
 - **Sites** has the tools, travel, labor and rush orders of each site, the size of the fleet, and
@@ -44,7 +45,8 @@ from 320 pixels wide. That's for figures up to $999,999,999. A longer one may be
 
 Your work is kept in the browser, and each change can be undone until you leave the page or another
 tab changes the design. A tab that has missed another's change refuses its next step, and shows the
-newer design. An open form warns if another tab changes its item or fault.
+newer design. An open form warns if another tab changes its item or fault, but closes with no notice
+if that tab removes it.
 
 The File menu saves a design with its baseline, and opens both as one step that can be undone. A
 file with no "baseline" opens as its own. A flaw in either, such as an unknown or repeated key,
@@ -96,9 +98,9 @@ packing list are only tested. Each heading names the files in site/src/rules/ th
 - Each spare is listed once, with its item's name and price, its yearly use, and a quantity of at
   least one. If its pack is set, that's the quantity. That an automatic one is enough is only tested.
 - Every spare in a kit, and every item with a set pack, has a row under Spares. Each row, struck out
-  or not, has its item's present label and price. Only that of an item that's no longer in the design
-  has the baseline's, and says that it was removed. How a label tells items apart, which of the
-  baseline's spares have rows, and which pack a row's field sets are only tested.
+  or not, has its item's present label and price. Only that of an item that's no longer in the
+  design has the baseline's, and says that it was removed. How a label tells items apart, which of
+  the baseline's spares have rows, and which pack a row's field sets are only tested.
 
 **Editing** (edits_spec.stet, edits.stet, reach.stet and design.stet)
 
@@ -140,6 +142,9 @@ These are **only tested**:
 - That with no ticks, the remedies, kits and totals are what they were before those. A test compares
   500 made-up designs with what the program gave then.
 - What a refused field says that it allows, which the tests hold against what it takes.
+- That a form keeps a refused figure, which name Enter takes, and what Save does with a name that's
+  typed but not picked.
+- That the totals are whole and on one line, at 16 widths from 320 to 1,920 pixels.
 - The counts of repairs a year, a bill's split into its four charges, and that a tie opens a module.
 - The order within a module after a move, which module a refusal names, and which module a new item
   goes into.
@@ -181,17 +186,17 @@ These are **only tested**:
 ## Typing in a form
 
 - **Enter** takes the tool or item that has just the typed name, whatever its capitals or outer
-  spaces. That one is listed first, and the arrow keys choose another. Part of a name takes the first
-  that has it.
-- Of several with that name, Enter takes one that's spelled as typed, and otherwise the first. Among
-  those it passes over any that's chosen already, so typing "Pin" twice takes two pins. If none is
+  spaces. That one is listed first, and the arrow keys choose another. Part of a name takes the
+  first that has it.
+- Of several with that name, Enter takes the first, counting only those that are spelled as typed if
+  any is. It passes over one that's chosen already, so typing "Pin" twice takes two pins. If none is
   left, the list says "already chosen", and Enter adds nothing.
 - If the text that's **left under "What it breaks"** is the name of just one item, whatever its
   capitals or outer spaces, Save adds that item, once. Any other text that isn't blank stays there
   and stops Save, and the form says to pick an item or clear it. So does a name that two items have,
   even in different capitals.
-- A **figure** that an item's or a fault's form doesn't take stays as typed, whatever else is done in
-  that form. Save is refused until it's corrected, and the form says what that field allows.
+- A **figure** that an item's or a fault's form doesn't take stays as typed, whatever else is done
+  in that form. Save is refused until it's corrected, and the form says what that field allows.
 
 ## Parts that opening a cover uses up
 
