@@ -1,6 +1,8 @@
-import test_tabs { BrowserTab, css }
+import test_tabs { BrowserTab, css, open_tab }
 import ../rules/fixtures { small_design }
-import ./helpers { item_row, open_small, open_with, rename }
+import ./helpers {
+  edit_item, fix_price, item_row, move_into, open_small, open_with, rename, totals,
+}
 
 with test_tabs
 
@@ -64,4 +66,24 @@ test "a remedy doesn't seem to change when another item takes its name" {
   expect tab.texts(css(".edits li")) == ["Edited Fuse in Fridge"]
   expect tab.texts(css(".losses .words small"))[..2]
     == ["Fuse in Box at the clinic", "Circuit at the workshop → Fuse in Fridge at the workshop"]
+}
+
+test "an item's move, seal, fixed price and edit are each listed, in that order" {
+  tab = open_tab("/")
+  fix_price(tab, "Controller", "200")
+  for control in ["Compare", "Make this the baseline"] { tab.click(control) }
+  move_into(tab, "Fuse", "Controller")
+  move_into(tab, "Controller", "Cabinet")
+  tab.click("Unseal")
+  edit_item(tab, "Controller")
+  tab.type("Minutes to replace", "20")
+  tab.click("Save")
+  expect totals(tab) == ["370", "$45,535", "$38,873"]
+  expect tab.texts(css(".edits li")) == [
+    "Moved Controller from Control box to Cabinet. “Flood damage” no longer reaches it.",
+    "Unsealed Controller",
+    "The fixed price of Controller went from $200.00 to $201.50",
+    "Edited Controller",
+    "Moved Fuse from Control box to Controller. “Flood damage” no longer reaches it.",
+  ]
 }

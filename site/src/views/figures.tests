@@ -40,6 +40,17 @@ test "minutes of 7.5 stay while a tool is added, and Cancel leaves the item as i
   expect tab.texts(css(".item-card dd"))[0] == "15 min · Screwdriver" and tab.is_disabled("Undo")
 }
 
+test "a form says what each of its refused figures allows, all at once" {
+  tab = open_tab("/")
+  tab.click("Add part")
+  tab.type("Name", "Lamp")
+  tab.type("Price", "3.333")
+  tab.type("Failures a year", "0.125")
+  tab.type("Minutes to replace", "7.5")
+  tab.click("Save")
+  expect problems(tab) == [amount, rate, minutes] and totals(tab) == first_totals
+}
+
 type Form = new_part | new_module | part | module | new_fault | fault
 
 // Opens the form, with enough in it to be saved.

@@ -1,9 +1,11 @@
 import json
 import test_tabs { css, in_row, open_tab, wait }
+import ../example
 import ../rules/fixtures { fuse, small_design, with_ticks }
 import ../rules/study { Study }
 import ./helpers {
-  clinic_remedies, item_row, open_small, open_with, rename, tick_box, ticked_rows, toggle_tick,
+  clinic_remedies, edit_item, item_row, open_file, open_small, open_with, pick, rename, tick_box,
+  ticked_rows, toggle_tick,
 }
 
 with test_tabs
@@ -65,6 +67,22 @@ test "saving an item as it was is no change" {
   tab.click("Edit item")
   tab.click("Save")
   expect tab.count(css("dialog")) == 0 and tab.is_disabled("Undo")
+}
+
+test "editing a part keeps the minutes to open that a file gave it" {
+  var design = example.solar_refrigerator()
+  fan = design.assembly.items.first_where(item => item.name == "Fan") else panic("it's listed")
+  edits.update_item(edit design, Item { ..fan, opening: Work { minutes: 1234 } })
+  tab = open_tab("/")
+  open_file(tab, Study.of(design).to_file())
+  edit_item(tab, "Fan")
+  tab.type("Price", "17")
+  tab.click("Save")
+  pick(tab, "Save the design to a file")
+  saved = Study.from_file(tab.downloads()[0].text()).design.assembly.item(fan.id)
+  expect saved?.price == 17 and saved?.opening.minutes == 1234
+  tab.click("Compare")
+  expect tab.texts(css(".edits li")) == ["Edited Fan"]
 }
 
 test "parts and their faults can be added to a design that has the highest id" {

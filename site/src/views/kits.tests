@@ -2,7 +2,9 @@ import test_tabs { BrowserTab, css, in_row, open_tab }
 import ../rules/assembly { Item }
 import ../rules/edits
 import ../rules/fixtures { compressor, small_design }
-import ./helpers { edit_item, item_row, open_small, open_with, rename, set_pack, totals }
+import ./helpers {
+  edit_fault, edit_item, item_row, open_small, open_with, rename, set_pack, totals,
+}
 
 with test_tabs
 
@@ -169,4 +171,30 @@ test "a struck-out spare is told from others of its name as they are now" {
     rows = packed(tab, tier).filter(row => row.contains(" $12.00 "))
     expect rows.size == 1 and rows[0].starts_with("Fuse in Control box ")
   }
+}
+
+test "a spare isn't taken for a removed one because of what its fault is called" {
+  tab = open_tab("/")
+  edit_fault(tab, "Gasket splits")
+  tab.type("What happens", "Removed from the design")
+  tab.click("Save")
+  tab.click("Spares")
+  set_pack(tab, "Lid gasket", "clinic", "2")
+  expect packed(tab, "clinic").last()
+    == "Lid gasket set was 1 2 $14.00 18.0 0.1 Removed from the design"
+  expect tab.count(css(".kit del")) == 0 and tab.value("Pack of Lid gasket at the clinic") == "2"
+  expect totals(tab) == ["395", "$47,043", "$28,176"]
+}
+
+test "a removed spare is struck out with the pack that it had, and has no field" {
+  tab = open_tab("/")
+  tab.click("Spares")
+  set_pack(tab, "Lid gasket", "clinic", "5")
+  for control in ["Compare", "Make this the baseline", "Spares"] { tab.click(control) }
+  tab.click(item_row("Lid gasket"))
+  tab.click("Delete item")
+  expect packed(tab, "clinic").last() == "Lid gasket was 5 0 $14.00 0 0 Removed from the design"
+  expect tab.texts(css(".kit del")) == ["Lid gasket"]
+  expect tab.count(css(".kit[data-tier=clinic] tbody tr:has(del) input")) == 0
+  expect totals(tab) == ["395", "$46,060", "$24,802"]
 }

@@ -99,6 +99,13 @@ test "Enter on a name that's chosen already adds no other in its place" {
   }
 }
 
+test "a chosen tool that's typed again, however it's spelled, is all that the list offers" {
+  tab = open_tab("/")
+  edit_item(tab, "Fan")
+  tab.type(tools, " screwdriver")
+  expect tab.texts(css("dialog [role=option]")) == ["Screwdriver (already chosen)"]
+}
+
 test "an arrow key wins over the typed name, and part of a name takes the first that has it" {
   field = each(tools, broken)
   tab = open_form(field, alike)

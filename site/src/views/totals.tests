@@ -35,6 +35,18 @@ test "a change that leaves a fault with no repair isn't shown as a saving" {
   )
 }
 
+test "more than four faults with no repair are counted, and not named" {
+  tab = open_tab("/")
+  tab.click("Sites")
+  tab.click(in_row("Factory", "Hoist"))
+  tab.click(item_row("Cooling unit"))
+  tab.click("Seal")
+  expect tab.texts(css(".totals .alert"))
+    == ["No site can repair 5 of the faults, so the days, cost and spares above are incomplete."]
+  expect tab.texts(css(".amount"))
+    == ["153 Can’t compare", "$18,887 Can’t compare", "$18,204 Can’t compare"]
+}
+
 test "the keyboard alone can show the baseline's figure" {
   tab = open_small()
   tab.click("Seal")
