@@ -1,7 +1,7 @@
 // All that the engineer describes: the refrigerator, how it fails and who repairs it.
 import json { Json }
 import ./assembly { Assembly, Work, tool_list }
-import ./units { Count, Days, Id, Months, Name, Pack, Price, Rate }
+import ./units { Confidence, Count, Days, HoldingRate, Id, Months, Name, Pack, Price, Rate }
 
 // These go from the nearest to the farthest.
 pub table Tier | label: Str          | short_label: Str {
@@ -42,9 +42,6 @@ pub data Fault { key id: Id, name: Name, breaks: List<Id>, rate: Rate, stops_coo
 pub Fault is Json
 
 pub fn Fault.times_a_year(self, units: Int) -> F64 { F64(@rate.units * units) / 10_000.0 }
-
-pub type Confidence = Int where 50 <= it <= 99, "Enter a whole percentage, from 50 to 99."
-pub type HoldingRate = Int where 0 <= it <= 100, "Enter a whole percentage, from 0 to 100."
 
 pub data Fleet {
   units: Count,

@@ -1,11 +1,11 @@
 // Tries the rules on small designs that are made up at random.
 import ../wording
 import ./assembly { Assembly, Item, Kind, Work }
-import ./design { Confidence, Design, Fault, Fleet, HoldingRate, Site, Tier }
+import ./design { Design, Fault, Fleet, Site, Tier }
 import ./fixtures { with_ticks }
 import ./obstacles
 import ./repair { Job }
-import ./units
+import ./units { Confidence, HoldingRate }
 
 type Need = nothing | owned_tool | missing_tool
 

@@ -1,9 +1,9 @@
 // The spares that each site keeps, for the faults that are sent to it.
-import ./design { Confidence, Design, Tier }
+import ./design { Design, Tier }
 import ./kit_spec { are_spares_of, is_kit_of, is_line_for, is_needed, is_spare_for, takes_spare }
 import ./outcome_spec { failures_a_year }
 import ./outcome { Outcome }
-import ./units { Id }
+import ./units { Confidence, Id }
 
 // `quantity` is for one site, and `used_a_year` for all the sites of its tier.
 // `empty_share` is the share of those calls that find the shelf empty.

@@ -10,7 +10,6 @@ import ../workspace
 import ./field { FormField }
 import ./form_save { SaveButton, StaleWarning }
 import ./name_picker { Choice, NamePicker }
-import ./refusals { rate_allows }
 
 pub view FaultForm(existing: Fault?, on.close) {
   var name: Text = existing?.name else ""
@@ -65,7 +64,12 @@ pub view FaultForm(existing: Fault?, on.close) {
         is_refused={@is_item_refused}
         on.search={(@typed_item, @is_item_refused) = (value, false)}
       />
-      <FormField label="Times a year" unit="per 100 units" name="rate" allows={rate_allows}>
+      <FormField
+        label="Times a year"
+        unit="per 100 units"
+        name="rate"
+        allows={units.rate_limit.refusal}
+      >
         <input name="rate" inputmode="decimal" required value={@as_opened?.rate}/>
       </FormField>
       <label>

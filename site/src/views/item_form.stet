@@ -8,7 +8,6 @@ import ../selection
 import ../workspace
 import ./field { FormField }
 import ./form_save { SaveButton, StaleWarning }
-import ./refusals { amount_allows, rate_allows }
 import ./work_fields { WorkFields }
 
 // With no `existing` item, this adds one to the selected module, or beside the selected part.
@@ -59,7 +58,7 @@ pub view ItemForm(existing: Item?, kind: Kind, on.close) {
           label="Price"
           unit="$"
           name="price"
-          allows={amount_allows}
+          allows={units.price_limit.refusal}
           hint={price_hint(kind, @includes_contents)}
         >
           <input name="price" inputmode="decimal" required value={@as_opened?.price}/>
@@ -69,7 +68,7 @@ pub view ItemForm(existing: Item?, kind: Kind, on.close) {
             label="Failures a year"
             unit="per 100 units"
             name="rate"
-            allows={rate_allows}
+            allows={units.rate_limit.refusal}
             hint="Optional. It adds a fault for this part."
           >
             <input name="rate" inputmode="decimal"/>

@@ -5,7 +5,7 @@ import ../rules/design { Tier }
 import ../rules/edits
 import ../rules/units { Id, Pack }
 import ../workspace
-import ./refusals { FieldRefusal, pack_allows }
+import ./refusals { FieldRefusal }
 
 fn set_pack(tier: Tier, id: Id, pack: Pack?) -> ignorable Bool {
   workspace.change(design => edits.set_pack(edit design, tier, id, pack))
@@ -57,7 +57,7 @@ pub view PackForm(tier: Tier, on.close) {
       </label>
       <div class="stack tight">
         <label>"How many" <input name="pack" required inputmode="numeric"/></label>
-        <FieldRefusal field="pack" allows={pack_allows}/>
+        <FieldRefusal field="pack" allows={units.pack_limit.refusal}/>
       </div>
       <small>"Nothing is stocked until a repair that’s sent here uses it."</small>
       <footer>

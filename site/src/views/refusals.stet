@@ -1,28 +1,21 @@
-// What each figure allows, and the notices that say so when one is refused.
+// The notices that say what a figure allows, when one is refused.
 import notices { Notice, Notices }
+import ../rules/units { Limit }
 
-const days = "Enter from 0 to 1,000 days, with up to two decimal places."
-const count = "Enter a whole number from 1 to 1,000,000."
-
-pub const amount_allows = "Enter an amount from 0 to 1,000,000, in dollars and cents."
-pub const minutes_allows = "Enter whole minutes from 0 to 10,000."
-pub const pack_allows = "Enter a whole number from 0 to 1,000,000."
-pub const rate_allows = "Enter a rate from 0 to 1,000, with up to two decimal places."
-
-pub table Figure | label: Str              | unit: Str | allows: Str {
-  travel_cost    | "Travel cost"           | "$"       | amount_allows
-  travel_days    | "Travel and wait"       | "days"    | days
-  hourly_rate    | "Labor"                 | "$/hour"  | amount_allows
-  restock_months | "Restocked every"       | "months"  | "Enter whole months, from 1 to 120."
-  rush_days      | "A rush order takes"    | "days"    | days
-  sites          | "How many"              | "sites"   | count
-  units          | "Refrigerators"         | "units"   | count
-  downtime_cost  | "A day without cooling" | "$"       | amount_allows
-  confidence     | "Stock confidence"      | "%"       | "Enter a whole percentage from 50 to 99."
-  holding        | "Holding cost"          | "%"       | "Enter a whole percentage from 0 to 100."
+pub table Figure | label: Str              | unit: Str | limit: Limit {
+  travel_cost    | "Travel cost"           | "$"       | units.price_limit
+  travel_days    | "Travel and wait"       | "days"    | units.days_limit
+  hourly_rate    | "Labor"                 | "$/hour"  | units.price_limit
+  restock_months | "Restocked every"       | "months"  | units.months_limit
+  rush_days      | "A rush order takes"    | "days"    | units.days_limit
+  sites          | "How many"              | "sites"   | units.count_limit
+  units          | "Refrigerators"         | "units"   | units.count_limit
+  downtime_cost  | "A day without cooling" | "$"       | units.price_limit
+  confidence     | "Stock confidence"      | "%"       | units.confidence_limit
+  holding        | "Holding cost"          | "%"       | units.holding_limit
 }
 
-pub fn Figure.refusal(self) -> Text { "{@label}: {@allows}" }
+pub fn Figure.refusal(self) -> Text { "{@label}: {@limit.refusal}" }
 
 // For a form's figure. That has to be a named field, which Save reads: in one that's tied to a var,
 // Stet erases text that doesn't fit as soon as a click changes anything else.
@@ -48,6 +41,6 @@ pub view Refusals() {
 fn reworded(notice: Notice) -> Text? {
   if notice.kind != :invalid { return none }
   (label, _) = notice.text.cut_last(':')
-  if label.starts_with("Pack of ") { return "{label}: {pack_allows}" }
+  if label.starts_with("Pack of ") { return "{label}: {units.pack_limit.refusal}" }
   Figure.all.first_where(figure => label.starts_with(figure.label))?.refusal()
 }

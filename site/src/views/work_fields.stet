@@ -2,7 +2,7 @@
 import unicode
 import ../rules/units { Minutes }
 import ./name_picker { Choice, NamePicker }
-import ./refusals { FieldRefusal, minutes_allows }
+import ./refusals { FieldRefusal }
 
 // The form reads the minutes from the field "minutes_to_" and the verb, which starts as `minutes`.
 pub view WorkFields(verb: Literal, minutes: Minutes, edit tools: List<Text>, known_tools: [Text]) {
@@ -26,7 +26,7 @@ pub view WorkFields(verb: Literal, minutes: Minutes, edit tools: List<Text>, kno
       choices={known_tools.map(tool => Choice { value: tool, name: tool, label: tool })}
       on.change={@tools = respelled(value, known_tools)}
     />
-    <FieldRefusal field="minutes_to_{verb}" allows={minutes_allows}/>
+    <FieldRefusal field="minutes_to_{verb}" allows={units.minutes_limit.refusal}/>
   </fieldset>
 }
 
