@@ -2,8 +2,8 @@
 import widgets/shortcuts { Command }
 import widgets/toasts
 import widgets/tooltips
+import ./views/figures { Refusals }
 import ./views/outline { Outline }
-import ./views/refusals { Refusals }
 import ./views/results { Results }
 import ./views/top_bar { TopBar }
 import ./views/totals { Totals }

@@ -7,7 +7,7 @@ import ../rules/typed_names
 import ../rules/units { Id, Name, Rate }
 import ../selection
 import ../workspace
-import ./field { FormField }
+import ./figures { FigureField }
 import ./form_save { SaveButton, StaleWarning }
 import ./name_picker { Choice, NamePicker }
 
@@ -64,14 +64,7 @@ pub view FaultForm(existing: Fault?, on.close) {
         is_refused={@is_item_refused}
         on.search={(@typed_item, @is_item_refused) = (value, false)}
       />
-      <FormField
-        label="Times a year"
-        unit="per 100 units"
-        name="rate"
-        allows={units.rate_limit.refusal}
-      >
-        <input name="rate" inputmode="decimal" required value={@as_opened?.rate}/>
-      </FormField>
+      <FigureField figure={:rate} required value={@as_opened?.rate}/>
       <label>
         <input type="checkbox" checked={edit @stops_cooling}/>"Cooling stops until it’s repaired"
       </label>

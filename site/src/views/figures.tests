@@ -75,36 +75,36 @@ fn open_form(tab: BrowserTab, form: Form) {
 }
 
 // A field, what it says that it allows, and entries that it takes and refuses.
-data Figure { label: Text, allows: Text, taken: List<Text>, refused: List<Text> }
+data Entries { label: Text, allows: Text, taken: List<Text>, refused: List<Text> }
 
 // Every figure in the open form, so that one that's added later is tried too.
-fn figures(tab: BrowserTab) -> List<Figure> {
+fn fields_in(tab: BrowserTab) -> List<Entries> {
   known = [
-    Figure {
+    Entries {
       label: "Price",
       allows: amount,
       taken: ["0", "1,000,000"],
       refused: ["0.125", "-0.01", "1000000.01", ""],
     },
-    Figure {
+    Entries {
       label: "Failures a year",
       allows: rate,
       taken: ["0", "1,000", ""],
       refused: ["0.125", "-0.01", "1000.01"],
     },
-    Figure {
+    Entries {
       label: "Times a year",
       allows: rate,
       taken: ["0", "1,000"],
       refused: ["often", "0.125", "1000.01", ""],
     },
-    Figure {
+    Entries {
       label: "Minutes to open",
       allows: minutes,
       taken: ["0", "10,000"],
       refused: ["10001", "7.5", "-1", "", " "],
     },
-    Figure {
+    Entries {
       label: "Minutes to replace",
       allows: minutes,
       taken: ["0", "10,000"],
@@ -134,7 +134,7 @@ test "a refused figure stays as typed whatever else is done in any form, and sto
   set_time_limit(180s)
   tab = open_small()
   open_form(tab, each(Form.all))
-  for figure in figures(tab) {
+  for figure in fields_in(tab) {
     tab.type(figure.label, figure.refused[0])
     use_other_controls(tab)
     expect tab.value(figure.label) == figure.refused[0]
@@ -152,7 +152,7 @@ test "each figure in a form takes just what its refusal says" {
   tab = open_small()
   form = each(Form.new_part, Form.module, Form.fault)
   open_form(tab, form)
-  for figure in figures(tab) {
+  for figure in fields_in(tab) {
     for text in figure.refused {
       tab.type(figure.label, text)
       tab.press("enter")

@@ -6,7 +6,7 @@ import ../rules/edits
 import ../rules/units { Minutes, Name, Price, Rate }
 import ../selection
 import ../workspace
-import ./field { FormField }
+import ./figures { FigureField }
 import ./form_save { SaveButton, StaleWarning }
 import ./work_fields { WorkFields }
 
@@ -26,7 +26,7 @@ pub view ItemForm(existing: Item?, kind: Kind, on.close) {
     "Add a {kind.name} to {selection.holder.name}"
   }
 
-  fn save(price: Price, rate: Rate?, minutes_to_replace: Minutes, minutes_to_open: Minutes) {
+  fn save(price: Price, part_rate: Rate?, minutes_to_replace: Minutes, minutes_to_open: Minutes) {
     item = Item {
       id: existing?.id else workspace.unused_id(),
       name: Name.of(@name.trim()) else return,
@@ -40,7 +40,7 @@ pub view ItemForm(existing: Item?, kind: Kind, on.close) {
     }
 
     is_saved = if existing is none {
-      add(item, rate)
+      add(item, part_rate)
     } else {
       workspace.change(design => edits.update_item(edit design, item))
     }
@@ -54,25 +54,14 @@ pub view ItemForm(existing: Item?, kind: Kind, on.close) {
       <h2>{@title}</h2>
       <label>"Name" <input autofocus required value={edit @name}/></label>
       <div class="fields">
-        <FormField
-          label="Price"
-          unit="$"
-          name="price"
-          allows={units.price_limit.refusal}
+        <FigureField
+          figure={:price}
           hint={price_hint(kind, @includes_contents)}
-        >
-          <input name="price" inputmode="decimal" required value={@as_opened?.price}/>
-        </FormField>
+          required
+          value={@as_opened?.price}
+        />
         if existing is none and kind == :part {
-          <FormField
-            label="Failures a year"
-            unit="per 100 units"
-            name="rate"
-            allows={units.rate_limit.refusal}
-            hint="Optional. It adds a fault for this part."
-          >
-            <input name="rate" inputmode="decimal"/>
-          </FormField>
+          <FigureField figure={:part_rate} hint="Optional. It adds a fault for this part."/>
         }
       </div>
       if kind == :part {
@@ -88,6 +77,7 @@ pub view ItemForm(existing: Item?, kind: Kind, on.close) {
         </label>
         <WorkFields
           verb="open"
+          figure={:minutes_to_open}
           minutes={@opening.minutes}
           tools={edit @opening.tools}
           known_tools={@known_tools}
@@ -95,6 +85,7 @@ pub view ItemForm(existing: Item?, kind: Kind, on.close) {
       }
       <WorkFields
         verb="replace"
+        figure={:minutes_to_replace}
         minutes={@swapping.minutes}
         tools={edit @swapping.tools}
         known_tools={@known_tools}

@@ -5,7 +5,7 @@ import ../rules/design { Tier }
 import ../rules/edits
 import ../rules/units { Id, Pack }
 import ../workspace
-import ./refusals { FieldRefusal }
+import ./figures { FigureField, pack_label }
 
 fn set_pack(tier: Tier, id: Id, pack: Pack?) -> ignorable Bool {
   workspace.change(design => edits.set_pack(edit design, tier, id, pack))
@@ -19,7 +19,7 @@ pub view PackField(tier: Tier, id: Id, pack: Pack?) {
 
   <span class="input pack">
     <input
-      aria-label="Pack of {name} at the {tier.name}"
+      aria-label={pack_label(name, tier)}
       inputmode="numeric"
       placeholder="Automatic"
       value={pack}
@@ -55,10 +55,7 @@ pub view PackForm(tier: Tier, on.close) {
           }
         </select>
       </label>
-      <div class="stack tight">
-        <label>"How many" <input name="pack" required inputmode="numeric"/></label>
-        <FieldRefusal field="pack" allows={units.pack_limit.refusal}/>
-      </div>
+      <FigureField figure={:pack} required/>
       <small>"Nothing is stocked until a repair that’s sent here uses it."</small>
       <footer>
         <button type="button" on.click={on.close()}>"Cancel"</button>

@@ -1,10 +1,8 @@
 // The tools, distances and costs of each site, and the size of the fleet.
-import widgets/toasts
 import ../rules/assembly { tool_list }
 import ../rules/design { Fleet, Site, Tier }
 import ../workspace
-import ./field { Field }
-import ./refusals { Figure }
+import ./figures { FigureField }
 import ./tier_heading { TierHeading }
 
 pub view Sites() {
@@ -28,44 +26,32 @@ view SiteCard(tier: Tier, site: Site, tools: [Text]) {
   <section class="panel" role="group" aria-label={tier.label}>
     <header><TierHeading tier={tier}>{summary(tier)}</TierHeading></header>
     <div class="fields">
-      <FigureField figure={:travel_cost}>
-        <input
-          inputmode="decimal"
-          value={site.travel_cost}
-          on.change={change(it => it.travel_cost = value)}
-        />
-      </FigureField>
-      <FigureField figure={:travel_days}>
-        <input
-          inputmode="decimal"
-          value={site.travel_days}
-          on.change={change(it => it.travel_days = value)}
-        />
-      </FigureField>
-      <FigureField figure={:hourly_rate}>
-        <input
-          inputmode="decimal"
-          value={site.hourly_rate}
-          on.change={change(it => it.hourly_rate = value)}
-        />
-      </FigureField>
-      <FigureField figure={:restock_months}>
-        <input
-          inputmode="numeric"
-          value={site.restock_months}
-          on.change={change(it => it.restock_months = value)}
-        />
-      </FigureField>
-      <FigureField figure={:rush_days}>
-        <input
-          inputmode="decimal"
-          value={site.rush_days}
-          on.change={change(it => it.rush_days = value)}
-        />
-      </FigureField>
-      <FigureField figure={:sites}>
-        <input inputmode="numeric" value={site.count} on.change={change(it => it.count = value)}/>
-      </FigureField>
+      <FigureField
+        figure={:travel_cost}
+        value={site.travel_cost}
+        on.change={change(it => it.travel_cost = value)}
+      />
+      <FigureField
+        figure={:travel_days}
+        value={site.travel_days}
+        on.change={change(it => it.travel_days = value)}
+      />
+      <FigureField
+        figure={:hourly_rate}
+        value={site.hourly_rate}
+        on.change={change(it => it.hourly_rate = value)}
+      />
+      <FigureField
+        figure={:restock_months}
+        value={site.restock_months}
+        on.change={change(it => it.restock_months = value)}
+      />
+      <FigureField
+        figure={:rush_days}
+        value={site.rush_days}
+        on.change={change(it => it.rush_days = value)}
+      />
+      <FigureField figure={:sites} value={site.count} on.change={change(it => it.count = value)}/>
     </div>
     <fieldset class="tools">
       <legend>"Tools on hand"</legend>
@@ -98,37 +84,30 @@ view FleetCard(fleet: Fleet) {
   <section class="panel">
     <h2>"The fleet"</h2>
     <div class="fields">
-      <FigureField figure={:units} hint="Sites of one kind share them evenly.">
-        <input inputmode="numeric" value={fleet.units} on.change={change(it => it.units = value)}/>
-      </FigureField>
-      <FigureField figure={:downtime_cost} hint="Spoiled vaccine and missed sessions.">
-        <input
-          inputmode="decimal"
-          value={fleet.downtime_cost}
-          on.change={change(it => it.downtime_cost = value)}
-        />
-      </FigureField>
-      <FigureField figure={:confidence} hint="The chance that an automatic pack lasts.">
-        <input
-          inputmode="numeric"
-          value={fleet.confidence}
-          on.change={change(it => it.confidence = value)}
-        />
-      </FigureField>
-      <FigureField figure={:holding} hint="A year’s cost of the spares on shelves.">
-        <input
-          inputmode="numeric"
-          value={fleet.holding_percent}
-          on.change={change(it => it.holding_percent = value)}
-        />
-      </FigureField>
+      <FigureField
+        figure={:units}
+        hint="Sites of one kind share them evenly."
+        value={fleet.units}
+        on.change={change(it => it.units = value)}
+      />
+      <FigureField
+        figure={:downtime_cost}
+        hint="Spoiled vaccine and missed sessions."
+        value={fleet.downtime_cost}
+        on.change={change(it => it.downtime_cost = value)}
+      />
+      <FigureField
+        figure={:confidence}
+        hint="The chance that an automatic pack lasts."
+        value={fleet.confidence}
+        on.change={change(it => it.confidence = value)}
+      />
+      <FigureField
+        figure={:holding}
+        hint="A year’s cost of the spares on shelves."
+        value={fleet.holding_percent}
+        on.change={change(it => it.holding_percent = value)}
+      />
     </div>
   </section>
-}
-
-// Stet gives no notice of its own for a field that's left empty.
-view FigureField(figure: Figure, hint: Str = "", children: view()) {
-  <div on.change={if value.is_blank() { toasts.show(figure.refusal(), kind: :warning) }}>
-    <Field label={figure.label} unit={figure.unit} hint={hint}>children()</Field>
-  </div>
 }

@@ -1,32 +1,29 @@
 // The time and the tools that a piece of work takes.
 import unicode
 import ../rules/units { Minutes }
+import ./figures { Figure, FigureField }
 import ./name_picker { Choice, NamePicker }
-import ./refusals { FieldRefusal }
 
-// The form reads the minutes from the field "minutes_to_" and the verb, which starts as `minutes`.
-pub view WorkFields(verb: Literal, minutes: Minutes, edit tools: List<Text>, known_tools: [Text]) {
+// The form reads the minutes from the field for `figure`, which starts as `minutes`.
+pub view WorkFields(
+  verb: Str,
+  figure: Figure,
+  minutes: Minutes,
+  edit tools: List<Text>,
+  known_tools: [Text],
+) {
   <fieldset class="work">
     <legend>"Time and tools to {verb} it"</legend>
-    <span class="input">
-      <input
-        aria-label="Minutes to {verb}"
-        name="minutes_to_{verb}"
-        inputmode="numeric"
-        required
-        value={minutes}
+    <FigureField figure={figure} required value={minutes}>
+      <NamePicker
+        aria-label="Tools to {verb}"
+        placeholder="Add a tool"
+        allows_custom={true}
+        chosen={@tools}
+        choices={known_tools.map(tool => Choice { value: tool, name: tool, label: tool })}
+        on.change={@tools = respelled(value, known_tools)}
       />
-      <span class="unit" aria-hidden="true">"min"</span>
-    </span>
-    <NamePicker
-      aria-label="Tools to {verb}"
-      placeholder="Add a tool"
-      allows_custom={true}
-      chosen={@tools}
-      choices={known_tools.map(tool => Choice { value: tool, name: tool, label: tool })}
-      on.change={@tools = respelled(value, known_tools)}
-    />
-    <FieldRefusal field="minutes_to_{verb}" allows={units.minutes_limit.refusal}/>
+    </FigureField>
   </fieldset>
 }
 

@@ -1,3 +1,6 @@
+/* A field with no unit is a plain input, whose refusal stands a little further off. */
+.figure:not(:has(.unit)) { display: grid; gap: 0.3rem; }
+
 /* It stands where Stet's own notices do, at the foot of the window. */
 .refusals {
   position: fixed;
