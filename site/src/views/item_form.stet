@@ -15,11 +15,13 @@ pub view ItemForm(existing: Item?, kind: Kind, on.close) {
   var name: Text = existing?.name else ""
   var includes_contents = existing?.price_includes_contents else false
   var is_used_up = existing?.used_up_by_opening else false
-  var swapping = existing?.swapping else Work { minutes: 15 }
-  var opening = existing?.opening else Work { minutes: if kind == :part { 0 } else { 5 } }
+  var tools_to_replace: List<Text> = existing?.swapping.tools else []
+  var tools_to_open: List<Text> = existing?.opening.tools else []
+
+  // The figures start from this, and are then kept by their fields until Save reads them.
   var as_opened = existing
   live is_stale = existing != @as_opened
-  live known_tools = tool_list(workspace.design.tools() + @swapping.tools + @opening.tools)
+  live known_tools = tool_list(workspace.design.tools() + @tools_to_replace + @tools_to_open)
   live title = if existing is some(item) {
     "Edit {item.name}"
   } else {
@@ -33,8 +35,8 @@ pub view ItemForm(existing: Item?, kind: Kind, on.close) {
       kind,
       price,
       price_includes_contents: @includes_contents,
-      swapping: Work { ..@swapping, minutes: minutes_to_replace },
-      opening: Work { ..@opening, minutes: minutes_to_open },
+      swapping: Work { minutes: minutes_to_replace, tools: @tools_to_replace },
+      opening: Work { minutes: minutes_to_open, tools: @tools_to_open },
       // Another tab's file can make this part a module while its form is open.
       used_up_by_opening: kind == :part and @is_used_up,
     }
@@ -69,7 +71,8 @@ pub view ItemForm(existing: Item?, kind: Kind, on.close) {
           <input type="checkbox" checked={edit @is_used_up}/>
           "Replace whenever its module is opened"
         </label>
-        <input type="hidden" name="minutes_to_open" value={@opening.minutes}/>
+        // Save needs minutes to open. A part's go unused, but any that a file gave it are kept.
+        <input type="hidden" name="minutes_to_open" value={@as_opened?.opening.minutes else 0}/>
       } else {
         <label>
           <input type="checkbox" checked={edit @includes_contents}/>
@@ -78,16 +81,16 @@ pub view ItemForm(existing: Item?, kind: Kind, on.close) {
         <WorkFields
           verb="open"
           figure={:minutes_to_open}
-          minutes={@opening.minutes}
-          tools={edit @opening.tools}
+          minutes={@as_opened?.opening.minutes else 5}
+          tools={edit @tools_to_open}
           known_tools={@known_tools}
         />
       }
       <WorkFields
         verb="replace"
         figure={:minutes_to_replace}
-        minutes={@swapping.minutes}
-        tools={edit @swapping.tools}
+        minutes={@as_opened?.swapping.minutes else 15}
+        tools={edit @tools_to_replace}
         known_tools={@known_tools}
       />
       <small>"No site has a new tool until you tick it under Sites."</small>
