@@ -5,34 +5,48 @@ import ./design { Design }
 import ./kit { Kit }
 import ./units { Id, Pack }
 
+// Whether a row's spare is stocked, with the names of the faults that it's for, or else why not.
+pub type State = stocked(faults: List<Text>) | never_replaced | unused | removed
+
+// What a row says under "For".
+pub fn State.words(self) -> Text {
+  claim if self is not :stocked(_) { (result == "Removed from the design") == (self is :removed) }
+
+  match self {
+    :stocked(faults) => faults.join(", ")
+    :never_replaced => "Never replaced here"
+    :unused => "No repair here uses it now"
+    :removed => "Removed from the design"
+  }
+}
+
 // `quantity` is what's stocked, and `pack` is what the engineer has set, if anything.
 pub data Line {
   id: Id,
   name: Text,
-  faults: Text,
-  used: F64 = 0.0,
-  empty: F64 = 0.0,
-  quantity: Int = 0,
-  pack: Pack? = none,
+  state: State,
+  used: F64,
+  empty: F64,
+  quantity: Int,
+  pack: Pack?,
   was: Int,
   cents: Int,
 }
 
 pub Line is fields.Fields
 
-const unused = "No repair here uses it now"
-const removed = "Removed from the design"
-
 // A spare that has a set pack, or that only the baseline needs, stays on the list when it's not in
 // the kit. Its quantity is then 0. `before` is the baseline's kit.
 pub fn lines_of(design: Design, kit: Kit, baseline: Assembly, before: Kit) -> List<Line> {
   claim every line in result { describes_its_item(line, design.assembly, baseline, before) }
 
-  // No item that's still there is called removed. A stocked one lists faults, whatever their names.
+  // A row is called removed just when its item has gone, and stocked only when it's in the kit.
   claim every line in result {
-    if line.faults == removed and kit.spare(line.id) is none {
-      design.assembly.row_of(line.id) is none
-    }
+    (line.state is :removed) == (design.assembly.row_of(line.id) is none)
+  }
+
+  claim every line in result {
+    if line.state is :stocked(faults) { kit.spare(line.id)?.faults == faults }
   }
 
   // Nothing that's stocked or has a set pack is left off.
@@ -42,44 +56,42 @@ pub fn lines_of(design: Design, kit: Kit, baseline: Assembly, before: Kit) -> Li
     }
   }
 
-  (assembly, packs) = (design.assembly, design.site(kit.tier).packs)
-  var lines = List<Line>()
-  for row, item in assembly.items {
-    (spare, pack) = (kit.spare(item.id), packs.get(item.id))
-    if spare is none and pack is none { continue }
-    lines.push(Line {
-      id: item.id,
-      name: assembly.label_of(item.id),
-      faults: spare?.faults.join(", ")
-        else (if pack == 0 { "Never replaced here" } else { unused }),
-      used: spare?.used_a_year else 0.0,
-      empty: spare?.empty_a_year() else 0.0,
-      quantity: spare?.quantity else 0,
-      pack,
-      was: before.quantity_of(item.id),
-      cents: assembly.spare_prices[row].units,
-    })
+  wanted = Set.of(kit.spares.map(spare => spare.item_id) + design.site(kit.tier).packs.keys())
+  listed = design.assembly.items.map(item => item.id).filter(id => wanted.has(id))
+  dropped = before.spares.map(spare => spare.item_id).filter(id => not wanted.has(id))
+  (listed + dropped).map(id => line_of(id, design, kit, baseline, before))
+}
+
+fn line_of(id: Id, design: Design, kit: Kit, baseline: Assembly, before: Kit) -> Line {
+  (row, spare, earlier) = (design.assembly.row_of(id), kit.spare(id), before.spare(id))
+  pack = design.site(kit.tier).packs.get(id)
+  (name, cents) = if row is some(at) {
+    (design.assembly.label_of(id), design.assembly.spare_prices[at].units)
+  } else {
+    (baseline.label_of(id), earlier?.cents_each else panic("only the baseline's kit can list it"))
   }
 
-  for spare in before.spares {
-    if kit.quantity_of(spare.item_id) > 0 or packs.has(spare.item_id) { continue }
-    (id, was) = (spare.item_id, spare.quantity)
-    lines.push(
-      if assembly.row_of(id) is some(row) {
-        Line {
-          id,
-          name: assembly.label_of(id),
-          faults: unused,
-          was,
-          cents: assembly.spare_prices[row].units,
-        }
-      } else {
-        Line { id, name: baseline.label_of(id), faults: removed, was, cents: spare.cents_each }
-      }
-    )
+  state: State = if row is none {
+    :removed
+  } else if spare is some(stocked) {
+    :stocked(stocked.faults)
+  } else if pack == 0 {
+    :never_replaced
+  } else {
+    :unused
   }
 
-  lines
+  Line {
+    id,
+    name,
+    state,
+    used: spare?.used_a_year else 0.0,
+    empty: spare?.empty_a_year() else 0.0,
+    quantity: spare?.quantity else 0,
+    pack,
+    was: earlier?.quantity else 0,
+    cents,
+  }
 }
 
 // Only a line whose item has left the design goes by the baseline.
@@ -87,8 +99,7 @@ spec fn describes_its_item(line: Line, now: Assembly, baseline: Assembly, before
   if now.row_of(line.id) is some(row) {
     line.name == now.label_of(line.id) and line.cents == now.spare_prices[row].units
   } else {
-    line.faults == removed
-      and line.name == baseline.label_of(line.id)
+    line.name == baseline.label_of(line.id)
       and any spare in before.spares { spare.item_id == line.id and spare.cents_each == line.cents }
   }
 }

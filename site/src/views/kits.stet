@@ -34,7 +34,7 @@ const columns = [
   data_table.column("cents", "Price each", width: 120),
   data_table.column("used", "Fleet uses a year", width: 110),
   data_table.column("empty", "Shelf empty a year", width: 120),
-  data_table.column("faults", "For", sortable: false, cell_class: "wrap"),
+  data_table.column("state", "For", sortable: false, cell_class: "wrap"),
 ]
 
 view KitCard(kit: Kit, before: Kit) {
@@ -83,11 +83,11 @@ view Cell(tier: Tier, line: Line, field: Str) {
   match field {
     "name" => <SpareName line={line}/>
     "quantity" => <b>"{line.quantity}"</b>
-    "pack" => <PackField tier={tier} id={line.id} pack={line.pack}/>
+    "pack" => if line.state is not :removed { <PackField tier={tier} line={line}/> }
     "cents" => "{wording.cents(line.cents)}"
     "used" => "{wording.figure(line.used)}"
     "empty" => "{wording.figure(line.empty)}"
-    else => <span class="muted">{line.faults}</span>
+    else => <span class="muted">{line.state.words()}</span>
   }
 }
 

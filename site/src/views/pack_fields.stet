@@ -3,6 +3,7 @@ import icons { Icon }
 import widgets/dialog
 import ../rules/design { Tier }
 import ../rules/edits
+import ../rules/kit_lines { Line }
 import ../rules/units { Id, Pack }
 import ../workspace
 import ./figures { FigureField, pack_label }
@@ -11,26 +12,22 @@ fn set_pack(tier: Tier, id: Id, pack: Pack?) -> ignorable Bool {
   workspace.change(design => edits.set_pack(edit design, tier, id, pack))
 }
 
-// The field is empty while the pack is automatic, and isn't drawn for an item that's been deleted.
-pub view PackField(tier: Tier, id: Id, pack: Pack?) {
-  if workspace.design.assembly.row_of(id) is none { return }
-
-  name = workspace.design.assembly.label_of(id)
-
+// The field is empty while the pack is automatic.
+pub view PackField(tier: Tier, line: Line) {
   <span class="input pack">
     <input
-      aria-label={pack_label(name, tier)}
+      aria-label={pack_label(line.name, tier)}
       inputmode="numeric"
       placeholder="Automatic"
-      value={pack}
-      on.change={set_pack(tier, id, value)}
+      value={line.pack}
+      on.change={set_pack(tier, line.id, value)}
     />
-    if pack is not none {
+    if line.pack is not none {
       <button
         class="small icon ghost"
-        aria-label="Clear the pack of {name} at the {tier.name}"
+        aria-label="Clear the pack of {line.name} at the {tier.name}"
         data-tip="Clear"
-        on.click={set_pack(tier, id, none)}
+        on.click={set_pack(tier, line.id, none)}
       >
         <Icon name={icons.x}/>
       </button>
