@@ -9,7 +9,6 @@ import ./units { Confidence, Id }
 // `empty_share` is the share of those calls that find the shelf empty.
 pub data Spare {
   key item_id: Id,
-  name: Text,
   cents_each: Int,
   used_a_year: F64 = 0.0,
   quantity: Int = 0,
@@ -61,7 +60,6 @@ fn spares_used(design: Design, outcomes: [Outcome], tier: Tier) -> List<Spare> {
   (items, prices) = (design.assembly.items, design.assembly.spare_prices)
   var spares = List.filled_by(items.size, row => Spare {
     item_id: items[row].id,
-    name: items[row].name,
     cents_each: prices[row].units,
   })
 

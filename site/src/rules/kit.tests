@@ -5,7 +5,10 @@ import ./fixtures { circuit, control_box, fridge, fuse, small_design }
 import ./generated { FleetSeed, PackSeeds, fleet_from, with_packs }
 
 fn contents(design: Design) -> List<List<Text>> {
-  Analysis.of(design).kits.map(kit => kit.spares.map(spare => "{spare.quantity} {spare.name}"))
+  kits = Analysis.of(design).kits
+  kits.map(
+    kit => kit.spares.map(spare => "{spare.quantity} {design.assembly.label_of(spare.item_id)}")
+  )
 }
 
 test "each site stocks what its own repairs use" {

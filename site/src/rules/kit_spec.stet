@@ -49,7 +49,6 @@ pub spec fn is_line_for(
 pub spec fn is_spare_for(spare: Spare, design: Design, row: Int) -> Bool {
   item = design.assembly.items.get(row) else return false
   spare.item_id == item.id
-    and spare.name == item.name
     and spare.cents_each == design.assembly.spare_prices[row].units
 }
 

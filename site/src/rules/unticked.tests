@@ -45,7 +45,8 @@ fn drawn_design(edit rng: random.Rng) -> Design {
   design
 }
 
-fn figures_of(found: Analysis) -> Text {
+fn figures_of(design: Design) -> Text {
+  found = Analysis.of(design)
   var text = ""
   for outcome in found.outcomes {
     for tier in Tier.all {
@@ -56,7 +57,9 @@ fn figures_of(found: Analysis) -> Text {
   }
 
   for kit in found.kits {
-    for spare in kit.spares { text.add("{kit.tier.name} {spare.quantity} {spare.name}\n") }
+    for spare in kit.spares {
+      text.add("{kit.tier.name} {spare.quantity} {design.assembly.label_of(spare.item_id)}\n")
+    }
   }
 
   totals = [found.days_without_cooling(), found.dollars(), found.stock_dollars()]
@@ -66,6 +69,6 @@ fn figures_of(found: Analysis) -> Text {
 // The digest was recorded by running this file on the program as it was before ticks.
 test "500 designs with no ticks have the remedies, kits and totals that they had" {
   var rng = random.new(17), all = ""
-  for _ in 0..500 { all.add(figures_of(Analysis.of(drawn_design(edit rng)))) }
+  for _ in 0..500 { all.add(figures_of(drawn_design(edit rng))) }
   expect (all.lines().size, codec.hex(sha256.sha256(all))[..16]) == (37_496, "16d02c05bff5866e")
 }
