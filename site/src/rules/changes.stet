@@ -53,50 +53,69 @@ fn of_items(baseline: Design, design: Design) -> List<Text> {
   for item in after.items {
     earlier = before.item(item.id) else {
       found.push("Added {after.label_of(item.id)}")
-      if item.used_up_by_opening { found.push(of_tick(after, item)) }
+      found += of_tick(after, false, item)
       continue
     }
 
-    if route(before, after, item.id) is some((from, to)) {
-      (source, destination) = (after.label_from(before, from.id), after.label_of(to.id))
-      moved = "Moved {after.label_of(item.id)} from {source} to {destination}"
-      var shift = Shift.of(baseline, design, item.id)
-      shift.stopped = shift.stopped.map(fault => as_in(design, fault))
-      effects = wording.shift(shift, "it")
-      found.push(if effects.is_empty() { moved } else { "{moved}. {effects.join(" ")}" })
-    }
-
-    if item.used_up_by_opening != earlier.used_up_by_opening { found.push(of_tick(after, item)) }
-
-    var unedited = Item { ..unticked(earlier), level: item.level }
-    if earlier.kind != item.kind and earlier.kind != :part and item.kind != :part {
-      verb = if item.kind == :sealed_module { "Sealed" } else { "Unsealed" }
-      found.push("{verb} {after.label_of(item.id)}")
-      unedited.kind = item.kind
-    }
-
     // A fixed price follows a move, so a new one needn't be an edit.
-    is_fixed = earlier.price_includes_contents and item.price_includes_contents
-    if is_fixed and modules.has(item.id) and item.price != earlier.price {
-      (was, now) = (wording.cents(earlier.price.units), wording.cents(item.price.units))
-      found.push("The fixed price of {after.label_of(item.id)} went from {was} to {now}")
-      unedited.price = item.price
-    }
+    is_price_carried =
+      earlier.price_includes_contents and item.price_includes_contents and modules.has(item.id)
 
-    if unticked(item) != unedited { found.push("Edited {after.label_of(item.id)}") }
+    found += of_move(baseline, design, item.id)
+    found += of_tick(after, earlier.used_up_by_opening, item)
+    found += of_seal(after, earlier, item)
+    if is_price_carried { found += of_fixed_price(after, earlier, item) }
+    if remainder(earlier, is_price_carried) != remainder(item, is_price_carried) {
+      found.push("Edited {after.label_of(item.id)}")
+    }
   }
 
   removed = before.items.filter(item => after.row_of(item.id) is none)
   found + removed.map(item => "Removed {before.label_of(item.id)}")
 }
 
-// For a part that has gained or lost its tick.
-fn of_tick(assembly: Assembly, part: Item) -> Text {
-  adverb = if part.used_up_by_opening { "now" } else { "no longer" }
-  "{assembly.label_of(part.id)} is {adverb} replaced whenever its module is opened"
+// An item without what has a sentence of its own: its place, its tick, its seal and a price that a
+// move carried. It's called "Edited" just when this differs.
+fn remainder(item: Item, is_price_carried: Bool) -> Item {
+  Item {
+    ..item,
+    level: 0,
+    used_up_by_opening: false,
+    kind: if item.kind == :part { :part } else { :module },
+    price: if is_price_carried { 0 } else { item.price },
+  }
 }
 
-fn unticked(item: Item) -> Item { Item { ..item, used_up_by_opening: false } }
+fn of_move(baseline: Design, design: Design, id: Int) -> List<Text> {
+  (before, after) = (baseline.assembly, design.assembly)
+  (from, to) = route(before, after, id) else return []
+  (source, destination) = (after.label_from(before, from.id), after.label_of(to.id))
+  moved = "Moved {after.label_of(id)} from {source} to {destination}"
+  var shift = Shift.of(baseline, design, id)
+  shift.stopped = shift.stopped.map(fault => as_in(design, fault))
+  effects = wording.shift(shift, "it")
+  [if effects.is_empty() { moved } else { "{moved}. {effects.join(" ")}" }]
+}
+
+fn of_tick(assembly: Assembly, was_ticked: Bool, item: Item) -> List<Text> {
+  if item.used_up_by_opening == was_ticked { return [] }
+  adverb = if item.used_up_by_opening { "now" } else { "no longer" }
+  ["{assembly.label_of(item.id)} is {adverb} replaced whenever its module is opened"]
+}
+
+fn of_seal(assembly: Assembly, earlier: Item, item: Item) -> List<Text> {
+  match (earlier.kind, item.kind) {
+    (:module, :sealed_module) => ["Sealed {assembly.label_of(item.id)}"]
+    (:sealed_module, :module) => ["Unsealed {assembly.label_of(item.id)}"]
+    else => []
+  }
+}
+
+fn of_fixed_price(assembly: Assembly, earlier: Item, item: Item) -> List<Text> {
+  if item.price == earlier.price { return [] }
+  (was, now) = (wording.cents(earlier.price.units), wording.cents(item.price.units))
+  ["The fixed price of {assembly.label_of(item.id)} went from {was} to {now}"]
+}
 
 fn of_faults(before: [Fault], after: [Fault]) -> List<Text> {
   var found = List<Text>()
