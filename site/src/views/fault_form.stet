@@ -28,12 +28,13 @@ pub view FaultForm(existing: Fault?, on.close) {
   fn save(rate: Rate) {
     var ids = @breaks
     if @has_typed_item {
-      id = only_item_named(@typed_item) else {
+      items = workspace.design.assembly.items
+      row = typed_names.only_named(items.map(item => item.name), @typed_item) else {
         @is_item_refused = true
         return Window.focus("broken-items")
       }
 
-      if not ids.has(id) { ids.push(id) }
+      if not ids.has(items[row].id) { ids.push(items[row].id) }
     }
 
     fault = Fault {
@@ -83,12 +84,6 @@ pub view FaultForm(existing: Fault?, on.close) {
       </footer>
     </form>
   </dialog.AlertDialog>
-}
-
-fn only_item_named(typed: Str) -> Id? {
-  items = workspace.design.assembly.items
-  [row] = typed_names.named(items.map(item => item.name), typed) else return none
-  items[row].id
 }
 
 view BrokenItems(edit ids: List<Id>, is_refused: Bool, on.search: Text) {

@@ -1,5 +1,5 @@
 // The time and the tools that a piece of work takes.
-import unicode
+import ../rules/typed_names
 import ../rules/units { Minutes }
 import ./figures { Figure, FigureField }
 import ./name_picker { Choice, NamePicker }
@@ -21,27 +21,8 @@ pub view WorkFields(
         allows_custom={true}
         chosen={@tools}
         choices={known_tools.map(tool => Choice { value: tool, name: tool, label: tool })}
-        on.change={@tools = respelled(value, known_tools)}
+        on.change={@tools = typed_names.respelled(value, known_tools)}
       />
     </FigureField>
   </fieldset>
 }
-
-// Sites' tools are matched by name, so "wrench" has to become the "Wrench" that they already have.
-// A known spelling is left alone, even if there's another, since other sites may have that one.
-pub fn respelled(typed: [Text], known: [Text]) -> List<Text> {
-  var tools = List<Text>()
-  for name in typed {
-    wanted = unicode.name_key(name)
-    if wanted.is_empty() { continue }
-    spelled = known.first_where(tool => tool == name)
-      else known.first_where(tool => unicode.name_key(tool) == wanted)
-      else tools.first_where(tool => unicode.name_key(tool) == wanted)
-      else unicode.trim(name)
-    if not tools.has(spelled) { tools.push(spelled) }
-  }
-
-  tools
-}
-
-expect respelled(["wrench ", " Saw", "WRENCH", " "], ["Wrench"]) == ["Wrench", "Saw"]
