@@ -4,7 +4,9 @@ import ./rules/design { Design, Fault }
 import ./rules/edits
 import ./rules/fixtures { board, circuit, fridge, large_design, small_design }
 import ./rules/study { Study }
-import ./views/helpers { item_row, open_study, open_with }
+import ./views/helpers {
+  enter, item_row, move_into, open_study, open_with, packing_list, show_fault, show_job,
+}
 
 with test_tabs
 
@@ -21,8 +23,7 @@ test "a first visit shows the example, with a part, a module and a whole unit as
 test "moving the example's fan into its cabinet gains 105 of its 395 days" {
   tab = open_tab("/")
   expect tab.texts(css(".amount"))[0] == "395"
-  tab.click(item_row("Fan"))
-  tab.type("Inside", "Cabinet")
+  move_into(tab, "Fan", "Cabinet")
   expect tab.texts(css(".amount"))[0] == "290 −105"
 }
 
@@ -88,8 +89,7 @@ test "wherever items are chosen or packed, no two look alike" {
   tab.click("Cancel")
   tab.click("Spares")
   spares = tab.texts(css(".kit tbody tr > :first-child"))
-  tab.click("Packing list")
-  packed = tab.downloads()[0].text().lines()[1..].map(line => "{line}")
+  packed = packing_list(tab).lines()[1..].map(line => "{line}")
   expect [holders, pins, spares, packed].map(names => Set.of(names).size) == [5, 4, 8, 8]
 }
 
@@ -127,7 +127,7 @@ test "no tab names an item without telling it from others of that name" {
   tab = open_study(Study { design, baseline })
   for fault in design.faults {
     for tier in ["clinic", "workshop", "factory"] {
-      tab.click(in_row(fault.name, css(".remedy[data-tier={tier}]")))
+      show_job(tab, fault.name, tier)
       expect bare_twins(tab) == []
     }
   }
@@ -160,7 +160,7 @@ test "the last of 200 faults can be reached" {
   tab.resize(1440, 900)
   expect tab.texts(css(".by-site span"))[0] == "400 clinic"
   tab.scroll_by(css(".faults"), 0.0, 20_000.0)
-  tab.click(in_row("Fault 2010", css(".fault-name")))
+  show_fault(tab, "Fault 2010")
   expect tab.texts(css(".steps b")) == ["Fridge", "Module 20"]
 }
 
@@ -193,8 +193,7 @@ test "on the narrowest phone, a large fleet's figures fit every tab and squeeze 
   tab.resize(320, 800)
   for units in ["30000", "1000000"] {
     tab.click("Sites")
-    tab.type("Refrigerators", units)
-    tab.press("enter")
+    enter(tab, "Refrigerators", units)
     for topic in ["Repairs", "Compare", "Ideas", "Sites", "Spares"] {
       tab.click(topic)
       expect not tab.overflows_horizontally(css("html, .topic, .panel"))

@@ -229,7 +229,7 @@ test "any run of edits leaves a design that can be opened again" (seed: FleetSee
   expect Study.from_file(saved.to_file()) == saved
 }
 
-fn with_packs() -> Design {
+fn design_with_packs() -> Design {
   var design = small_design()
   for tier in Tier.all {
     for id in [control_box, fuse, compressor] { design.site(tier).packs[id] = id + Int(tier) }
@@ -243,14 +243,14 @@ fn packed_ids(design: Design) -> List<List<Id>> {
 }
 
 test "a pack stays with its item through a move and an edit" {
-  var design = with_packs()
+  var design = design_with_packs()
   move_item(edit design, fuse, circuit)
   update_item(edit design, Item { id: fuse, name: "Link" })
-  expect Tier.all.all(tier => design.site(tier) == with_packs().site(tier))
+  expect Tier.all.all(tier => design.site(tier) == design_with_packs().site(tier))
 }
 
 test "deleting a module takes its contents' packs too, and ungrouping takes just its own" {
-  var deleted = with_packs(), ungrouped = with_packs()
+  var deleted = design_with_packs(), ungrouped = design_with_packs()
   remove_item(edit deleted, control_box)
   expect packed_ids(deleted) == [[compressor], [compressor], [compressor]]
   ungroup(edit ungrouped, control_box)

@@ -48,8 +48,7 @@ pub spec fn is_line_for(
 
 pub spec fn is_spare_for(spare: Spare, design: Design, row: Int) -> Bool {
   item = design.assembly.items.get(row) else return false
-  spare.item_id == item.id
-    and spare.cents_each == design.assembly.spare_prices[row].units
+  spare.item_id == item.id and spare.cents_each == design.assembly.spare_prices[row].units
 }
 
 pub spec fn is_needed(outcomes: [Outcome], tier: Tier, row: Int) -> Bool {

@@ -1,7 +1,8 @@
 import test_tabs { BrowserTab, css, open_tab }
 import ../rules/fixtures { small_design }
 import ./helpers {
-  edit_item, fix_price, item_row, move_into, open_small, open_with, rename, totals,
+  begin_part, edit_item, fix_price, item_row, listed_changes, move_into, open_small, open_with,
+  rename, totals,
 }
 
 with test_tabs
@@ -16,7 +17,7 @@ fn open_unsealed() -> BrowserTab {
 
 test "the chart shows each fault's days, and what they were" {
   tab = open_unsealed()
-  expect tab.texts(css(".edits li")) == ["Unsealed Circuit"]
+  expect listed_changes(tab) == ["Unsealed Circuit"]
   expect tab.texts(css(".losses li")) == [
     "Fuse blows Fuse at the clinic 21.0",
     "Seized Circuit at the workshop → Compressor at the clinic 2.2 −14.1 was 16.4",
@@ -51,19 +52,17 @@ test "a new item isn't taken for a deleted one" {
   tab = open_with(design)
   tab.click(item_row("Compressor"))
   tab.click("Delete item")
-  tab.click("Add part")
-  tab.type("Name", "Lamp")
-  tab.type("Price", "1")
+  begin_part(tab, "Lamp", "1")
   tab.click("Save")
   tab.click("Compare")
-  expect tab.texts(css(".edits li")) == ["Added Lamp", "Removed Compressor"]
+  expect listed_changes(tab) == ["Added Lamp", "Removed Compressor"]
 }
 
 test "a remedy doesn't seem to change when another item takes its name" {
   tab = open_small()
   rename(tab, "Circuit", "Fuse")
   tab.click("Compare")
-  expect tab.texts(css(".edits li")) == ["Edited Fuse in Fridge"]
+  expect listed_changes(tab) == ["Edited Fuse in Fridge"]
   expect tab.texts(css(".losses .words small"))[..2]
     == ["Fuse in Box at the clinic", "Circuit at the workshop → Fuse in Fridge at the workshop"]
 }
@@ -79,7 +78,7 @@ test "an item's move, seal, fixed price and edit are each listed, in that order"
   tab.type("Minutes to replace", "20")
   tab.click("Save")
   expect totals(tab) == ["370", "$45,535", "$38,873"]
-  expect tab.texts(css(".edits li")) == [
+  expect listed_changes(tab) == [
     "Moved Controller from Control box to Cabinet. “Flood damage” no longer reaches it.",
     "Unsealed Controller",
     "The fixed price of Controller went from $200.00 to $201.50",

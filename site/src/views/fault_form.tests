@@ -1,5 +1,5 @@
-import test_tabs { BrowserTab, css, in_row, open_tab, role, wait }
-import ./helpers { clinic_remedies, item_row, open_small }
+import test_tabs { BrowserTab, css, open_tab, role, wait }
+import ./helpers { begin_fault, clinic_remedies, edit_fault, item_row, open_small }
 
 with test_tabs
 
@@ -10,9 +10,7 @@ fn choose(tab: BrowserTab, name: Str) {
 
 test "a new fault has to break something, and is then shown" {
   tab = open_small()
-  tab.click("Add fault")
-  tab.type("What happens", "Dropped")
-  tab.type("Times a year", "0.5")
+  begin_fault(tab, "Dropped", "0.5")
   expect tab.is_disabled("Save")
   choose(tab, "Compressor")
   choose(tab, "Fuse")
@@ -37,17 +35,14 @@ test "a fault can be edited, and a canceled edit is forgotten" {
 
 test "deleting a fault takes just that one" {
   tab = open_small()
-  tab.click(in_row("Seized", css(".fault-name")))
-  tab.click("Edit fault")
+  edit_fault(tab, "Seized")
   tab.click("Delete fault")
   expect clinic_remedies(tab) == ["Fuse", "Box", "Box"] and tab.count(css("dialog")) == 0
 }
 
 test "a new fault can be saved after another tab deletes one of its items" {
   tab = open_small()
-  tab.click("Add fault")
-  tab.type("What happens", "Dropped")
-  tab.type("Times a year", "1")
+  begin_fault(tab, "Dropped", "1")
   choose(tab, "Compressor")
   choose(tab, "Fuse")
   other = open_tab("/")

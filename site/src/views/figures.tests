@@ -1,6 +1,9 @@
 // Figures that an item's or a fault's form doesn't take.
 import test_tabs { BrowserTab, css, open_blank_tab, open_tab, role, wait }
-import ./helpers { chips, edit_fault, edit_item, first_totals, kit, open_small, problems, totals }
+import ./helpers {
+  begin_fault, begin_part, chips, edit_fault, edit_item, enter, first_totals, kit, open_small,
+  problems, totals,
+}
 
 with test_tabs
 
@@ -10,9 +13,7 @@ const minutes = "Enter whole minutes from 0 to 10,000."
 
 test "a rate of 0.125 stays while a tool is added, and stops Save until it's corrected" {
   tab = open_tab("/")
-  tab.click("Add part")
-  tab.type("Name", "Lamp")
-  tab.type("Price", "3")
+  begin_part(tab, "Lamp", "3")
   tab.type("Failures a year", "0.125")
   tab.click("Tools to replace")
   tab.type("Tools to replace", "Wrench")
@@ -23,6 +24,7 @@ test "a rate of 0.125 stays while a tool is added, and stops Save until it's cor
   tab.type("Failures a year", "0.13")
   tab.click("Save")
   expect totals(tab) == ["397", "$46,914", "$26,517"]
+  tab.click("Spares")
   expect kit(tab, "workshop").any(row => row.starts_with("Lamp new 1 $3.00 "))
 }
 
@@ -31,8 +33,7 @@ test "minutes of 7.5 stay while a tool is added, and Cancel leaves the item as i
   edit_item(tab, "Fan")
   tab.type("Minutes to replace", "7.5")
   tab.click("Tools to replace")
-  tab.type("Tools to replace", "Wrench")
-  tab.press("enter")
+  enter(tab, "Tools to replace", "Wrench")
   expect tab.value("Minutes to replace") == "7.5"
   tab.click("Save")
   expect tab.value("Minutes to replace") == "7.5" and problems(tab) == [minutes]
@@ -42,9 +43,7 @@ test "minutes of 7.5 stay while a tool is added, and Cancel leaves the item as i
 
 test "a form says what each of its refused figures allows, all at once" {
   tab = open_tab("/")
-  tab.click("Add part")
-  tab.type("Name", "Lamp")
-  tab.type("Price", "3.333")
+  begin_part(tab, "Lamp", "3.333")
   tab.type("Failures a year", "0.125")
   tab.type("Minutes to replace", "7.5")
   tab.click("Save")
@@ -64,11 +63,8 @@ fn open_form(tab: BrowserTab, form: Form) {
     :part => edit_item(tab, "Fuse")
     :module => edit_item(tab, "Box")
     :new_fault => {
-      tab.click("Add fault")
-      tab.type("What happens", "Dropped")
-      tab.type("What it breaks", "Board")
-      tab.press("enter")
-      tab.type("Times a year", "1")
+      begin_fault(tab, "Dropped", "1")
+      enter(tab, "What it breaks", "Board")
     }
     :fault => edit_fault(tab, "Seized")
   }
@@ -154,14 +150,12 @@ test "each figure in a form takes just what its refusal says" {
   open_form(tab, form)
   for figure in fields_in(tab) {
     for text in figure.refused {
-      tab.type(figure.label, text)
-      tab.press("enter")
+      enter(tab, figure.label, text)
       expect problems(tab) == [figure.allows] and tab.value(figure.label) == text
     }
 
     for text in figure.taken {
-      tab.type(figure.label, text)
-      tab.press("enter")
+      enter(tab, figure.label, text)
       expect tab.count(css("dialog")) == 0
       open_form(tab, form)
     }

@@ -1,14 +1,16 @@
 import json
 import test_tabs { becomes_true, css, in_row, open_blank_tab, open_tab }
 import ../rules/fixtures { small_design }
-import ./helpers { first_totals, move_into, open_file, open_small, pick, totals }
+import ./helpers {
+  first_totals, listed_changes, move_into, open_file, open_small, packing_list, pick, saved_file,
+  totals,
+}
 
 with test_tabs
 
 test "a saved design opens in another browser" {
   tab = open_small()
-  pick(tab, "Save the design to a file")
-  saved = tab.downloads()[0].text()
+  saved = saved_file(tab)
   other = open_tab("/", browser: "other")
   open_file(other, saved)
   expect other.texts(css(".amount")) == ["42.5", "$10,980", "$8,080"]
@@ -18,8 +20,7 @@ test "a saved design opens in another browser" {
 fn saved_redesign() -> Text {
   tab = open_tab("/", browser: "author")
   move_into(tab, "Fan", "Cabinet")
-  pick(tab, "Save the design to a file")
-  tab.downloads()[0].text()
+  saved_file(tab)
 }
 
 test "a file brings its baseline, in one step that can be undone" {
@@ -27,7 +28,7 @@ test "a file brings its baseline, in one step that can be undone" {
   tab = open_small()
   open_file(tab, saved)
   tab.click("Compare")
-  expect tab.texts(css(".edits li"))
+  expect listed_changes(tab)
     == ["Moved Fan from Cooling unit to Cabinet. “Flood damage” no longer reaches it."]
   expect tab.texts(css(".amount"))[0] == "290 −105"
   tab.click("Undo")
@@ -85,8 +86,7 @@ test "an empty design shows the tools that its workshop keeps from the example" 
 test "the packing list has every kit" {
   tab = open_small()
   tab.click("Spares")
-  tab.click("Packing list")
-  expect tab.downloads()[0].text().replace("\"", "").lines()[1..] == [
+  expect packing_list(tab).replace("\"", "").lines()[1..] == [
     "Clinic,Box,6,10,60,102.00",
     "Clinic,Fuse,8,10,80,2.00",
     "District workshop,Circuit,3,2,6,300.00",

@@ -4,8 +4,8 @@ import ../example
 import ../rules/fixtures { fuse, small_design, with_ticks }
 import ../rules/study { Study }
 import ./helpers {
-  clinic_remedies, edit_item, item_row, open_file, open_small, open_with, pick, rename, tick_box,
-  ticked_rows, toggle_tick,
+  begin_part, clinic_remedies, edit_item, item_row, listed_changes, open_file, open_small,
+  open_with, rename, saved_file, tick_box, ticked_rows, toggle_tick,
 }
 
 with test_tabs
@@ -13,9 +13,7 @@ with test_tabs
 test "a new part goes beside the selected one, with its fault, in one step" {
   tab = open_small()
   tab.click(item_row("Fuse"))
-  tab.click("Add part")
-  tab.type("Name", "Lamp")
-  tab.type("Price", "3.50")
+  begin_part(tab, "Lamp", "3.50")
   tab.type("Failures a year", "1.5")
 
   // The tool is in the wrong case, and is still in its field when Save is pressed.
@@ -49,8 +47,7 @@ test "a form that's half filled or wrong saves nothing" {
 
 test "editing a module changes its price, its times and the tools that sites can have" {
   tab = open_small()
-  tab.click(item_row("Box"))
-  tab.click("Edit item")
+  edit_item(tab, "Box")
   tab.click("The price includes the contents")
   tab.type("Minutes to replace", "25")
   tab.type("Tools to open", "Key,")
@@ -63,8 +60,7 @@ test "editing a module changes its price, its times and the tools that sites can
 
 test "saving an item as it was is no change" {
   tab = open_small()
-  tab.click(item_row("Circuit"))
-  tab.click("Edit item")
+  edit_item(tab, "Circuit")
   tab.click("Save")
   expect tab.count(css("dialog")) == 0 and tab.is_disabled("Undo")
 }
@@ -78,11 +74,10 @@ test "editing a part keeps the minutes to open that a file gave it" {
   edit_item(tab, "Fan")
   tab.type("Price", "17")
   tab.click("Save")
-  pick(tab, "Save the design to a file")
-  saved = Study.from_file(tab.downloads()[0].text()).design.assembly.item(fan.id)
+  saved = Study.from_file(saved_file(tab)).design.assembly.item(fan.id)
   expect saved?.price == 17 and saved?.opening.minutes == 1234
   tab.click("Compare")
-  expect tab.texts(css(".edits li")) == ["Edited Fan"]
+  expect listed_changes(tab) == ["Edited Fan"]
 }
 
 test "parts and their faults can be added to a design that has the highest id" {
@@ -91,9 +86,7 @@ test "parts and their faults can be added to a design that has the highest id" {
   (design.faults[0].id, design.faults[1].id) = (1_000_000_000_000, 1)
   tab = open_with(design)
   for name in ["Lamp", "Latch"] {
-    tab.click("Add part")
-    tab.type("Name", name)
-    tab.type("Price", "1")
+    begin_part(tab, name, "1")
     tab.type("Failures a year", "1")
     tab.click("Save")
   }
@@ -104,10 +97,7 @@ test "parts and their faults can be added to a design that has the highest id" {
 test "a form that's open warns that it would undo a tool that another tab added" {
   tab = open_small()
   other = open_tab("/")
-  for each_tab in [tab, other] {
-    each_tab.click(item_row("Fuse"))
-    each_tab.click("Edit item")
-  }
+  for each_tab in [tab, other] { edit_item(each_tab, "Fuse") }
 
   other.type("Tools to replace", "Torch,")
   other.click("Save")
@@ -125,8 +115,7 @@ test "adding a tool doesn't respell one that the item already needs" {
   })
 
   tab = open_with(design)
-  tab.click(item_row("Fuse"))
-  tab.click("Edit item")
+  edit_item(tab, "Fuse")
   tab.type("Tools to replace", "Iron,")
   tab.click("Save")
   expect tab.texts(css(".item-card dd"))[0] == "0 min · screwdriver, Iron"
@@ -167,8 +156,7 @@ test "an open form warns if another tab unticks its part, and never saves a tick
   var as_module = small_design()
   edits.update_item(edit as_module, Item { id: fuse, name: "Fuse", kind: :module })
   tab = open_with(with_ticks(small_design(), [fuse]))
-  tab.click(item_row("Fuse"))
-  tab.click("Edit item")
+  edit_item(tab, "Fuse")
   for design in [small_design(), as_module] {
     tab.store(:local, "study", json.encode(Study.of(design)))
     wait(1s)

@@ -1,23 +1,20 @@
-import test_tabs { BrowserTab, css, in_row, open_tab }
+import test_tabs { css, open_tab }
 import ../rules/assembly { Item }
 import ../rules/edits
 import ../rules/fixtures { compressor, small_design }
 import ./helpers {
-  edit_fault, edit_item, item_row, open_small, open_with, rename, set_pack, totals,
+  edit_fault, edit_item, item_row, kit, move_into, open_small, open_with, packing_list, rename,
+  set_pack, show_job, totals,
 }
 
 with test_tabs
 
-fn packed(tab: BrowserTab, tier: Str) -> List<Text> {
-  tab.texts(css(".kit[data-tier={tier}] tbody tr"))
-}
-
 test "each kit lists its spares and what it's worth" {
   tab = open_small()
   tab.click("Spares")
-  expect packed(tab, "clinic")
+  expect kit(tab, "clinic")
     == ["Box 6 $102.00 30.0 0.5 Lightning, Display dims", "Fuse 8 $2.00 40.0 0.3 Fuse blows"]
-  expect packed(tab, "workshop") == ["Circuit 3 $300.00 4.0 0.1 Seized"]
+  expect kit(tab, "workshop") == ["Circuit 3 $300.00 4.0 0.1 Seized"]
   expect tab.is_visible("Nothing is repaired here, so there’s nothing to stock.")
   expect tab.texts(css(".worth")) == ["$628 a kit", "$900 a kit", "$0 a kit"]
   expect tab.is_visible("2 kits, to last 6 months")
@@ -26,10 +23,9 @@ test "each kit lists its spares and what it's worth" {
 test "a regrouping shows what joins a kit and what leaves one" {
   tab = open_small()
   tab.click("Spares")
-  tab.click(item_row("Compressor"))
-  tab.type("Inside", "Fridge")
-  expect packed(tab, "clinic")[2] == "Compressor new 2 $200.00 4.0 0.1 Seized"
-  expect packed(tab, "workshop") == ["Circuit was 3 0 $100.00 0 0 No repair here uses it now"]
+  move_into(tab, "Compressor", "Fridge")
+  expect kit(tab, "clinic")[2] == "Compressor new 2 $200.00 4.0 0.1 Seized"
+  expect kit(tab, "workshop") == ["Circuit was 3 0 $100.00 0 0 No repair here uses it now"]
   expect tab.texts(css(".worth")) == ["+$400 $1,028 a kit", "−$900 $0 a kit", "$0 a kit"]
 }
 
@@ -41,7 +37,7 @@ test "a kit that shrinks because its faults can't be repaired isn't shown as a s
   tab.click("Spares")
   expect tab.texts(css(".worth"))
     == ["Can’t compare $0 a kit", "Can’t compare $0 a kit", "$0 a kit"]
-  expect packed(tab, "workshop") == ["Circuit was 3 0 $300.00 0 0 No repair here uses it now"]
+  expect kit(tab, "workshop") == ["Circuit was 3 0 $300.00 0 0 No repair here uses it now"]
 }
 
 test "the packing list tells two spares of one name apart" {
@@ -51,8 +47,7 @@ test "the packing list tells two spares of one name apart" {
   tab.click(item_row("Circuit"))
   tab.click("Unseal")
   tab.click("Spares")
-  tab.click("Packing list")
-  expect tab.downloads()[0].text().lines()[2..]
+  expect packing_list(tab).lines()[2..]
     == ["Clinic,Fuse in Box,8,10,80,2.00", "Clinic,Fuse in Circuit,2,10,20,2.00"]
 }
 
@@ -61,7 +56,7 @@ test "a deleted spare is listed by its name in the baseline, until that goes too
   tab.click("Spares")
   tab.click(item_row("Circuit"))
   tab.click("Delete item")
-  expect packed(tab, "workshop") == ["Circuit was 3 0 $300.00 0 0 Removed from the design"]
+  expect kit(tab, "workshop") == ["Circuit was 3 0 $300.00 0 0 Removed from the design"]
   for control in ["File", "Start an empty design", "Start over"] { tab.click(control) }
   expect tab.texts(css(".worth")) == List.filled(3, "$0 a kit") and tab.count(css(".kit del")) == 0
 }
@@ -70,7 +65,7 @@ test "a pack is set, marked, undone, kept and cleared" {
   tab = open_small()
   tab.click("Spares")
   set_pack(tab, "Fuse", "clinic", "3")
-  expect packed(tab, "clinic")[1] == "Fuse set was 8 3 $2.00 40.0 13.5 Fuse blows"
+  expect kit(tab, "clinic")[1] == "Fuse set was 8 3 $2.00 40.0 13.5 Fuse blows"
   expect tab.texts(css(".worth"))[0] == "−$10 $618 a kit"
   tab.click("Undo")
   expect tab.value("Pack of Fuse at the clinic") == "" and tab.is_disabled("Undo")
@@ -79,7 +74,7 @@ test "a pack is set, marked, undone, kept and cleared" {
   tab.click("Spares")
   expect tab.value("Pack of Fuse at the clinic") == "3"
   set_pack(tab, "Fuse", "clinic", "")
-  expect packed(tab, "clinic")[1] == "Fuse 8 $2.00 40.0 0.3 Fuse blows"
+  expect kit(tab, "clinic")[1] == "Fuse 8 $2.00 40.0 0.3 Fuse blows"
 }
 
 test "a pack that makes no sense neither sets one nor clears one" {
@@ -110,28 +105,27 @@ test "a pack can be set for an item that's not in the kit, and is listed but not
     tab.click("Save")
   }
 
-  expect packed(tab, "factory") == [
+  expect kit(tab, "factory") == [
     "Fridge set 0 $902.00 0 0 Never replaced here",
     "Board set 0 $80.00 0 0 No repair here uses it now",
   ]
   expect tab.value("Pack of Board at the factory") == "4"
-  tab.click("Packing list")
-  expect not tab.downloads()[0].text().contains("Factory")
+  expect not packing_list(tab).contains("Factory")
   tab.click("Clear the pack of Fridge at the factory")
-  expect packed(tab, "factory").size == 1
+  expect kit(tab, "factory").size == 1
 }
 
 test "the job sheet says when a pack of 0 is why a module goes whole, or nothing can" {
   tab = open_small()
   tab.click("Spares")
   set_pack(tab, "Fuse", "clinic", "0")
-  expect packed(tab, "clinic")[1] == "Fuse set was 8 0 $2.00 0 0 Never replaced here"
+  expect kit(tab, "clinic")[1] == "Fuse set was 8 0 $2.00 0 0 Never replaced here"
   tab.click("Repairs")
   expect tab.texts(css(".why")) == ["Fuse is not stocked here."]
   tab.click("Spares")
   set_pack(tab, "Box", "clinic", "0")
   tab.click("Repairs")
-  tab.click(in_row("Fuse blows", css(".remedy[data-tier=clinic]")))
+  show_job(tab, "Fuse blows", "clinic")
   expect tab.texts(css(".obstacles li"))
     == ["Fuse is not stocked here.", "Box is not stocked here.", "Replacing Fridge needs Trolley."]
 }
@@ -152,12 +146,12 @@ test "a struck-out spare has its present name and price, until it's removed" {
   tab.type("Name", "Varistor")
   tab.type("Price", "30")
   tab.click("Save")
-  expect packed(tab, "clinic").last() == "Varistor was 1 0 $30.00 0 0 No repair here uses it now"
+  expect kit(tab, "clinic").last() == "Varistor was 1 0 $30.00 0 0 No repair here uses it now"
   expect tab.is_visible("Pack of Varistor at the clinic")
   expect totals(tab) == ["536", "$60,155", "$26,784"]
   tab.click("Delete item")
-  expect packed(tab, "clinic").last() == "Surge arrester was 1 0 $12.00 0 0 Removed from the design"
-  expect tab.count(css(".kit[data-tier=clinic] tbody input")) == packed(tab, "clinic").size - 1
+  expect kit(tab, "clinic").last() == "Surge arrester was 1 0 $12.00 0 0 Removed from the design"
+  expect tab.count(css(".kit[data-tier=clinic] tbody input")) == kit(tab, "clinic").size - 1
 }
 
 test "a struck-out spare is told from others of its name as they are now" {
@@ -168,7 +162,7 @@ test "a struck-out spare is told from others of its name as they are now" {
   tab.click(css(".item-row", text: "Fuse $1.50"))
   tab.type("Inside", "Cabinet")
   for tier in ["clinic", "workshop"] {
-    rows = packed(tab, tier).filter(row => row.contains(" $12.00 "))
+    rows = kit(tab, tier).filter(row => row.contains(" $12.00 "))
     expect rows.size == 1 and rows[0].starts_with("Fuse in Control box ")
   }
 }
@@ -180,7 +174,7 @@ test "a spare isn't taken for a removed one because of what its fault is called"
   tab.click("Save")
   tab.click("Spares")
   set_pack(tab, "Lid gasket", "clinic", "2")
-  expect packed(tab, "clinic").last()
+  expect kit(tab, "clinic").last()
     == "Lid gasket set was 1 2 $14.00 18.0 0.1 Removed from the design"
   expect tab.count(css(".kit del")) == 0 and tab.value("Pack of Lid gasket at the clinic") == "2"
   expect totals(tab) == ["395", "$47,043", "$28,176"]
@@ -193,7 +187,7 @@ test "a removed spare is struck out with the pack that it had, and has no field"
   for control in ["Compare", "Make this the baseline", "Spares"] { tab.click(control) }
   tab.click(item_row("Lid gasket"))
   tab.click("Delete item")
-  expect packed(tab, "clinic").last() == "Lid gasket was 5 0 $14.00 0 0 Removed from the design"
+  expect kit(tab, "clinic").last() == "Lid gasket was 5 0 $14.00 0 0 Removed from the design"
   expect tab.texts(css(".kit del")) == ["Lid gasket"]
   expect tab.count(css(".kit[data-tier=clinic] tbody tr:has(del) input")) == 0
   expect totals(tab) == ["395", "$46,060", "$24,802"]

@@ -1,6 +1,6 @@
 // What a move does to the example's figures, and what the page says of it.
 import test_tabs { BrowserTab, css, open_tab, wait }
-import ./helpers { fix_price, item_row, move_into }
+import ./helpers { edit_item, fix_price, item_row, listed_changes, move_into }
 
 with test_tabs
 
@@ -30,8 +30,7 @@ test "a fixed price changes only if its module gains or loses the item, at any d
   expect prices(tab, names) == ["$140.00", "$550.00", "$582.00", "$1,473.50"]
   move_into(tab, "Compressor", "Cabinet")
   expect prices(tab, names) == ["$140.00", "$290.00", "$842.00", "$1,473.50"]
-  tab.click(item_row("Cabinet"))
-  tab.click("Edit item")
+  edit_item(tab, "Cabinet")
   expect tab.value("Price") == "40.00"
 }
 
@@ -64,8 +63,9 @@ test "a move that would take a fixed price below $0 is refused, and isn't an ide
   expect tab.texts(css(".holder option:checked")) == ["Controller"]
   tab.click("Ideas")
   wait(1s)
-  ideas = tab.texts(css("tbody b"))
-  expect ideas.has("Move Fan out of Cooling unit") and not ideas.any(idea => idea.contains("Logic"))
+  offered = tab.texts(css("tbody b"))
+  expect offered.has("Move Fan out of Cooling unit")
+    and not offered.any(idea => idea.contains("Logic"))
 }
 
 test "a move can leave a fixed price at $0" {
@@ -87,7 +87,7 @@ test "the page and Compare name the fault that a move escapes, or walks into" {
   tab.click("Compare")
   move_into(tab, "Gas circuit", "Solar refrigerator")
   expect notices(tab) == ["“Flood damage” no longer reaches Gas circuit."]
-  expect tab.texts(css(".edits li")) == [
+  expect listed_changes(tab) == [
     "Moved Gas circuit from Cooling unit to Solar refrigerator. “Flood damage” no longer reaches it.",
   ]
 
@@ -97,7 +97,7 @@ test "the page and Compare name the fault that a move escapes, or walks into" {
   // The flood breaks both modules.
   move_into(tab, "Fan", "Control box")
   expect notices(tab) == []
-  expect tab.texts(css(".edits li")) == ["Moved Fan from Cooling unit to Control box"]
+  expect listed_changes(tab) == ["Moved Fan from Cooling unit to Control box"]
 }
 
 test "a move names the fault however it's made" {
@@ -120,9 +120,9 @@ test "an idea names the fault that it escapes, before and after it's tried" {
   tab = open_tab("/")
   tab.click("Ideas")
   wait(1s)
-  ideas = tab.texts(css("tbody tr > :first-child"))
-  expect ideas.has("Move Fan out of Cooling unit “Flood damage” no longer reaches it.")
-  expect ideas.has("Move Relay out of Controller")
+  offered = tab.texts(css("tbody tr > :first-child"))
+  expect offered.has("Move Fan out of Cooling unit “Flood damage” no longer reaches it.")
+  expect offered.has("Move Relay out of Controller")
   tab.click("Try it: Move Fan out of Cooling unit")
   expect notices(tab) == ["“Flood damage” no longer reaches Fan."]
 }

@@ -1,5 +1,5 @@
-import test_tabs { BrowserTab, css, in_row, open_tab, wait }
-import ./helpers { clinic_remedies, item_row, open_small }
+import test_tabs { BrowserTab, css, open_tab, wait }
+import ./helpers { clinic_remedies, item_row, open_small, show_fault }
 
 with test_tabs
 
@@ -62,7 +62,7 @@ test "the flood still breaks what was in the cooling unit, once that's ungrouped
   tab = open_tab("/")
   tab.click(item_row("Cooling unit"))
   tab.click("Ungroup")
-  tab.click(in_row("Flood damage", css(".fault-name")))
+  show_fault(tab, "Flood damage")
   expect tab.texts(css(".tag.broken"))
     == ["Control box", "Gas circuit", "Compressor drive", "Fan", "Insulated liner"]
   expect tab.texts(css(".remedy.best"))[10] == "Solar refrigerator $4,859 · 40.1 days"

@@ -5,18 +5,14 @@ import ../rules/assembly { Item }
 import ../rules/edits
 import ../rules/fixtures { fridge, small_design }
 import ./helpers {
-  chips, edit_fault, edit_item, first_totals, item_row, open_with, problems, totals,
+  begin_fault, begin_part, chips, edit_fault, edit_item, enter, first_totals, item_row, open_with,
+  problems, totals,
 }
 
 with test_tabs
 
 const tools = "Tools to replace"
 const broken = "What it breaks"
-
-fn enter(tab: BrowserTab, field: Str, text: Str) {
-  tab.type(field, text)
-  tab.press("enter")
-}
 
 test "Enter takes the Wrench for its name, and the Torque wrench for part of its own" {
   set_time_limit(120s)
@@ -43,13 +39,9 @@ test "Enter takes the Wrench for its name, and the Torque wrench for part of its
 test "Enter takes the Gasket, and not the Lid gasket" {
   tab = open_tab("/")
   tab.click(item_row("Cabinet"))
-  tab.click("Add part")
-  tab.type("Name", "Gasket")
-  tab.type("Price", "2")
+  begin_part(tab, "Gasket", "2")
   tab.click("Save")
-  tab.click("Add fault")
-  tab.type("What happens", "Perishes")
-  tab.type("Times a year", "1")
+  begin_fault(tab, "Perishes", "1")
   enter(tab, broken, "Gasket")
   tab.click("Save")
   edit_fault(tab, "Perishes")
@@ -60,7 +52,7 @@ test "Enter takes the Gasket, and not the Lid gasket" {
 const alike: List<Text> = ["Door seal", "Door", "Resealer", "Séal", "Seal", "SEAL"]
 
 // Opens an empty form with this field, in a design that has a tool and a part for each name.
-fn open_form(field: Str, names: [Text]) -> BrowserTab {
+fn open_picker(field: Str, names: [Text]) -> BrowserTab {
   var design = small_design()
   for at, name in names {
     edits.add_item(edit design, Item { id: 20 + at, name }, fridge)
@@ -75,7 +67,7 @@ fn open_form(field: Str, names: [Text]) -> BrowserTab {
 test "Enter takes every name for itself, however it's typed and whatever is listed before it" {
   set_time_limit(120s)
   field = each(tools, broken)
-  tab = open_form(field, alike)
+  tab = open_picker(field, alike)
   for name in alike {
     // Of two that differ only in capitals, a third spelling takes the first.
     first = if name == "SEAL" { "Seal" } else { name }
@@ -90,7 +82,7 @@ test "Enter takes every name for itself, however it's typed and whatever is list
 test "Enter on a name that's chosen already adds no other in its place" {
   set_time_limit(120s)
   field = each(tools, broken)
-  tab = open_form(field, alike)
+  tab = open_picker(field, alike)
   for at, name in alike {
     for _ in 0..2 {
       enter(tab, field, name)
@@ -108,7 +100,7 @@ test "a chosen tool that's typed again, however it's spelled, is all that the li
 
 test "an arrow key wins over the typed name, and part of a name takes the first that has it" {
   field = each(tools, broken)
-  tab = open_form(field, alike)
+  tab = open_picker(field, alike)
   tab.type(field, "Door")
   tab.press("down")
   tab.press("enter")
@@ -118,7 +110,7 @@ test "an arrow key wins over the typed name, and part of a name takes the first 
 }
 
 test "Enter takes items of one name from the top, each once" {
-  tab = open_form(broken, ["Hinge pin", "Pin", "Pin"])
+  tab = open_picker(broken, ["Hinge pin", "Pin", "Pin"])
   both: List<Text> = ["Pin #1 in Fridge", "Pin #2 in Fridge"]
   for count in [1, 2, 2] {
     enter(tab, broken, "pin")
@@ -127,7 +119,7 @@ test "Enter takes items of one name from the top, each once" {
 }
 
 test "a tool that's put back in its field to be corrected is taken by its name too" {
-  tab = open_form(tools, alike)
+  tab = open_picker(tools, alike)
   for name in ["Door", "Seal"] { enter(tab, tools, name) }
   for (typed, after) in [("Seal", "Door, Seal"), ("Door", "Door")] {
     tab.press_in(tools, "backspace")
@@ -155,7 +147,7 @@ test "Save is refused for Pump, and adds the Compressor drive that's only typed"
 
 test "whatever is left under What it breaks is saved, or stays there and stops Save" {
   set_time_limit(120s)
-  tab = open_form(broken, alike + ["Pin", "Pin"])
+  tab = open_picker(broken, alike + ["Pin", "Pin"])
   tab.click("Cancel")
 
   // Each text is followed by what "Fuse blows" then breaks, or by none if Save is refused.
@@ -192,7 +184,7 @@ test "whatever is left under What it breaks is saved, or stays there and stops S
 }
 
 test "a new fault can be saved with only a typed item, and text that's cleared stops nothing" {
-  tab = open_form(broken, alike)
+  tab = open_picker(broken, alike)
   tab.type("What happens", "Dropped")
   tab.type("Times a year", "1")
   tab.type(broken, "Pump")
@@ -219,7 +211,7 @@ test "a new fault can be saved with only a typed item, and text that's cleared s
 
 test "Enter takes a typed name when the list is closed, as it is after Escape or a refusal" {
   field = each(tools, broken)
-  tab = open_form(field, alike + ["Pin", "Pin"])
+  tab = open_picker(field, alike + ["Pin", "Pin"])
   for name in ["SEAL", "pin"] {
     tab.type(field, name)
     tab.press("escape")

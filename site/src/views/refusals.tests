@@ -1,5 +1,5 @@
 import test_tabs { BrowserTab, css, in_row, open_blank_tab, open_tab }
-import ./helpers { first_totals, open_small, rename, set_pack, totals }
+import ./helpers { enter, first_totals, open_small, problems, rename, set_pack, totals }
 
 with test_tabs
 
@@ -10,8 +10,7 @@ test "a refused pack or holding cost changes nothing, and the page says what eac
   tab.click("Spares")
   set_pack(tab, "Fuse", "clinic", "1.5")
   tab.click("Sites")
-  tab.type("Holding cost", "101")
-  tab.press("enter")
+  enter(tab, "Holding cost", "101")
   expect refusals(tab) == [
     "Pack of Fuse at the clinic: Enter a whole number from 0 to 1,000,000.",
     "Holding cost: Enter a whole percentage from 0 to 100.",
@@ -70,8 +69,7 @@ test "each figure under Sites takes just what its refusal says" {
     field = if at < 6 { in_row("District workshop", label) } else { label }
     for text in refused + taken {
       saved = tab.stored(:local, "study")
-      tab.type(field, text)
-      tab.press("enter")
+      enter(tab, field, text)
       if taken.has(text) {
         expect refusals(tab).is_empty() and tab.stored(:local, "study") != saved
       } else {
@@ -98,8 +96,7 @@ test "a figure is still read as its reader writes numbers" {
   tab.set_language("fr")
   tab.visit("/")
   tab.click("Sites")
-  tab.type("A day without cooling", "1,5")
-  tab.press("enter")
+  enter(tab, "A day without cooling", "1,5")
   expect tab.stored(:local, "study")?.contains(`"downtime_cost":1.50`) == true
 }
 
@@ -121,7 +118,7 @@ test "the form for another pack says what it allows, and stays open" {
   for text in ["1.5", "-1", "1000001", ""] {
     tab.type("How many", text)
     tab.click("Save")
-    expect tab.texts(css("dialog .field-error")) == ["Enter a whole number from 0 to 1,000,000."]
+    expect problems(tab) == ["Enter a whole number from 0 to 1,000,000."]
   }
 
   tab.type("How many", "1,000")

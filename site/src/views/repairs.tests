@@ -1,6 +1,6 @@
-import test_tabs { css, in_row, open_tab }
+import test_tabs { css, open_tab }
 import ../rules/fixtures { board, control_box, fuse, small_design, with_ticks }
-import ./helpers { open_small, open_with, rename }
+import ./helpers { open_small, open_with, rename, show_fault, show_job }
 
 with test_tabs
 
@@ -34,7 +34,7 @@ test "each fault has a remedy at each site, or is marked unrepairable" {
 
 test "the job sheet lists each shared cover once, and adds up both ways" {
   tab = open_small()
-  tab.click(in_row("Lightning", css(".remedy[data-tier=workshop]")))
+  show_job(tab, "Lightning", "workshop")
   expect tab.texts(css(".verdict")) == ["Cheapest at the clinic, after 12.4 hours without cooling."]
   expect tab.texts(css(".steps li")) == [
     "Travel and wait 4.0 days $626.00",
@@ -50,7 +50,7 @@ test "the job sheet lists each shared cover once, and adds up both ways" {
 
 test "a fault's name shows it at its cheapest site, and the sheet's buttons at the others" {
   tab = open_small()
-  tab.click(in_row("Seized", css(".fault-name")))
+  show_fault(tab, "Seized")
   expect tab.texts(css(".site-choice [aria-pressed=true]")) == ["Workshop $965"]
   tab.click("Factory $5,163")
   expect tab.texts(css(".total")) == ["Total $5,163.00"]
@@ -65,7 +65,7 @@ test "with no faults there's no job sheet" {
 
 test "the cutaway marks what's broken, opened, replaced and sealed" {
   tab = open_small()
-  tab.click(in_row("Lightning", css(".fault-name")))
+  show_fault(tab, "Lightning")
   expect tab.texts(css(".tag.broken")) == ["Fuse", "Board"]
   expect tab.texts(css("[data-action=open] > .tag")) == ["Fridge"]
   expect tab.texts(css("[data-action=replace] > .tag")) == ["Box"]
@@ -77,11 +77,11 @@ test "the cutaway marks what's broken, opened, replaced and sealed" {
 
 test "the sheet says why a module goes whole, and why a site can't repair at all" {
   tab = open_small()
-  tab.click(in_row("Lightning", css(".fault-name")))
+  show_fault(tab, "Lightning")
   expect tab.texts(css(".why")) == ["Replacing Board needs Iron."]
   tab.click("Factory $4,850")
   expect tab.texts(css(".why")) == ["That’s cheaper than working inside it."]
-  tab.click(in_row("Seized", css(".fault-name")))
+  show_fault(tab, "Seized")
   expect tab.texts(css(".why")) == ["Circuit is sealed."]
   tab.click("Clinic Can’t")
   expect tab.texts(css(".obstacles li"))
@@ -90,14 +90,14 @@ test "the sheet says why a module goes whole, and why a site can't repair at all
 
 test "a ticked part's step says why it's there, unless the fault breaks it" {
   tab = open_with(with_ticks(small_design(), [fuse]))
-  tab.click(in_row("Display dims", css(".remedy[data-tier=workshop]")))
+  show_job(tab, "Display dims", "workshop")
   expect tab.texts(css(".steps [data-action=replace]")) == [
     "Replace Fuse 5 min · by hand Opening Box uses it up. $3.00",
     "Replace Board 30 min · Iron $86.00",
   ]
   expect tab.texts(css("[data-action=replace] > .tag")) == ["Fuse", "Board"]
   expect tab.texts(css(".tag.broken")) == ["Board"]
-  tab.click(in_row("Fuse blows", css(".fault-name")))
+  show_fault(tab, "Fuse blows")
   expect tab.texts(css(".steps b")) == ["Fridge", "Box", "Fuse"] and tab.count(css(".why")) == 0
 }
 
@@ -108,20 +108,20 @@ test "the sheet says when a ticked part is why a module goes whole, or nothing c
   design.factory.packs[board] = 0
   tab = open_with(design)
   expect tab.texts(css(".why")) == ["Opening Box uses up Board. Replacing Board needs Iron."]
-  tab.click(in_row("Fuse blows", css(".remedy[data-tier=workshop]")))
+  show_job(tab, "Fuse blows", "workshop")
   expect tab.texts(css(".obstacles li")) == [
     "Opening Box needs Screwdriver.",
     "Opening Box uses up Board. Board is not stocked here.",
     "Box is not stocked here.",
     "Replacing Fridge needs Trolley.",
   ]
-  tab.click(in_row("Lightning", css(".remedy[data-tier=factory]")))
+  show_job(tab, "Lightning", "factory")
   expect tab.texts(css(".why")) == ["Board is not stocked here."]
 }
 
 test "the bill's bar is divided as the bill is" {
   tab = open_small()
-  tab.click(in_row("Seized", css(".fault-name")))
+  show_fault(tab, "Seized")
   whole = tab.bounding_boxes(css(".shares"))[0].width
   shares = tab.bounding_boxes(css(".shares i")).map(part => (part.width / whole).to_fixed(2))
   expect shares == ["0.31", "0.03", "0.05", "0.61"]
@@ -134,6 +134,6 @@ test "two parts of one name are told apart in their remedies" {
   expect remedies[4].starts_with("Fan in Cooling unit $529 ")
   expect remedies[8].starts_with("Fan in Cabinet $518 ")
   expect remedies[1].starts_with("Fuse $")
-  tab.click(in_row("Fan seizes", css(".remedy[data-tier=workshop]")))
+  show_job(tab, "Fan seizes", "workshop")
   expect tab.texts(css(".steps b")) == ["Solar refrigerator", "Cooling unit", "Fan in Cooling unit"]
 }

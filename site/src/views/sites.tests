@@ -1,13 +1,8 @@
-import test_tabs { BrowserTab, css, in_row }
+import test_tabs { css, in_row }
 import ../rules/fixtures { small_design }
-import ./helpers { clinic_remedies, open_small, open_with }
+import ./helpers { clinic_remedies, enter, open_small, open_with, totals }
 
 with test_tabs
-
-fn enter(tab: BrowserTab, field: Str, text: Str) {
-  tab.type(field, text)
-  tab.press("enter")
-}
 
 test "a tool for the clinic changes its remedies, and taking it back is no change" {
   tab = open_small()
@@ -41,7 +36,7 @@ test "each of the fleet's figures reaches the totals" {
   enter(tab, "Stock confidence", "50")
 
   // That's 80 × $5.50, 60 × $104.50 and 8 × $376, and each site stocks just what it expects to use.
-  expect tab.texts(css(".amount b")) == ["85.0", "$9,718", "$7,480"]
+  expect totals(tab) == ["85.0", "$9,718", "$7,480"]
 }
 
 test "a site's rush orders and the holding cost reach the totals, within their limits" {

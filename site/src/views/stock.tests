@@ -3,7 +3,8 @@ import json
 import test_tabs { BrowserTab, css, in_row, open_blank_tab, open_tab }
 import ../example
 import ./helpers {
-  first_totals, ideas, item_row, job, kit, open_file, pick, rename, set_pack, show_job, totals,
+  begin_part, first_totals, ideas, item_row, job, kit, listed_changes, open_file, packing_list,
+  rename, saved_file, set_pack, show_job, totals,
 }
 
 with test_tabs
@@ -24,6 +25,7 @@ test "the example's totals have their waits and holding, and its bills don't" {
   expect totals(tab) == first_totals
   expect tab.texts(css(".parts"))
     == ["72.9 of them waiting for spares", "$37,037 repairs + $4,371 waiting + $5,299 holding"]
+  tab.click("Spares")
   expect kit(tab, "clinic")[..2] == [
     "Controller 1 $123.00 30.0 3.5 Lightning surge, Relay sticks, Display fades",
     "Fuse 1 $1.50 33.0 4.1 Lightning surge, Fuse blows",
@@ -65,14 +67,14 @@ test "a second fuse changes no remedy, and saves most of its waits" {
   tab.click("Spares")
   set_pack(tab, "Fuse", "clinic", "2")
   for text in ["−1", "1.5", "1,000,001"] { set_pack(tab, "Fuse", "clinic", text) }
+  tab.click("Spares")
   expect kit(tab, "clinic")[1] == "Fuse set was 1 2 $1.50 33.0 0.4 Lightning surge, Fuse blows"
   expect totals(tab) == ["358", "$44,529", "$26,676"]
-  tab.click("Packing list")
-  expect tab.downloads()[0].text().lines().has("Clinic,Fuse,2,120,240,1.50")
+  expect packing_list(tab).lines().has("Clinic,Fuse,2,120,240,1.50")
   tab.click("Repairs")
   expect tab.texts(css(".remedy")) == remedies
   tab.click("Compare")
-  expect tab.texts(css(".edits li")) == ["The clinic’s pack of Fuse went from automatic to 2"]
+  expect listed_changes(tab) == ["The clinic’s pack of Fuse went from automatic to 2"]
   tab.click("Spares")
   tab.click("Clear the pack of Fuse at the clinic")
   expect tab.texts(css(".amount")) == first_totals
@@ -81,10 +83,10 @@ test "a second fuse changes no remedy, and saves most of its waits" {
 test "a clinic with no controller sends its faults on, until it can open one" {
   tab = open_spares()
   set_pack(tab, "Controller", "clinic", "0")
-  tab.click("Packing list")
-  expect tab.downloads()[0].text().lines().filter(line => line.starts_with("Clinic"))
+  expect packing_list(tab).lines().filter(line => line.starts_with("Clinic"))
     == ["Clinic,Fuse,1,120,120,1.50", "Clinic,Lid gasket,1,120,120,14.00"]
   expect totals(tab) == ["482", "$53,869", "$14,148"]
+  tab.click("Repairs")
   for fault in ["Lightning surge", "Relay sticks", "Display fades"] {
     show_job(tab, fault, "clinic")
     expect tab.texts(css(".obstacles li")).has("Controller is not stocked here.")
@@ -119,6 +121,7 @@ test "packs of 0 can strand a fault, and the ideas that rescue it come first" {
     "Solar refrigerator set was 1 0 $1,523.50 0 0 Never replaced here",
     "Cooling unit set 0 $600.00 0 0 Never replaced here",
   ]
+  tab.click("Ideas")
   rescues = ideas(tab).map(idea => idea.contains("Makes 1 fault repairable"))
   expect rescues[..4].all(it => it) and not rescues[4..].has(true)
   expect tab.texts(css("tbody b"))[..4] == [
@@ -135,20 +138,20 @@ test "a pack is remembered while it's unused, renamed and in a file, and goes wi
   set_pack(tab, "Sensor", "workshop", "9")
   expect totals(tab) == ["393", "$46,681", "$26,784"]
   toggle_multimeter(tab)
+  tab.click("Spares")
   expect kit(tab, "workshop").has("Sensor set was 3 0 $8.00 0 0 No repair here uses it now")
   expect totals(tab) == ["330", "$41,238", "$27,312"]
   rename(tab, "Sensor", "Probe")
   toggle_multimeter(tab)
-  pick(tab, "Save the design to a file")
+  file = saved_file(tab)
 
   fresh = open_tab("/", browser: "fresh")
-  open_file(fresh, tab.downloads()[0].text())
+  open_file(fresh, file)
+  fresh.click("Spares")
   expect kit(fresh, "workshop").has("Probe set was 3 9 $8.00 12.0 <0.1 Sensor drifts")
   fresh.click(item_row("Probe"))
   fresh.click("Delete item")
-  fresh.click("Add part")
-  fresh.type("Name", "Lamp")
-  fresh.type("Price", "1")
+  begin_part(fresh, "Lamp", "1")
   fresh.click("Save")
   expect not fresh.texts(css(".kit .badge")).has("set")
   expect fresh.stored(:local, "study")?.contains(`"packs":[[`) == false
@@ -156,6 +159,7 @@ test "a pack is remembered while it's unused, renamed and in a file, and goes wi
 
 test "the ideas weigh what stock costs, and one undoes a hoist that doesn't pay" {
   tab = open_tab("/")
+  tab.click("Ideas")
   listed = ideas(tab)
   expect listed.size == 14
   expect listed[0].starts_with("Move Fan out of Cooling unit")

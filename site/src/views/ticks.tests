@@ -1,8 +1,8 @@
 // What ticking a part does to the example, as its owner worked it out.
 import test_tabs { BrowserTab, css, in_row, open_tab }
 import ./helpers {
-  first_totals, ideas, item_row, job, kit, move_into, open_file, pick, set_pack, ticked_rows,
-  toggle_tick, totals,
+  first_totals, ideas, item_row, job, kit, listed_changes, move_into, open_file, packing_list,
+  saved_file, set_pack, show_fault, ticked_rows, toggle_tick, totals,
 }
 
 with test_tabs
@@ -16,7 +16,7 @@ fn open_ticked(parts: [Text]) -> BrowserTab {
 // The site that the fault goes to, the spares that it takes there, and the total.
 fn remedy(tab: BrowserTab, fault: Str) -> List<Text> {
   tab.click("Repairs")
-  tab.click(in_row(fault, css(".fault-name")))
+  show_fault(tab, fault)
   tab.texts(css(".site-choice .best small, .steps [data-action=replace] b, .job-sheet .total"))
 }
 
@@ -29,12 +29,12 @@ test "opening the cabinet for its sensor uses up a gasket" {
   expect tab.texts(css(".steps li:has(.why)"))
     == ["Replace Lid gasket 20 min · by hand Opening Cabinet uses it up. $19.83"]
   expect remedy(tab, "Gasket splits") == ["Clinic", "Lid gasket", "Total $16.66"]
+  tab.click("Spares")
   expect kit(tab, "workshop").has("Lid gasket new 3 $14.00 12.0 0.3 Sensor drifts")
-  tab.click("Packing list")
-  expect tab.downloads()[0].text().lines().has("District workshop,Lid gasket,3,6,18,14.00")
+  expect packing_list(tab).lines().has("District workshop,Lid gasket,3,6,18,14.00")
   expect totals(tab) == ["396", "$47,078", "$26,748"]
   tab.click("Compare")
-  expect tab.texts(css(".edits li")) == ["Lid gasket is now replaced whenever its module is opened"]
+  expect listed_changes(tab) == ["Lid gasket is now replaced whenever its module is opened"]
   tab.click("Undo")
   expect tab.texts(css(".amount")) == first_totals
 }
@@ -43,6 +43,7 @@ test "a fan that moves into the cabinet takes a gasket too" {
   tab = open_ticked(["Lid gasket"])
   move_into(tab, "Fan", "Cabinet")
   expect remedy(tab, "Fan seizes") == ["Clinic", "Lid gasket", "Fan", "Total $50.96"]
+  tab.click("Spares")
   expect kit(tab, "clinic").has("Lid gasket 1 $14.00 39.0 5.7 Fan seizes, Gasket splits")
   expect totals(tab) == ["320", "$40,176", "$28,464"]
 }
@@ -51,6 +52,7 @@ test "a filter drier is used up only once its circuit can be opened" {
   remedies = open_tab("/", browser: "unticked").texts(css(".remedy"))
   tab = open_ticked(["Filter drier"])
   expect tab.texts(css(".remedy")) == remedies and totals(tab) == first_totals
+  tab.click("Ideas")
   expect ideas(tab).any(idea => idea.starts_with("Unseal Gas circuit +2.8 −$2,292 "))
   tab.click("Try it: Unseal Gas circuit")
   expect job(tab, "Gas leaks", "workshop") == ["Condenser", "Filter drier", "Total $645.25"]
@@ -67,6 +69,7 @@ test "two ticked parts in one box are each replaced once, broken or not" {
     expect job(tab, fault, "clinic") == ["Controller", "Fuse", "Surge arrester", "Total $156.39"]
   }
 
+  tab.click("Spares")
   lines = kit(tab, "clinic")
   expect lines[1].starts_with("Fuse was 1 2 ") and lines[2].starts_with("Surge arrester was 1 2 ")
   expect totals(tab) == ["380", "$46,844", "$28,116"]
@@ -80,8 +83,7 @@ test "a tick applies to the module that takes its part over, and is kept in a fi
   expect job(tab, "Fuse blows", "clinic") == ["Fuse", "Lid gasket", "Total $34.83"]
   expect tab.texts(css(".why")) == ["Opening Solar refrigerator uses it up."]
   expect job(tab, "Flood damage", "factory") == ["Solar refrigerator", "Total $4,878.50"]
-  pick(tab, "Save the design to a file")
-  file = tab.downloads()[0].text()
+  file = saved_file(tab)
 
   fresh = open_tab("/", browser: "fresh")
   open_file(fresh, file)

@@ -3,7 +3,9 @@ import ../example
 import ../rules/design { Design, Tier }
 import ../rules/fixtures
 import ../rules/study { Study }
-import ./helpers { first_totals, item_row, open_small, totals }
+import ./helpers {
+  edit_fault, enter, first_totals, item_row, move_into, open_small, open_study, open_with, totals,
+}
 
 with test_tabs
 
@@ -17,8 +19,7 @@ test "the totals follow a regrouping, and say how far they've moved" {
 
   // Four repairs of $965 and 4.09 days become four of $282 and 0.53 days. Ten clinics each stock
   // two compressors, in place of two workshops' three circuits.
-  tab.click(item_row("Compressor"))
-  tab.type("Inside", "Fridge")
+  move_into(tab, "Compressor", "Fridge")
   expect tab.texts(css(".amount")) == ["28.3 −14.2", "$8,248 −$2,732", "$10,280 +$2,200"]
   expect tab.texts(css(".by-site span")) == ["74.0 clinic", "0 workshop", "0 factory"]
 }
@@ -26,7 +27,7 @@ test "the totals follow a regrouping, and say how far they've moved" {
 test "a change that leaves a fault with no repair isn't shown as a saving" {
   var design = fixtures.small_design()
   design.factory.tools = Set()
-  tab = helpers.open_with(design)
+  tab = open_with(design)
   tab.click("Seal")
   expect tab.texts(css(".amount")) == ["0 Can’t compare", "$0 Can’t compare", "$0 Can’t compare"]
   expect tab.has_text(
@@ -56,15 +57,14 @@ test "the keyboard alone can show the baseline's figure" {
 }
 
 test "a fault that never happens leaves the totals whole, though no site can repair it" {
-  tab = helpers.open_with(example.older_refrigerator())
+  tab = open_with(example.older_refrigerator())
   tab.click("Sites")
   tab.click(in_row("Factory", "Hoist"))
   expect tab.has_text(css(".totals .alert"), "incomplete")
   expect tab.texts(css(".amount > span")) == List.filled(3, "Can’t compare")
 
   tab.click("Repairs")
-  tab.click(in_row("Flood damage", css(".fault-name")))
-  tab.click("Edit fault")
+  edit_fault(tab, "Flood damage")
   tab.type("Times a year", "0")
   tab.click("Save")
   expect tab.texts(css(".remedy"))[30..] == List.filled(3, "Unrepairable")
@@ -97,8 +97,7 @@ test "the example's totals are whole in any window, and so are those of 30,000 r
   expect totals(tab) == first_totals
   for width in widths { expect_whole_totals(tab, width) }
   tab.click("Sites")
-  tab.type("Refrigerators", "30000")
-  tab.press("enter")
+  enter(tab, "Refrigerators", "30000")
   expect totals(tab) == ["32,602", "$3,898,016", "$848,737"]
   expect tab.texts(css(".amount > span"))[1] == "+$3,851,308"
   for width in widths { expect_whole_totals(tab, width) }
@@ -123,7 +122,7 @@ test "totals of up to nine digits, and their changes either way, are whole from 
     each((1_000_000, 1, 11), (10_000, 1, 9), (1000, 1_000_000, 7), (0, 1_000_000, 1))
   var design = costly_design(max(1, now))
   if now == 0 { design.faults = [] }
-  tab = helpers.open_study(Study { design, baseline: costly_design(before) })
+  tab = open_study(Study { design, baseline: costly_design(before) })
   expect totals(tab).map(total => total.size) == [size, size + 1, size + 1]
   expect tab.count(css(".amount .better, .amount .worse")) == 3
 
@@ -138,7 +137,7 @@ test "totals of up to nine digits, and their changes either way, are whole from 
 test "a total that's too long for any card still leaves the page no wider than a phone" {
   var design = costly_design(1_000_000)
   design.fleet.downtime_cost = 1_000_000
-  tab = helpers.open_study(Study { design, baseline: costly_design(1) })
+  tab = open_study(Study { design, baseline: costly_design(1) })
   tab.resize(320, 800)
   expect totals(tab)[1].size > 18 and not tab.overflows_horizontally(css("html, .totals, .tile"))
 }
