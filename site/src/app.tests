@@ -4,9 +4,7 @@ import ./rules/design { Design, Fault }
 import ./rules/edits
 import ./rules/fixtures { board, circuit, fridge, large_design, small_design }
 import ./rules/study { Study }
-import ./views/helpers {
-  enter, item_row, move_into, open_study, open_with, packing_list, show_fault, show_job,
-}
+import ./views/helpers { enter, item_row, move_into, open_study, open_with, packing_list, show_fault, show_job }
 
 with test_tabs
 

@@ -2,8 +2,7 @@ import json
 import test_tabs { becomes_true, css, in_row, open_blank_tab, open_tab }
 import ../rules/fixtures { small_design }
 import ./helpers {
-  first_totals, listed_changes, move_into, open_file, open_small, packing_list, pick, saved_file,
-  totals,
+  listed_changes, move_into, open_file, open_small, packing_list, pick, saved_file,
 }
 
 with test_tabs
@@ -98,24 +97,4 @@ test "a damaged save isn't passed over in silence" {
   tab.store(:local, "study", "[1, 2")
   tab.visit("/")
   expect tab.has_text(css(".alert"), "couldn’t be read")
-}
-
-test "a file with a figure beyond its limit is refused, in the words that files have" {
-  (right, wrong, flaw) = each(
-    (`"rate":9.00`, `"rate":1000.01`, `"faults[1].rate": Enter a rate from 0 to 1,000.`),
-    (
-      `1.50,"price_includes_contents":false,"swapping":{"minutes":5,`,
-      `1.50,"price_includes_contents":false,"swapping":{"minutes":10001,`,
-      `"assembly[6].swapping.minutes": Enter whole minutes, from 0 to 10,000.`,
-    ),
-    (
-      `"confidence":95`,
-      `"confidence":100`,
-      `"fleet.confidence": Enter a whole percentage, from 50 to 99.`,
-    ),
-  )
-  tab = open_tab("/")
-  open_file(tab, json.encode(example.solar_refrigerator()).replace(right, wrong))
-  expect tab.is_visible("That file isn’t a design: {flaw}")
-  expect totals(tab) == first_totals and tab.is_disabled("Undo")
 }

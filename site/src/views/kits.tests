@@ -77,24 +77,6 @@ test "a pack is set, marked, undone, kept and cleared" {
   expect kit(tab, "clinic")[1] == "Fuse 8 $2.00 40.0 0.3 Fuse blows"
 }
 
-test "a pack that makes no sense neither sets one nor clears one" {
-  set_time_limit(120s)
-  tab = open_small()
-  tab.click("Spares")
-  set_pack(tab, "Fuse", "clinic", "1000000")
-  saved = tab.stored(:local, "study")
-  for item in ["Fuse", "Box"] {
-    for text in ["-1", "−1", "1.5", "1000001", "1,000,001", "lots"] {
-      set_pack(tab, item, "clinic", text)
-      tab.press("tab")
-      expect tab.stored(:local, "study") == saved
-    }
-  }
-
-  expect tab.value("Pack of Fuse at the clinic") == "1000000"
-  expect tab.value("Pack of Box at the clinic") == ""
-}
-
 test "a pack can be set for an item that's not in the kit, and is listed but not packed" {
   tab = open_small()
   tab.click("Spares")

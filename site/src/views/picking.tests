@@ -4,10 +4,7 @@ import unicode
 import ../rules/assembly { Item }
 import ../rules/edits
 import ../rules/fixtures { fridge, small_design }
-import ./helpers {
-  begin_fault, begin_part, chips, edit_fault, edit_item, enter, first_totals, item_row, open_with,
-  problems, totals,
-}
+import ./helpers { begin_fault, begin_part, chips, edit_fault, edit_item, enter, first_totals, item_row, open_with, problems, totals }
 
 with test_tabs
 

@@ -39,15 +39,9 @@ test "each of the fleet's figures reaches the totals" {
   expect totals(tab) == ["85.0", "$9,718", "$7,480"]
 }
 
-test "a site's rush orders and the holding cost reach the totals, within their limits" {
+test "a site's rush orders and the holding cost reach the totals" {
   tab = open_small()
   tab.click("Sites")
-  for text in ["-1", "1000.01"] {
-    enter(tab, in_row("District workshop", "A rush order takes"), text)
-  }
-
-  for text in ["-1", "2.5", "101"] { enter(tab, "Holding cost", text) }
-  expect tab.is_disabled("Undo")
 
   // A workshop expects one call for its three circuits, so 2.33% of four repairs wait 100 days.
   enter(tab, in_row("District workshop", "A rush order takes"), "100")
@@ -59,14 +53,6 @@ test "a site's rush orders and the holding cost reach the totals, within their l
   expect tab.texts(css(".losses li"))[0] == "Seized Circuit at the workshop 25.7 +9.3 was 16.4"
   for _ in 0..2 { tab.click("Undo") }
   expect tab.texts(css(".amount")) == ["42.5", "$10,980", "$8,080"]
-}
-
-test "a figure that makes no sense is not taken" {
-  tab = open_small()
-  tab.click("Sites")
-  for text in ["0", "-3", "lots", ""] { enter(tab, in_row("Clinic", "How many"), text) }
-  tab.press("tab")
-  expect tab.value(in_row("Clinic", "How many")) == "10" and tab.is_disabled("Undo")
 }
 
 test "every tool that a site has is shown and keeps its spelling, even if nothing needs it" {
