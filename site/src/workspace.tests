@@ -1,5 +1,5 @@
 import json
-import test_tabs { BrowserTab, css, wait }
+import test_tabs { BrowserTab, css, open_blank_tab, wait }
 import ./rules/fixtures { small_design }
 import ./views/helpers { item_row, open_small }
 
@@ -105,4 +105,11 @@ test "a form warns just when another tab has changed one of its fields" {
     expect tab.count(css("dialog")) == 0 and tab.is_enabled("Undo")
     tab.close()
   }
+}
+
+test "a damaged save isn't passed over in silence" {
+  tab = open_blank_tab()
+  tab.store(:local, "study", "[1, 2")
+  tab.visit("/")
+  expect tab.has_text(css(".alert"), "couldn’t be read")
 }

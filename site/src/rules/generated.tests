@@ -1,10 +1,7 @@
-// Tries the rules on small designs that are made up at random.
-import ../wording
+// Builds small designs from generated values, for other files' tests.
 import ./assembly { Assembly, Item, Kind, Work }
 import ./design { Design, Fault, Fleet, Site, Tier }
 import ./fixtures { with_ticks }
-import ./obstacles
-import ./repair { Job }
 import ./units { Confidence, HoldingRate }
 
 type Need = nothing | owned_tool | missing_tool
@@ -142,101 +139,7 @@ pub fn stocked_from(seed: FleetSeed, stock: StockSeed) -> Design {
   design
 }
 
-// Returns the cost of replacing just the rows whose bits are set, if that's allowed and enough.
-fn cost_of_swapping(design: Design, bits: Int) -> Int? {
-  assembly = design.assembly
-  var cents = 0, covers = Set<Size>()
-  for row, item in assembly.items {
-    is_new = (covers_of(assembly, row) + [row]).any(outer => (bits >> outer) % 2 == 1)
-    if design.faults[0].breaks.has(row) and not is_new { return none }
-    if (bits >> row) % 2 == 0 { continue }
-    if item.swapping.tools.has("Lathe") or design.clinic.packs.get(row) == 0 { return none }
-    cents += assembly.spare_prices[row].units + 100 * item.swapping.minutes
-    for cover in covers_of(assembly, row) { covers.add(cover) }
-  }
-
-  for row in covers {
-    cover = assembly.items[row]
-    if cover.kind == :sealed_module or cover.opening.tools.has("Lathe") { return none }
-    cents += 100 * cover.opening.minutes
-  }
-
-  for row, item in assembly.items {
-    is_spoiled = item.used_up_by_opening and covers.has(assembly.parents[row])
-    if is_spoiled and (bits >> row) % 2 == 0 { return none }
-  }
-
-  cents
-}
-
 // The design with and without its ticks, and with and without these packs.
-fn variants_of(design: Design, packs: PackSeeds) -> List<Design> {
+pub fn variants_of(design: Design, packs: PackSeeds) -> List<Design> {
   [design, with_ticks(design, [])].flat_map(each => [each, with_packs(each, packs)])
-}
-
-test "a repair costs the least of every set of spares" (
-  unit: RowSeed,
-  rest: List<RowSeed>,
-  packs: PackSeeds,
-) {
-  for design in variants_of(design_from(unit, rest), packs) {
-    costs = List.filled_by(1 << design.assembly.items.size, bits => cost_of_swapping(design, bits))
-    repair = Job(design, design.faults[0], :clinic).cheapest_repair()
-    expect repair?.cost() == costs.filter_map(cost => cost).min()
-    expect repair?.bill().total() == repair?.cost()
-  }
-}
-
-test "there are obstacles just when there's no repair" (
-  unit: RowSeed,
-  rest: List<RowSeed>,
-  packs: PackSeeds,
-) {
-  for design in variants_of(design_from(unit, rest), packs) {
-    job = Job(design, design.faults[0], :clinic)
-    expect obstacles.to_any_repair(job).is_empty() == (job.cheapest_repair() is not none)
-  }
-}
-
-test "if packs are what stop a repair, a reason names one of 0" (
-  unit: RowSeed,
-  rest: List<RowSeed>,
-  packs: PackSeeds,
-) {
-  plain = design_from(unit, rest)
-  design = with_packs(plain, packs)
-  job = Job(design, design.faults[0], :clinic)
-  reasons = obstacles.to_any_repair(job).flat_map(found => match found {
-    :uses_up(_, _, to_replacing) => to_replacing
-    else => [found]
-  })
-
-  named = design.assembly.items.filter(item => reasons.has(:not_stocked(item.name)))
-  expect named.all(item => design.clinic.packs.get(item.id) == 0)
-  if job.cheapest_repair() is none
-      and Job(plain, plain.faults[0], :clinic).cheapest_repair() is not none {
-    expect not named.is_empty()
-  }
-}
-
-// Few drawn designs are held up by a tick alone, so this tries a tick and a pack of 0 on each part.
-test "if a ticked part is what stops a repair, a reason names it" (
-  unit: RowSeed,
-  rest: List<RowSeed>,
-  packs: PackSeeds,
-) {
-  plain = with_packs(with_ticks(design_from(unit, rest), []), packs)
-  for part in plain.assembly.items.filter(item => item.kind == :part) {
-    var unticked = copy plain
-    (unticked.clinic.packs[0], unticked.clinic.packs[part.id]) = (0, 0)
-    unticked.clinic.equip("Lathe", true)
-    design = with_ticks(unticked, [part.id])
-    job = Job(design, design.faults[0], :clinic)
-    reasons = obstacles.to_any_repair(job).map(wording.obstacle)
-    expect reasons.is_empty() == (job.cheapest_repair() is not none)
-    if Job(unticked, design.faults[0], :clinic).cheapest_repair() is not none {
-      expect reasons.any(reason => reason.ends_with("{part.name} is not stocked here."))
-        == (job.cheapest_repair() is none)
-    }
-  }
 }

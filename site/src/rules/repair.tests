@@ -1,4 +1,5 @@
 import ./fixtures { board, fuse, small_design, with_ticks }
+import ./generated { PackSeeds, RowSeed, covers_of, design_from, variants_of }
 
 fn repair_of(fault_name: Str, tier: Tier) -> Repair? {
   design = small_design()
@@ -66,3 +67,43 @@ test "opening a module further out uses nothing up" {
 }
 
 expect share(1, 1, 60) == 2 and share(0.29, 1, 60) == 0 and share(0.30, 1, 60) == 1
+
+// Returns the cost of replacing just the rows whose bits are set, if that's allowed and enough.
+fn cost_of_swapping(design: Design, bits: Int) -> Int? {
+  assembly = design.assembly
+  var cents = 0, covers = Set<Size>()
+  for row, item in assembly.items {
+    is_new = (covers_of(assembly, row) + [row]).any(outer => (bits >> outer) % 2 == 1)
+    if design.faults[0].breaks.has(row) and not is_new { return none }
+    if (bits >> row) % 2 == 0 { continue }
+    if item.swapping.tools.has("Lathe") or design.clinic.packs.get(row) == 0 { return none }
+    cents += assembly.spare_prices[row].units + 100 * item.swapping.minutes
+    for cover in covers_of(assembly, row) { covers.add(cover) }
+  }
+
+  for row in covers {
+    cover = assembly.items[row]
+    if cover.kind == :sealed_module or cover.opening.tools.has("Lathe") { return none }
+    cents += 100 * cover.opening.minutes
+  }
+
+  for row, item in assembly.items {
+    is_spoiled = item.used_up_by_opening and covers.has(assembly.parents[row])
+    if is_spoiled and (bits >> row) % 2 == 0 { return none }
+  }
+
+  cents
+}
+
+test "a repair costs the least of every set of spares" (
+  unit: RowSeed,
+  rest: List<RowSeed>,
+  packs: PackSeeds,
+) {
+  for design in variants_of(design_from(unit, rest), packs) {
+    costs = List.filled_by(1 << design.assembly.items.size, bits => cost_of_swapping(design, bits))
+    repair = Job(design, design.faults[0], :clinic).cheapest_repair()
+    expect repair?.cost() == costs.filter_map(cost => cost).min()
+    expect repair?.bill().total() == repair?.cost()
+  }
+}

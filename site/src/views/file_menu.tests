@@ -1,9 +1,7 @@
 import json
-import test_tabs { becomes_true, css, in_row, open_blank_tab, open_tab }
+import test_tabs { becomes_true, css, in_row, open_tab }
 import ../rules/fixtures { small_design }
-import ./helpers {
-  listed_changes, move_into, open_file, open_small, packing_list, pick, saved_file,
-}
+import ./helpers { listed_changes, move_into, open_file, open_small, pick, saved_file }
 
 with test_tabs
 
@@ -80,21 +78,4 @@ test "an empty design shows the tools that its workshop keeps from the example" 
   tab.click("Start over")
   tab.click("Sites")
   expect tab.is_checked(in_row("District workshop", "Brazing kit"))
-}
-
-test "the packing list has every kit" {
-  tab = open_small()
-  tab.click("Spares")
-  expect packing_list(tab).replace("\"", "").lines()[1..] == [
-    "Clinic,Box,6,10,60,102.00",
-    "Clinic,Fuse,8,10,80,2.00",
-    "District workshop,Circuit,3,2,6,300.00",
-  ]
-}
-
-test "a damaged save isn't passed over in silence" {
-  tab = open_blank_tab()
-  tab.store(:local, "study", "[1, 2")
-  tab.visit("/")
-  expect tab.has_text(css(".alert"), "couldn’t be read")
 }

@@ -100,22 +100,6 @@ test "a form that's open warns that it would undo a tool that another tab added"
   expect tab.has_text(css("dialog"), "Another tab has changed this")
 }
 
-test "adding a tool doesn't respell one that the item already needs" {
-  // A file can spell a tool in two ways, and Sites then lists both.
-  var design = small_design()
-  edits.update_item(edit design, Item {
-    id: fuse,
-    name: "Fuse",
-    swapping: Work { tools: ["screwdriver"] },
-  })
-
-  tab = open_with(design)
-  edit_item(tab, "Fuse")
-  tab.type("Tools to replace", "Iron,")
-  tab.click("Save")
-  expect tab.texts(css(".item-card dd"))[0] == "0 min · screwdriver, Iron"
-}
-
 test "a part is ticked as it's added or edited, and the tick is shown, kept and undone" {
   tab = open_small()
   tab.click("Add part")

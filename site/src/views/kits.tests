@@ -4,7 +4,7 @@ import ../rules/edits
 import ../rules/fixtures { compressor, small_design }
 import ./helpers {
   edit_fault, edit_item, item_row, kit, move_into, open_small, open_with, packing_list, rename,
-  set_pack, show_job, totals,
+  set_pack, totals,
 }
 
 with test_tabs
@@ -38,17 +38,6 @@ test "a kit that shrinks because its faults can't be repaired isn't shown as a s
   expect tab.texts(css(".worth"))
     == ["Can’t compare $0 a kit", "Can’t compare $0 a kit", "$0 a kit"]
   expect kit(tab, "workshop") == ["Circuit was 3 0 $300.00 0 0 No repair here uses it now"]
-}
-
-test "the packing list tells two spares of one name apart" {
-  var design = small_design()
-  edits.update_item(edit design, Item { id: compressor, name: "Fuse", price: 2 })
-  tab = open_with(design)
-  tab.click(item_row("Circuit"))
-  tab.click("Unseal")
-  tab.click("Spares")
-  expect packing_list(tab).lines()[2..]
-    == ["Clinic,Fuse in Box,8,10,80,2.00", "Clinic,Fuse in Circuit,2,10,20,2.00"]
 }
 
 test "a deleted spare is listed by its name in the baseline, until that goes too" {
@@ -95,21 +84,6 @@ test "a pack can be set for an item that's not in the kit, and is listed but not
   expect not packing_list(tab).contains("Factory")
   tab.click("Clear the pack of Fridge at the factory")
   expect kit(tab, "factory").size == 1
-}
-
-test "the job sheet says when a pack of 0 is why a module goes whole, or nothing can" {
-  tab = open_small()
-  tab.click("Spares")
-  set_pack(tab, "Fuse", "clinic", "0")
-  expect kit(tab, "clinic")[1] == "Fuse set was 8 0 $2.00 0 0 Never replaced here"
-  tab.click("Repairs")
-  expect tab.texts(css(".why")) == ["Fuse is not stocked here."]
-  tab.click("Spares")
-  set_pack(tab, "Box", "clinic", "0")
-  tab.click("Repairs")
-  show_job(tab, "Fuse blows", "clinic")
-  expect tab.texts(css(".obstacles li"))
-    == ["Fuse is not stocked here.", "Box is not stocked here.", "Replacing Fridge needs Trolley."]
 }
 
 test "every column of a kit fits on a laptop" {
@@ -173,4 +147,25 @@ test "a removed spare is struck out with the pack that it had, and has no field"
   expect tab.texts(css(".kit del")) == ["Lid gasket"]
   expect tab.count(css(".kit[data-tier=clinic] tbody tr:has(del) input")) == 0
   expect totals(tab) == ["395", "$46,060", "$24,802"]
+}
+
+test "the packing list has every kit" {
+  tab = open_small()
+  tab.click("Spares")
+  expect packing_list(tab).replace("\"", "").lines()[1..] == [
+    "Clinic,Box,6,10,60,102.00",
+    "Clinic,Fuse,8,10,80,2.00",
+    "District workshop,Circuit,3,2,6,300.00",
+  ]
+}
+
+test "the packing list tells two spares of one name apart" {
+  var design = small_design()
+  edits.update_item(edit design, Item { id: compressor, name: "Fuse", price: 2 })
+  tab = open_with(design)
+  tab.click(item_row("Circuit"))
+  tab.click("Unseal")
+  tab.click("Spares")
+  expect packing_list(tab).lines()[2..]
+    == ["Clinic,Fuse in Box,8,10,80,2.00", "Clinic,Fuse in Circuit,2,10,20,2.00"]
 }

@@ -1,10 +1,13 @@
 // Choosing a tool or a broken item by typing its name.
 import test_tabs { BrowserTab, css, open_tab }
 import unicode
-import ../rules/assembly { Item }
+import ../rules/assembly { Item, Work }
 import ../rules/edits
-import ../rules/fixtures { fridge, small_design }
-import ./helpers { begin_fault, begin_part, chips, edit_fault, edit_item, enter, first_totals, item_row, open_with, problems, totals }
+import ../rules/fixtures { fridge, fuse, small_design }
+import ./helpers {
+  begin_fault, begin_part, chips, edit_fault, edit_item, enter, first_totals, item_row, open_with,
+  problems, totals,
+}
 
 with test_tabs
 
@@ -218,4 +221,20 @@ test "Enter takes a typed name when the list is closed, as it is after Escape or
 
   expect chips(tab) == ["SEAL", if field == tools { "Pin" } else { "Pin #1 in Fridge" }]
   expect not tab.screen().contains("You had typed")
+}
+
+test "adding a tool doesn't respell one that the item already needs" {
+  // A file can spell a tool in two ways, and Sites then lists both.
+  var design = small_design()
+  edits.update_item(edit design, Item {
+    id: fuse,
+    name: "Fuse",
+    swapping: Work { tools: ["screwdriver"] },
+  })
+
+  tab = open_with(design)
+  edit_item(tab, "Fuse")
+  tab.type("Tools to replace", "Iron,")
+  tab.click("Save")
+  expect tab.texts(css(".item-card dd"))[0] == "0 min · screwdriver, Iron"
 }

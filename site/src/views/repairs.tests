@@ -1,6 +1,6 @@
 import test_tabs { css, open_tab }
 import ../rules/fixtures { board, control_box, fuse, small_design, with_ticks }
-import ./helpers { open_small, open_with, rename, show_fault, show_job }
+import ./helpers { kit, open_small, open_with, rename, set_pack, show_fault, show_job }
 
 with test_tabs
 
@@ -136,4 +136,19 @@ test "two parts of one name are told apart in their remedies" {
   expect remedies[1].starts_with("Fuse $")
   show_job(tab, "Fan seizes", "workshop")
   expect tab.texts(css(".steps b")) == ["Solar refrigerator", "Cooling unit", "Fan in Cooling unit"]
+}
+
+test "the job sheet says when a pack of 0 is why a module goes whole, or nothing can" {
+  tab = open_small()
+  tab.click("Spares")
+  set_pack(tab, "Fuse", "clinic", "0")
+  expect kit(tab, "clinic")[1] == "Fuse set was 8 0 $2.00 0 0 Never replaced here"
+  tab.click("Repairs")
+  expect tab.texts(css(".why")) == ["Fuse is not stocked here."]
+  tab.click("Spares")
+  set_pack(tab, "Box", "clinic", "0")
+  tab.click("Repairs")
+  show_job(tab, "Fuse blows", "clinic")
+  expect tab.texts(css(".obstacles li"))
+    == ["Fuse is not stocked here.", "Box is not stocked here.", "Replacing Fridge needs Trolley."]
 }
