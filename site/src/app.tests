@@ -4,7 +4,10 @@ import ./rules/design { Design, Fault }
 import ./rules/edits
 import ./rules/fixtures { board, circuit, fridge, large_design, small_design }
 import ./rules/study { Study }
-import ./views/helpers { enter, item_row, move_into, open_study, open_with, packing_list, show_fault, show_job }
+import ./views/helpers {
+  enter, first_totals, item_row, move_into, open_study, open_with, packing_list, show_fault,
+  show_job, totals,
+}
 
 with test_tabs
 
@@ -23,6 +26,28 @@ test "moving the example's fan into its cabinet gains 105 of its 395 days" {
   expect tab.texts(css(".amount"))[0] == "395"
   move_into(tab, "Fan", "Cabinet")
   expect tab.texts(css(".amount"))[0] == "290 −105"
+}
+
+test "the first session in README.md runs as it's shown" {
+  tab = open_tab("/")
+  expect totals(tab) == first_totals
+  show_fault(tab, "Fan seizes")
+  expect tab.texts(css(".remedy"))[12..15]
+    == ["Unrepairable", "Fan $529 · 6.0 days", "Fan $3,320 · 40.0 days"]
+  expect tab.has_text(css(".verdict"), "Cheapest at the district workshop")
+  show_job(tab, "Fan seizes", "clinic")
+  expect tab.texts(css(".obstacles li"))[0] == "Opening Cooling unit needs Wrench."
+
+  tab.drag(item_row("Fan"), item_row("Cabinet"))
+  expect tab.is_visible("“Flood damage” no longer reaches Fan.")
+  expect tab.texts(css(".remedy.best"))[4] == "Fan $35 · 6.6 hours"
+  expect tab.texts(css(".amount")) == ["290 −105", "$37,639 −$9,069", "$28,128 +$1,632"]
+
+  tab.click("Spares")
+  lines = packing_list(tab).lines().map(line => "{line}")
+  expect tab.downloads()[0].name == "packing-list.csv"
+  expect lines[0] == "Site,Spare,In each kit,Kits,Total to send,Price each (USD)"
+  expect lines.has("Clinic,Fan,1,120,120,16.00")
 }
 
 test "no tab shows a gain or a loss when all that changed is whether a fault can be repaired" {

@@ -1,6 +1,9 @@
 import test_tabs { BrowserTab, css, open_tab }
 import ../rules/fixtures { small_design }
-import ./helpers { begin_part, edit_item, fix_price, item_row, listed_changes, move_into, open_small, open_with, rename, totals }
+import ./helpers {
+  begin_part, edit_item, fix_price, item_row, listed_changes, move_into, open_small, open_with,
+  rename, totals,
+}
 
 with test_tabs
 

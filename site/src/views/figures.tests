@@ -3,7 +3,10 @@
 import json
 import test_tabs { BrowserTab, css, in_row, open_blank_tab, open_tab, role, wait }
 import ../example
-import ./helpers { begin_fault, begin_part, chips, edit_fault, edit_item, enter, first_totals, kit, open_file, open_small, problems, rename, set_pack, totals }
+import ./helpers {
+  begin_fault, begin_part, chips, edit_fault, edit_item, enter, first_totals, kit, open_file,
+  open_small, problems, rename, set_pack, totals,
+}
 
 with test_tabs
 

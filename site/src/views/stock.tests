@@ -2,7 +2,10 @@
 import json
 import test_tabs { BrowserTab, css, in_row, open_blank_tab, open_tab }
 import ../example
-import ./helpers { begin_part, first_totals, ideas, item_row, job, kit, listed_changes, open_file, packing_list, rename, saved_file, set_pack, show_job, totals }
+import ./helpers {
+  begin_part, first_totals, ideas, item_row, job, kit, listed_changes, open_file, packing_list,
+  rename, saved_file, set_pack, show_job, totals,
+}
 
 with test_tabs
 

@@ -1,6 +1,9 @@
 // What ticking a part does to the example, as its owner worked it out.
 import test_tabs { BrowserTab, css, in_row, open_tab }
-import ./helpers { first_totals, ideas, item_row, job, kit, listed_changes, move_into, open_file, packing_list, saved_file, set_pack, show_fault, ticked_rows, toggle_tick, totals }
+import ./helpers {
+  first_totals, ideas, item_row, job, kit, listed_changes, move_into, open_file, packing_list,
+  saved_file, set_pack, show_fault, ticked_rows, toggle_tick, totals,
+}
 
 with test_tabs
 

@@ -3,7 +3,9 @@ import ../example
 import ../rules/design { Design, Tier }
 import ../rules/fixtures
 import ../rules/study { Study }
-import ./helpers { edit_fault, enter, first_totals, item_row, move_into, open_small, open_study, open_with, totals }
+import ./helpers {
+  edit_fault, enter, first_totals, item_row, move_into, open_small, open_study, open_with, totals,
+}
 
 with test_tabs
 
